@@ -1,0 +1,96 @@
+// The state that all connections share: who sits where, and what each has yet to be sent. A change
+// runs on a draft, so a command that's refused leaves the room as it was.
+import shared_state { SharedState, Table, Tx, Visitor }
+import tasks
+import ./command { Command }
+import ./players { Player, Side }
+import ./wording
+
+const max_outbox_size = 64 << 10  // A client that falls further behind than this is disconnected.
+const output_added = tasks.Notify.new()
+
+pub shared port Shared = SharedState<Room>
+
+pub type ClientId = distinct Int
+
+// What a client has yet to be sent. If `is_last` is set, its connection ends after that.
+pub data Outbox { text: Text = "", is_last: Bool = false }
+
+data Seat { player: Player, client: ClientId }
+
+pub type Room {
+  outboxes: Table<ClientId, Outbox> = Table(),
+  clients_so_far: Int = 0,
+  seats: List<Seat> = [],
+}
+
+pub table Denial | advice: Str {
+  no_room        | "There's no room there. A game has at most eight players, and seven on a side."
+}
+
+fn Room.visit_tables(edit self, edit visitor: Visitor) { @outboxes.visit(edit visitor) }
+
+pub fn new() -> SharedState<Room> { shared_state.new(Room {}, Room.visit_tables) }
+
+pub fn Room.connect(edit self) -> ClientId {
+  @clients_so_far += 1
+  client = ClientId(@clients_so_far)
+  @outboxes.put(client, Outbox { text: "{wording.welcome}\n" })
+  client
+}
+
+pub fn Room.disconnect(edit self, edit tx: Tx, client: ClientId) {
+  @outboxes.remove(client)
+  if @player_at(client) is none { return }
+  @seats.retain(seat => seat.client != client)
+  @announce_lobby(edit tx)
+}
+
+pub fn Room.obey(edit self, edit tx: Tx, client: ClientId, command: Command) fails Denial {
+  match command {
+    :join(wish) => @join(edit tx, client, wish)
+    :help => @tell(edit tx, client, wording.help)
+    :quit => @dismiss(edit tx, client, "Goodbye.")
+  }
+}
+
+fn Room.player_at(self, client: ClientId) -> Player? {
+  @seats.first_where(seat => seat.client == client)?.player
+}
+
+fn Room.seated(self) -> List<Player> { @seats.map(seat => seat.player) }
+
+fn Room.join(edit self, edit tx: Tx, client: ClientId, wish: Side?) fails Denial {
+  @seats.retain(seat => seat.client != client)
+  player = players.free_seat(@seated(), wish) else fail Denial.no_room
+  @seats.push(Seat { player, client })
+  @tell(edit tx, client, wording.seated(player))
+  @announce_lobby(edit tx)
+}
+
+fn Room.announce_lobby(edit self, edit tx: Tx) {
+  text = wording.lobby(@seated())
+  for seat in copy @seats { @tell(edit tx, seat.client, text) }
+}
+
+pub fn Room.tell(edit self, edit tx: Tx, client: ClientId, text: Str) {
+  edit outbox = @outboxes.at_to_edit(client)
+  if outbox.is_last { return }
+  outbox.is_last = outbox.text.size + text.size >= max_outbox_size
+  outbox.text.add(if outbox.is_last { "! You fell too far behind.\n" } else { "{text}\n" })
+  tx.wake_all(output_for(client))
+}
+
+fn Room.dismiss(edit self, edit tx: Tx, client: ClientId, last_words: Str) {
+  @tell(edit tx, client, last_words)
+  @outboxes.at_to_edit(client).is_last = true
+}
+
+pub fn output_for(client: ClientId) -> tasks.Notify { output_added.derive(Int(client)) }
+
+pub fn Room.has_output(self, client: ClientId) -> Bool { @outboxes.at(client).text != "" }
+
+pub fn Room.take_output(edit self, client: ClientId) -> Outbox {
+  edit outbox = @outboxes.at_to_edit(client)
+  Outbox { text: replace(edit outbox.text, ""), is_last: outbox.is_last }
+}
