@@ -1,0 +1,21 @@
+test "practice shows each part twice, and no two parts together twice" (seed: i128) {
+  practice = deal(seed).cards[..practice_rounds].map(card => card.message)
+  for at, message in practice {
+    expect practice.count(other => other.action == message.action) == 2
+    expect practice.count(other => other.thing == message.thing) == 2
+    expect practice.count(other => other.place == message.place) == 2
+    expect practice[..at].all(other => other.parts_shared_with(message) <= 1)
+  }
+}
+
+test "no message comes up twice" (seed: i128) {
+  expect Set.of(deal(seed).cards.map(card => card.message)).size == 12
+}
+
+test "the wind blows in about a third of the rounds, at any slot" {
+  gusts = List
+    .filled_by(100, seed => deal(seed))
+    .flat_map(deck => deck.cards.filter_map(card => card.gust))
+  expect 350 <= gusts.size <= 450
+  expect Set.of(gusts).size == sky_size
+}
