@@ -1,0 +1,69 @@
+import ./deck { deal }
+
+const sheep: Message = Message { action: :hide, thing: :sheep, place: :hill }
+const apples: Message = Message { ..sheep, thing: :apples }
+
+fn new_game(players: [Player] = [:cirrus, :nimbus, :ada, :bram], seed: Int = 1) -> Game {
+  start(players, deal(seed)).0
+}
+
+// Has whoever's turn it is add each sign, and returns what the last one caused.
+fn Game.brew(edit self, signs: [Weather] = [:rain, :fog, :sun, :sun]) -> Bulletin {
+  var told = Bulletin {}
+  for sign in signs { told = @apply(:moved(@clouds[0], :add(sign))) }
+  told
+}
+
+test "a game needs three to eight players, on both sides" {
+  expect new_game([:cirrus, :ada]) fails :wrong_numbers
+  expect new_game([:cirrus, :nimbus, :virga]) fails :wrong_numbers
+  expect new_game([:ada, :bram, :cleo]) fails :wrong_numbers
+  expect new_game(Player.all[..9]) fails :wrong_numbers
+  expect not new_game(Player.all[..8]).is_over()
+}
+
+test "only the clouds are told the message" {
+  (game, told) = start([:cirrus, :ada, :bram], deal(1))
+  expect told.clouds == [:round_began(1), :message_dealt(game.card().message), :turn(:cirrus, [])]
+  expect told.villagers == [:round_began(1)]
+}
+
+test "clouds take turns, and the order carries on into the next round" {
+  var game = new_game([:cirrus, :nimbus, :virga, :ada])
+  expect game.apply(:moved(:nimbus, :add(:fog))) fails :not_your_turn
+  expect game.apply(:moved(:ada, :add(:fog))) fails :not_a_cloud
+  expect game.apply(:moved(:cirrus, :add(:fog))) == Bulletin { clouds: [:turn(:nimbus, [:fog])] }
+  _ = game.brew([:rain, :rain, :rain])
+  expect game.apply(:moved(:nimbus, :add(:fog))) fails :not_your_turn
+  expect game.apply(:moved(:ada, :vote(sheep))).clouds.last() == :turn(:nimbus, [])
+}
+
+test "the villagers see the sky after the wind" (seed: Int) {
+  var game = new_game(seed: seed)
+  seen = smear([:rain, :fog, :sun, :sun], deal(seed).cards[0].gust)
+  expect game.brew().villagers == [:sky_shown(seen)]
+}
+
+test "a vote closes when all have voted and one message leads" {
+  var game = new_game()
+  expect game.apply(:moved(:ada, :vote(sheep))) fails :no_sky_yet
+  _ = game.brew()
+  expect game.apply(:moved(:cirrus, :vote(sheep))) fails :not_a_villager
+  expect game.apply(:moved(:ada, :vote(sheep)))
+    == Bulletin { villagers: [:voted(Vote { voter: :ada, message: sheep })] }
+  expect game.apply(:moved(:bram, :vote(apples))).villagers.last() == :tied
+  expect game.apply(:moved(:ada, :vote(apples))).villagers.last() == :round_began(2)
+  expect game.rounds.map(round => round.guess) == [apples]
+}
+
+test "the game is over after the twelfth round" {
+  var game = new_game([:cirrus, :nimbus, :ada]), told = Bulletin {}
+  for _ in 0..12 {
+    _ = game.brew()
+    told = game.apply(:moved(:ada, :vote(sheep)))
+  }
+
+  expect told.villagers.last() == :game_over(game.rounds)
+  expect game.rounds.map(round => round.message) == deal(1).cards.map(card => card.message)
+  expect game.apply(:moved(:cirrus, :add(:fog))) fails :game_is_over
+}

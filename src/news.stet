@@ -1,0 +1,25 @@
+// Everything that a game can tell a side.
+import ./ballot { Vote }
+import ./message { Message }
+import ./players { Player }
+import ./round { Round }
+import ./weather { SeenSky, Weather }
+
+pub type News =
+  | round_began(number: Int)
+  | message_dealt(Message)
+  | turn(cloud: Player, signs_so_far: List<Weather>)
+  | sky_shown(SeenSky)
+  | voted(Vote)
+  | tied
+  | round_ended(Round)
+  | game_over(List<Round>)
+
+// What each side is told about one event.
+pub data Bulletin { clouds: List<News> = [], villagers: List<News> = [] }
+
+pub fn to_everyone(news: News) -> Bulletin { Bulletin { clouds: [news], villagers: [news] } }
+
+pub fn Bulletin.then(self, next: Bulletin) -> Bulletin {
+  Bulletin { clouds: @clouds + next.clouds, villagers: @villagers + next.villagers }
+}
