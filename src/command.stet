@@ -1,10 +1,15 @@
 // Reads what a player types.
+import ./game { Move }
+import ./message
 import ./players { Side }
+import ./weather { Weather }
 
-pub type Command = join(wish: Side?) | help | quit
+pub type Command = join(wish: Side?) | start | move(Move) | help | quit
 
 pub table Mistake | advice: Str {
   unprintable     | "That line has characters that can't be shown."
+  bad_vote        | "A vote is one action, one thing and one place, as in: vote hide sheep hill"
+  many_signs      | "Add one sign at a time."
   unknown         | "That isn't a command. Type help for the list."
 }
 
@@ -13,10 +18,17 @@ pub fn parse(line: [u8]) -> Command fails Mistake {
   if text.chars.any(char => char.is_unsafe_to_print()) { fail Mistake.unprintable }
 
   lower = text.lower_ascii()
-  match lower.words().list() {
+  words = lower.words().list()
+  match words {
     ["join"] => :join(none)
     ["join", "clouds" | "cloud"] => :join(:clouds)
     ["join", "villagers" | "villager" | "village"] => :join(:villagers)
+    ["start"] => :start
+    ["vote", ..] => :move(:vote(message.from_words(words[1..]) else fail Mistake.bad_vote))
+    [word, ..] if Weather.from_name(word) is some(sign) => {
+      if words.size > 1 { fail Mistake.many_signs }
+      :move(:add(sign))
+    }
     ["help"] => :help
     ["quit"] => :quit
     else => fail Mistake.unknown
@@ -25,6 +37,10 @@ pub fn parse(line: [u8]) -> Command fails Mistake {
 
 expect parse("  JOIN   Clouds ") == :join(:clouds)
 expect parse("join") == :join(none)
+expect parse("Fog") == :move(:add(:fog))
+expect parse("fog rain") fails :many_signs
+expect parse("vote hide the sheep at the hill") == parse("vote hill sheep hide")
+expect parse("vote") fails :bad_vote
 expect parse("join sheep") fails :unknown
 expect parse("join\u{1b}[2J") fails :unprintable
 expect parse([0xff]) fails :unprintable

@@ -3,17 +3,19 @@ import cli
 import net
 import tasks
 import server/listener
+import ./deck
 import ./room { Shared }
 import ./talk
 
 // Hosts one game of A Language Made of Weather.
 data Options is cli.Cli {
   listen: net.Address,  // where players connect
+  seed: u64?,           // deals the same messages and wind each time
 }
 
 fn main() {
-  Options { listen: address } = cli.read<Options>("weather")
-  with Shared = room.new() {
+  Options { listen: address, seed } = cli.read<Options>("weather")
+  with Shared = room.new(deck.deal(seed else Random.bytes(8).load_le64(0))) {
     has_listened = listener.serve(
       address.host,
       address.port,

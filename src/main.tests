@@ -1,10 +1,11 @@
 // These tests run the real main on a simulated network and clock.
 import tasks
 import server/scenarios { checkpoint, close, send_sigterm, write_bytes }
+import ./deck { Card }
 import ./wording
 
 fn with_server(scenario: fn()) {
-  scenarios.run(main, settings: ["--listen", "127.0.0.1:8090"], scenario)
+  scenarios.run(main, settings: ["--listen", "127.0.0.1:8090", "--seed", "7"], scenario)
 }
 
 // Sends text on the named connection, which stays open, and returns what arrives within a second.
@@ -14,11 +15,31 @@ fn send(connection: Str, text: Str) -> Text {
 
 fn receive(connection: Str) -> Text { send(connection, "") }
 
+fn card(round: Int) -> Card { deck.deal(7).cards[round - 1] }
+
+const cast: List<Text> = ["cirrus", "ada", "nimbus", "bram"]
+
+// Starts a game of the cast, each on a connection of that name. Returns what each was told at the
+// start.
+fn begin() -> Map<Text, Text> {
+  for name in cast { _ = send(name, "join\n") }
+  for name in cast { _ = receive(name) }
+  Map.of(cast, name => (name, send(name, if name == "cirrus" { "start\n" } else { "" })))
+}
+
+fn brew(signs: [Str]) {
+  for slot, sign in signs {
+    _ = send(if slot % 2 == 0 { "cirrus" } else { "nimbus" }, "{sign}\n")
+  }
+}
+
 test "players take seats, change sides and leave" with scenarios {
   with_server(() => {
     expect receive("a") == "{wording.welcome}\n"
-    expect send("a", "join\r\n")
-      == "You are Cirrus, one of the clouds.\nClouds: Cirrus. Villagers: nobody.\n"
+    expect send("a", "join\r\n").lines() == [
+      "You are Cirrus, one of the clouds. When everyone is here, anyone may type start.",
+      "Clouds: Cirrus. Villagers: nobody.",
+    ]
     expect send("b", "join clouds\n").contains("You are Nimbus")
     expect send("b", "join villagers\n").contains("You are Ada")
     close("b")
@@ -60,5 +81,68 @@ test "a shutdown doesn't wait for an idle player" with scenarios {
     send_sigterm()
     expect since.exit_codes() == [0]
     expect receive("a") == "! The server is shutting down.\n"
+  })
+}
+
+test "a game can't start short of players, or be joined once it has" with scenarios {
+  with_server(() => {
+    expect send("cirrus", "start\n").ends_with("! You don't have a seat. Type join.\n")
+    expect send("cirrus", "join\nstart\n").contains("! A game needs three to eight players")
+    expect send("cirrus", "rain\n").starts_with("! The game hasn't started.")
+    _ = begin()
+    expect send("cirrus", "join villagers\n") == "! The game has already started.\n"
+    expect send("late", "join\n").ends_with("! The game has already started.\n")
+    brew(["rain", "fog", "sun", "sun"])
+    expect receive("late") == ""
+  })
+}
+
+test "a round is played from the message to the verdict" with scenarios {
+  with_server(() => {
+    secret = card(1).message.text()
+    told = begin()
+    expect told["cirrus"].contains("Tell the village: {secret}.")
+    expect told["cirrus"].contains("Your turn") and told["nimbus"].contains("Cirrus is next.")
+    expect told["ada"].ends_with(
+      "== Round 1 of 12: practice ==\nThe clouds are gathering. Watch the sky.\n"
+    )
+
+    brew(["rain", "fog", "sun"])
+    expect receive("ada") == ""
+    _ = send("nimbus", "hail\n")
+    expect receive("ada").lines() == [
+      "[ rain     | fog      | sun      | hail     ]  What does it mean?",
+      "Type: vote gather/hide/guard sheep/apples/lanterns river/hill/market",
+    ]
+
+    expect send("ada", "vote {secret}\n") == "Ada votes: {secret}.\n"
+    expect send("bram", "vote {secret}\n").contains("Understood!")
+    expect receive("cirrus").contains("The village chose: {secret}.")
+  })
+}
+
+test "clouds who all type at once still go in turn" with scenarios {
+  with_server(() => {
+    _ = begin()
+    replies = simulate(only: [], () => tasks.map(["cirrus", "nimbus"], name => {
+      send(name, if name == "cirrus" { "rain\nrain\n" } else { "fog\nfog\n" })
+    }))
+
+    expect replies[0].contains("[ rain ")
+    expect not replies[0].contains("[ fog ") and not replies[0].contains("rain     | rain")
+    expect not replies[0].contains("fog      | fog")
+  })
+}
+
+test "villagers who vote at once end the round once" with scenarios {
+  with_server(() => {
+    _ = begin()
+    brew(["rain", "fog", "sun", "sun"])
+    _ = simulate(
+      only: [],
+      () => tasks.map(["ada", "bram"], name => send(name, "vote hide sheep hill\n")),
+    )
+    heard = receive("cirrus")
+    expect heard.count("The village chose") == 1 and heard.count("== Round") == 1
   })
 }

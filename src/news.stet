@@ -1,7 +1,7 @@
 // Everything that a game can tell a side.
 import ./ballot { Vote }
 import ./message { Message }
-import ./players { Player }
+import ./players { Player, Side }
 import ./round { Round }
 import ./weather { SeenSky, Weather }
 
@@ -19,6 +19,13 @@ pub type News =
 pub data Bulletin { clouds: List<News> = [], villagers: List<News> = [] }
 
 pub fn to_everyone(news: News) -> Bulletin { Bulletin { clouds: [news], villagers: [news] } }
+
+pub fn Bulletin.for_side(self, side: Side) -> [News] {
+  match side {
+    :clouds => @clouds
+    :villagers => @villagers
+  }
+}
 
 pub fn Bulletin.then(self, next: Bulletin) -> Bulletin {
   Bulletin { clouds: @clouds + next.clouds, villagers: @villagers + next.villagers }

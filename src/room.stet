@@ -3,6 +3,9 @@
 import shared_state { SharedState, Table, Tx, Visitor }
 import tasks
 import ./command { Command }
+import ./deck { Deck }
+import ./game { Event, Game, Refusal }
+import ./news { Bulletin }
 import ./players { Player, Side }
 import ./wording
 
@@ -18,19 +21,27 @@ pub data Outbox { text: Text = "", is_last: Bool = false }
 
 data Seat { player: Player, client: ClientId }
 
+type Stage = lobby(Deck) | playing(Game)
+
 pub type Room {
   outboxes: Table<ClientId, Outbox> = Table(),
   clients_so_far: Int = 0,
   seats: List<Seat> = [],
+  stage: Stage,
 }
 
-pub table Denial | advice: Str {
-  no_room        | "There's no room there. A game has at most eight players, and seven on a side."
+pub table Denial  | advice: Str {
+  no_room         | "There's no room there. A game has at most eight players, and seven on a side."
+  no_seat         | "You don't have a seat. Type join."
+  not_started     | "The game hasn't started. When everyone is here, type start."
+  already_started | "The game has already started."
 }
 
 fn Room.visit_tables(edit self, edit visitor: Visitor) { @outboxes.visit(edit visitor) }
 
-pub fn new() -> SharedState<Room> { shared_state.new(Room {}, Room.visit_tables) }
+pub fn new(take deck: Deck) -> SharedState<Room> {
+  shared_state.new(Room { stage: :lobby(deck) }, Room.visit_tables)
+}
 
 pub fn Room.connect(edit self) -> ClientId {
   @clients_so_far += 1
@@ -43,12 +54,15 @@ pub fn Room.disconnect(edit self, edit tx: Tx, client: ClientId) {
   @outboxes.remove(client)
   if @player_at(client) is none { return }
   @seats.retain(seat => seat.client != client)
-  @announce_lobby(edit tx)
+  if @stage is :lobby(_) { @announce_lobby(edit tx) }
 }
 
-pub fn Room.obey(edit self, edit tx: Tx, client: ClientId, command: Command) fails Denial {
+pub fn Room.obey(edit self, edit tx: Tx, client: ClientId, command: Command)
+    fails Denial | Refusal {
   match command {
     :join(wish) => @join(edit tx, client, wish)
+    :start => @start(edit tx, client)
+    :move(move) => @play(edit tx, :moved(@player_at(client) else fail Denial.no_seat, move))
     :help => @tell(edit tx, client, wording.help)
     :quit => @dismiss(edit tx, client, "Goodbye.")
   }
@@ -61,6 +75,7 @@ fn Room.player_at(self, client: ClientId) -> Player? {
 fn Room.seated(self) -> List<Player> { @seats.map(seat => seat.player) }
 
 fn Room.join(edit self, edit tx: Tx, client: ClientId, wish: Side?) fails Denial {
+  if @stage is :playing(_) { fail Denial.already_started }
   @seats.retain(seat => seat.client != client)
   player = players.free_seat(@seated(), wish) else fail Denial.no_room
   @seats.push(Seat { player, client })
@@ -71,6 +86,29 @@ fn Room.join(edit self, edit tx: Tx, client: ClientId, wish: Side?) fails Denial
 fn Room.announce_lobby(edit self, edit tx: Tx) {
   text = wording.lobby(@seated())
   for seat in copy @seats { @tell(edit tx, seat.client, text) }
+}
+
+fn Room.start(edit self, edit tx: Tx, client: ClientId) fails Denial | Refusal {
+  :lobby(deck) = @stage else fail Denial.already_started
+  if @player_at(client) is none { fail Denial.no_seat }
+  (started, opening) = game.start(@seated(), deck)
+  @stage = :playing(started)
+  @publish(edit tx, opening)
+}
+
+fn Room.play(edit self, edit tx: Tx, event: Event) fails Denial | Refusal {
+  :playing(current) = edit @stage else fail Denial.not_started
+  bulletin = current.apply(event)
+  @publish(edit tx, bulletin)
+}
+
+// This is the only way that one player's move reaches another.
+fn Room.publish(edit self, edit tx: Tx, bulletin: Bulletin) {
+  for seat in copy @seats {
+    for item in bulletin.for_side(seat.player.side) {
+      @tell(edit tx, seat.client, wording.report(item, seat.player))
+    }
+  }
 }
 
 pub fn Room.tell(edit self, edit tx: Tx, client: ClientId, text: Str) {

@@ -4,7 +4,8 @@ import shared_state
 import tasks
 import server/listener
 import ./command
-import ./room { ClientId, Shared }
+import ./game { Refusal }
+import ./room { ClientId, Denial, Shared }
 
 const max_line_size = 1024
 
@@ -49,8 +50,11 @@ pub fn handle_connection(edit connection: listener.Connection) {
 // People type these lines by hand, so a mistake doesn't cost them their connection.
 fn handle_line(id: ClientId, line: [u8]) {
   parsed = command.parse(line) catch mistake { return advise(id, mistake.advice) }
-  shared_state.change(Shared, (state, tx) => state.obey(edit tx, id, parsed)) catch denial {
-    advise(id, denial.advice)
+  shared_state.change(Shared, (state, tx) => state.obey(edit tx, id, parsed)) catch e {
+    match e {
+      Denial(denial) => advise(id, denial.advice)
+      Refusal(refusal) => advise(id, refusal.advice)
+    }
   }
 }
 

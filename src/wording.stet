@@ -1,5 +1,10 @@
 // What players read. No text here ends with a newline.
+import ./deck { practice_rounds, total_rounds }
+import ./message { Action, Place, Thing }
+import ./news { News }
 import ./players { Player, Side, on_side }
+import ./round { Round }
+import ./weather { SeenSky, Weather, sky_size }
 
 pub const welcome = """
   A LANGUAGE MADE OF WEATHER
@@ -8,12 +13,22 @@ pub const welcome = """
   """
 
 pub const help = """
-  Commands
+  Each round, the clouds are given a message: an action, a thing and a place. They take turns adding
+  signs to a sky of four. The wind may smear one, and then the villagers vote on what it meant.
+  No sign means anything until you make it. Six practice rounds are followed by six tests, each a
+  new combination of parts that you've met.
+
     join [clouds|villagers]   take a seat, or change sides before the game
+    start                     begin, once three to eight have seats
+    rain, fog, thunder,       clouds: add that sign, on your turn
+      snow, sun, hail
+    vote ACTION THING PLACE   villagers: guess, as in vote hide sheep hill
     help, quit
   """
 
-pub fn seated(player: Player) -> Text { "You are {player.title}, one of the {player.side}." }
+pub fn seated(player: Player) -> Text {
+  "You are {player.title}, one of the {player.side}. When everyone is here, anyone may type start."
+}
 
 pub fn lobby(seated: [Player]) -> Text {
   "Clouds: {names(on_side(seated, :clouds))}. Villagers: {names(on_side(seated, :villagers))}."
@@ -21,4 +36,86 @@ pub fn lobby(seated: [Player]) -> Text {
 
 fn names(players: [Player]) -> Text {
   if players.is_empty() { "nobody" } else { players.map(player => player.title).join(", ") }
+}
+
+// Words a piece of news for one reader. It's given nothing of the game but that news.
+pub fn report(news: News, reader: Player) -> Text {
+  match news {
+    :round_began(number) => round_heading(number, reader.side)
+    :message_dealt(message) => "Tell the village: {message.text()}."
+    :turn(cloud, signs) => "{partial_sky(signs)}  {turn_prompt(cloud, reader)}"
+    :sky_shown(seen) => sky_report(seen, reader.side)
+    :voted(vote) => "{vote.voter.title} votes: {vote.message.text()}."
+    :tied => "The vote is tied. Talk it over, and someone vote again."
+    :round_ended(round) => outcome(round)
+    :game_over(rounds) => "\n== The sky clears ==\n{score(rounds)}"
+  }
+}
+
+fn round_heading(number: Int, side: Side) -> Text {
+  kind = if number <= practice_rounds {
+    "practice"
+  } else {
+    "test, a message that you've never had"
+  }
+
+  heading = "\n== Round {number} of {total_rounds}: {kind} =="
+  if side is :clouds { heading } else { "{heading}\nThe clouds are gathering. Watch the sky." }
+}
+
+fn turn_prompt(cloud: Player, reader: Player) -> Text {
+  if cloud != reader { return "{cloud.title} is next." }
+  "Your turn: {Weather.all.map(sign => sign.name).join(", ")}?"
+}
+
+fn sky_report(seen: SeenSky, side: Side) -> Text {
+  wind = if seen.has(none) { "A gust tears through, and smears one sign.\n" } else { "" }
+  sky = framed(seen.map(sign => sign?.name else "~~~~"))
+  match side {
+    :clouds => "{wind}{sky}  The villagers look up, and begin to argue."
+    :villagers => "{wind}{sky}  What does it mean?\nType: vote {choices()}"
+  }
+}
+
+fn choices() -> Text {
+  actions = Action.all.map(action => action.name).join("/")
+  things = Thing.all.map(thing => thing.name).join("/")
+  places = Place.all.map(place => place.name).join("/")
+  "{actions} {things} {places}"
+}
+
+fn partial_sky(signs: [Weather]) -> Text {
+  framed(List.filled_by(sky_size, slot => signs.get(slot)?.name else "."))
+}
+
+// The sky as the clouds made it, with the sign that was smeared in parentheses.
+fn revealed_sky(round: Round) -> Text {
+  framed(List.filled_by(sky_size, slot => {
+    if round.gust == slot { "({round.sky[slot]})" } else { "{round.sky[slot]}" }
+  }))
+}
+
+// Slots have one width, so that skies line up under each other.
+fn framed(slots: [Text]) -> Text { "[ {slots.map(slot => slot.pad_end(9)).join("| ")}]" }
+
+fn outcome(round: Round) -> Text {
+  verdict = match round.parts_understood() {
+    0 => "Nothing got through."
+    1 => "One part got through."
+    2 => "So close: two parts got through."
+    else => "Understood! The village bells ring."
+  }
+
+  """
+    {revealed_sky(round)}  meant: {round.message.text()}.
+    The village chose: {round.guess.text()}. {verdict}
+    """
+}
+
+fn score(rounds: [Round]) -> Text {
+  tests = rounds.filter(round => round.number > practice_rounds)
+  if tests.is_empty() { return "The game ended before its first test." }
+  whole = tests.count(round => round.parts_understood() == 3)
+  parts = tests.sum(round => round.parts_understood())
+  "Tests understood: {whole} of {tests.size}. Parts understood: {parts} of {3 * tests.size}."
 }
