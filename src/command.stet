@@ -4,7 +4,7 @@ import ./message
 import ./players { Side }
 import ./weather { Weather }
 
-pub type Command = join(wish: Side?) | start | move(Move) | help | quit
+pub type Command = join(wish: Side?) | start | move(Move) | look | history | help | quit
 
 pub table Mistake | advice: Str {
   unprintable     | "That line has characters that can't be shown."
@@ -29,6 +29,9 @@ pub fn parse(line: [u8]) -> Command fails Mistake {
       if words.size > 1 { fail Mistake.many_signs }
       :move(:add(sign))
     }
+    ["say", _, ..] => :move(:say(text.trim()["say".size..].trim()))
+    ["look"] => :look
+    ["history"] => :history
     ["help"] => :help
     ["quit"] => :quit
     else => fail Mistake.unknown
@@ -41,6 +44,8 @@ expect parse("Fog") == :move(:add(:fog))
 expect parse("fog rain") fails :many_signs
 expect parse("vote hide the sheep at the hill") == parse("vote hill sheep hide")
 expect parse("vote") fails :bad_vote
+expect parse(" Say  Rain is HIDE, né? ") == :move(:say("Rain is HIDE, né?"))
+expect parse("say hi\rAda votes") fails :unprintable
 expect parse("join sheep") fails :unknown
 expect parse("join\u{1b}[2J") fails :unprintable
 expect parse([0xff]) fails :unprintable

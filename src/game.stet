@@ -2,12 +2,12 @@
 import ./ballot { Ballot, Vote }
 import ./deck { Card, Deck, total_rounds }
 import ./message { Message }
-import ./news { Bulletin, to_everyone }
-import ./players { Player, max_players, min_players, on_side }
+import ./news { Bulletin, News, to_everyone, to_side }
+import ./players { Player, Side, max_players, min_players, on_side }
 import ./round { Round }
 import ./weather { Sky, Weather, sky_size, smear }
 
-pub type Move = add(Weather) | vote(Message)
+pub type Move = add(Weather) | vote(Message) | say(Text)
 
 pub type Event = moved(Player, Move)
 
@@ -49,6 +49,21 @@ pub fn Game.apply(edit self, event: Event) -> Bulletin fails Refusal {
   match event {
     :moved(player, :add(sign)) => @add_sign(player, sign)
     :moved(player, :vote(message)) => @vote(Vote { voter: player, message })
+    :moved(player, :say(words)) => to_side(player.side, :said(player, words))
+  }
+}
+
+// What a side knows of the round that's being played.
+pub fn Game.view(self, side: Side) -> List<News> {
+  match @phase {
+    :brewing(_) => @announce_round().for_side(side)
+    :voting(sky, ballot) => {
+      @announce_round()
+        .then(to_everyone(:sky_shown(smear(sky, @card().gust))))
+        .then(Bulletin { villagers: ballot.votes.map(vote => News.voted(vote)) })
+        .for_side(side)
+    }
+    :over => [:game_over(@rounds)]
   }
 }
 

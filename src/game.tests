@@ -67,3 +67,22 @@ test "the game is over after the twelfth round" {
   expect game.rounds.map(round => round.message) == deal(1).cards.map(card => card.message)
   expect game.apply(:moved(:cirrus, :add(:fog))) fails :game_is_over
 }
+
+test "talk stays on its own side" {
+  var game = new_game()
+  expect game.apply(:moved(:nimbus, :say("hi"))) == Bulletin { clouds: [:said(:nimbus, "hi")] }
+  expect game.apply(:moved(:ada, :say("hi"))) == Bulletin { villagers: [:said(:ada, "hi")] }
+}
+
+test "each side's view has just what it was told" {
+  var game = new_game()
+  secret = News.message_dealt(game.card().message)
+  _ = game.brew([:hail])
+  expect game.view(:clouds) == [:round_began(1), secret, :turn(:nimbus, [:hail])]
+  expect game.view(:villagers) == [:round_began(1)]
+
+  sky = game.brew([:fog, :fog, :fog]).villagers[0]
+  vote = game.apply(:moved(:ada, :vote(sheep))).villagers[0]
+  expect game.view(:clouds) == [:round_began(1), secret, sky]
+  expect game.view(:villagers) == [:round_began(1), sky, vote]
+}

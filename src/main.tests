@@ -146,3 +146,43 @@ test "villagers who vote at once end the round once" with scenarios {
     expect heard.count("The village chose") == 1 and heard.count("== Round") == 1
   })
 }
+
+test "talk reaches the speaker's side, and nobody else" with scenarios {
+  with_server(() => {
+    expect send("cirrus", "join\nsay psst\n").contains("! The game hasn't started.")
+    _ = begin()
+    _ = receive("stranger")
+    expect send("cirrus", "say Fog is sheep\n") == "<Cirrus> Fog is sheep\n"
+    expect send("ada", "say Any ideas?\n") == "<Ada> Any ideas?\n"
+    expect receive("nimbus") == "<Cirrus> Fog is sheep\n"
+    expect receive("bram") == "<Ada> Any ideas?\n"
+    expect receive("cirrus") == ""
+    expect send("stranger", "say hi\nlook\nhistory\n")
+      == "! You don't have a seat. Type join.\n".repeat(3)
+  })
+}
+
+test "look and history show the message to villagers only after their vote" with scenarios {
+  with_server(() => {
+    secret = card(1).message.text()
+    _ = begin()
+    brew(["rain", "fog", "sun", "sun"])
+    expect send("cirrus", "look\n").contains(secret)
+    asked = send("ada", "look\nhistory\n")
+    expect asked.contains("What does it mean?") and not asked.contains(secret)
+    expect asked.ends_with("No round has been finished.\n")
+
+    for name in ["ada", "bram"] { _ = send(name, "vote {secret}\n") }
+    expect send("bram", "history\n")
+      == " 1 [ rain     | fog      | sun      | sun      ]  {secret.pad_end(33)}  3/3\n"
+  })
+}
+
+test "a player who stops reading is dropped, and the others play on" with scenarios {
+  with_server(() => {
+    _ = begin()
+    for _ in 0..10 { _ = send("ada", "say {"x".repeat(1000)}\n".repeat(20)) }
+    expect receive("bram").ends_with("! You fell too far behind.\n")
+    expect send("ada", "say hi\n") == "<Ada> hi\n"
+  })
+}

@@ -12,6 +12,7 @@ pub type News =
   | sky_shown(SeenSky)
   | voted(Vote)
   | tied
+  | said(speaker: Player, words: Text)
   | round_ended(Round)
   | game_over(List<Round>)
 
@@ -19,6 +20,13 @@ pub type News =
 pub data Bulletin { clouds: List<News> = [], villagers: List<News> = [] }
 
 pub fn to_everyone(news: News) -> Bulletin { Bulletin { clouds: [news], villagers: [news] } }
+
+pub fn to_side(side: Side, news: News) -> Bulletin {
+  match side {
+    :clouds => Bulletin { clouds: [news] }
+    :villagers => Bulletin { villagers: [news] }
+  }
+}
 
 pub fn Bulletin.for_side(self, side: Side) -> [News] {
   match side {

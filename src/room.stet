@@ -62,7 +62,12 @@ pub fn Room.obey(edit self, edit tx: Tx, client: ClientId, command: Command)
   match command {
     :join(wish) => @join(edit tx, client, wish)
     :start => @start(edit tx, client)
-    :move(move) => @play(edit tx, :moved(@player_at(client) else fail Denial.no_seat, move))
+    :move(move) => @play(edit tx, :moved(@require_seat(client), move))
+    :look => @show_round(edit tx, client)
+    :history => {
+      _ = @require_seat(client)
+      @tell(edit tx, client, wording.history(@game().rounds))
+    }
     :help => @tell(edit tx, client, wording.help)
     :quit => @dismiss(edit tx, client, "Goodbye.")
   }
@@ -70,6 +75,15 @@ pub fn Room.obey(edit self, edit tx: Tx, client: ClientId, command: Command)
 
 fn Room.player_at(self, client: ClientId) -> Player? {
   @seats.first_where(seat => seat.client == client)?.player
+}
+
+fn Room.require_seat(self, client: ClientId) -> Player fails Denial {
+  @player_at(client) else fail Denial.no_seat
+}
+
+fn Room.game(self) -> read Game fails Denial {
+  :playing(current) = @stage else fail Denial.not_started
+  current
 }
 
 fn Room.seated(self) -> List<Player> { @seats.map(seat => seat.player) }
@@ -90,7 +104,7 @@ fn Room.announce_lobby(edit self, edit tx: Tx) {
 
 fn Room.start(edit self, edit tx: Tx, client: ClientId) fails Denial | Refusal {
   :lobby(deck) = @stage else fail Denial.already_started
-  if @player_at(client) is none { fail Denial.no_seat }
+  _ = @require_seat(client)
   (started, opening) = game.start(@seated(), deck)
   @stage = :playing(started)
   @publish(edit tx, opening)
@@ -100,6 +114,11 @@ fn Room.play(edit self, edit tx: Tx, event: Event) fails Denial | Refusal {
   :playing(current) = edit @stage else fail Denial.not_started
   bulletin = current.apply(event)
   @publish(edit tx, bulletin)
+}
+
+fn Room.show_round(edit self, edit tx: Tx, client: ClientId) fails Denial {
+  player = @require_seat(client)
+  for item in @game().view(player.side) { @tell(edit tx, client, wording.report(item, player)) }
 }
 
 // This is the only way that one player's move reaches another.

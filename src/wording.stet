@@ -23,6 +23,9 @@ pub const help = """
     rain, fog, thunder,       clouds: add that sign, on your turn
       snow, sun, hail
     vote ACTION THING PLACE   villagers: guess, as in vote hide sheep hill
+    say WORDS                 talk to your own side
+    look                      show this round again
+    history                   show every sky so far, and what it meant
     help, quit
   """
 
@@ -47,6 +50,7 @@ pub fn report(news: News, reader: Player) -> Text {
     :sky_shown(seen) => sky_report(seen, reader.side)
     :voted(vote) => "{vote.voter.title} votes: {vote.message.text()}."
     :tied => "The vote is tied. Talk it over, and someone vote again."
+    :said(speaker, words) => "<{speaker.title}> {words}"
     :round_ended(round) => outcome(round)
     :game_over(rounds) => "\n== The sky clears ==\n{score(rounds)}"
   }
@@ -110,6 +114,17 @@ fn outcome(round: Round) -> Text {
     {revealed_sky(round)}  meant: {round.message.text()}.
     The village chose: {round.guess.text()}. {verdict}
     """
+}
+
+pub fn history(rounds: [Round]) -> Text {
+  if rounds.is_empty() { return "No round has been finished." }
+  lines = rounds.map(round => {
+    number = "{round.number}".pad_start(2)
+    meant = round.message.text().pad_end(33)
+    "{number} {revealed_sky(round)}  {meant}  {round.parts_understood()}/3"
+  })
+
+  lines.join("\n")
 }
 
 fn score(rounds: [Round]) -> Text {
