@@ -6,6 +6,15 @@ pub type Place = river | hill | market
 
 pub data Message { action: Action, thing: Thing, place: Place }
 
+// One part of a message, which is what a sign can come to mean.
+pub type Meaning = action(Action) | thing(Thing) | place(Place)
+
+pub fn all_meanings() -> List<Meaning> {
+  Action.all.map(action => Meaning.action(action))
+    + Thing.all.map(thing => Meaning.thing(thing))
+    + Place.all.map(place => Meaning.place(place))
+}
+
 pub fn all_messages() -> List<Message> {
   Action.all.flat_map(action => {
     Thing.all.flat_map(thing => Place.all.map(place => Message { action, thing, place }))
@@ -13,6 +22,14 @@ pub fn all_messages() -> List<Message> {
 }
 
 pub fn Message.text(self) -> Text { "{@action} the {@thing} at the {@place}" }
+
+pub fn Message.has(self, meaning: Meaning) -> Bool {
+  match meaning {
+    :action(action) => @action == action
+    :thing(thing) => @thing == thing
+    :place(place) => @place == place
+  }
+}
 
 pub fn Message.parts_shared_with(self, other: Message) -> Int {
   [@action == other.action, @thing == other.thing, @place == other.place].count(same => same)

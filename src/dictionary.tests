@@ -1,0 +1,90 @@
+import arrays
+import random
+import ./deck { deal }
+
+// A whole game, in which the clouds say each message by `speak` and the villagers are always right.
+fn play(seed: Int, speak: fn(Message) -> Sky) -> List<Round> {
+  var rounds = List<Round>()
+  for at, card in deal(seed).cards {
+    message = card.message
+    rounds.push(Round {
+      number: at + 1,
+      message,
+      sky: speak(message),
+      gust: card.gust,
+      guess: message,
+    })
+  }
+
+  rounds
+}
+
+fn round_of(number: Int, sky: Sky, words: Str, guess: Str = "guard lanterns market") -> Round {
+  Round { number, sky, gust: 0, message: read_message(words), guess: read_message(guess) }
+}
+
+fn read_message(words: Str) -> Message {
+  message.from_words(words.words().list()) else panic("not a message")
+}
+
+test "a language of three signs in order is found whole" (seed: Int) {
+  rounds = play(seed, said => {
+    [
+      Weather.all[Int(said.action)],
+      Weather.all[Int(said.thing)],
+      Weather.all[Int(said.place)],
+      :sun,
+    ]
+  })
+
+  links = compile(rounds)
+  expect links.map(link => link.meaning) == all_meanings()
+  for at, link in links {
+    expect link.sign == :at(at / 3, Weather.all[at % 3])
+    expect link.occasions() == link.support.size and link.understood == link.support.size
+  }
+}
+
+test "a sign that moves about is found, with its exceptions counted, smeared or not" {
+  rounds = [
+    round_of(1, [:fog, :sun, :sun, :sun], "hide sheep hill", guess: "hide apples river"),
+    round_of(2, [:rain, :fog, :rain, :fog], "hide apples river"),
+    round_of(3, [:snow, :snow, :fog, :snow], "guard sheep market"),
+    round_of(4, [:hail, :hail, :hail, :fog], "hide lanterns market"),
+  ]
+  expect compile(rounds) == [
+    Link {
+      sign: :anywhere(:fog),
+      meaning: :action(:hide),
+      support: [1, 2, 4],
+      with_sign: 4,
+      with_meaning: 3,
+      understood: 1,
+    },
+  ]
+}
+
+test "a pair is told from its reverse" {
+  rounds = [
+    round_of(1, [:rain, :fog, :sun, :sun], "hide sheep hill"),
+    round_of(2, [:sun, :sun, :rain, :fog], "hide apples river"),
+    round_of(3, [:fog, :rain, :sun, :sun], "guard lanterns market"),
+  ]
+  expect compile(rounds).map(link => (link.sign, link.support)) == [(:pair(:rain, :fog), [1, 2])]
+}
+
+test "one round is no evidence, and nor is a sky that never changes" {
+  expect compile([]).is_empty()
+  expect compile([round_of(1, [:fog, :fog, :fog, :fog], "hide sheep hill")]).is_empty()
+  expect compile(play(1, _ => [:rain, :fog, :sun, :sun])).is_empty()
+}
+
+test "clouds who babble get few firm links" {
+  var rng = random.new(1), links = 0
+  for seed in 0..100 {
+    rounds = play(seed, _ => arrays.map([0; 4], _ => Weather.all[rng.below(6)]))
+    links += compile(rounds).count(link => link.is_firm())
+  }
+
+  expect links < 100
+}
