@@ -1,11 +1,16 @@
 // A Language Made of Weather: a server for one game, which players reach with a plain line client.
 import cli
 import net
+import shared_state
 import tasks
 import server/listener
 import ./deck
 import ./room { Shared }
 import ./talk
+import ./wording
+
+// How long players have to receive the dictionary before the server exits.
+const time_for_goodbyes = 3s
 
 // Hosts one game of A Language Made of Weather.
 data Options is cli.Cli {
@@ -16,14 +21,31 @@ data Options is cli.Cli {
 fn main() {
   Options { listen: address, seed } = cli.read<Options>("weather")
   with Shared = room.new(deck.deal(seed else Random.bytes(8).load_le64(0))) {
-    has_listened = listener.serve(
-      address.host,
-      address.port,
-      talk.options,
-      port => Console.line("listening on {address.line_with_port(port)}"),
-      connection => talk.handle_connection(edit connection),
-      talk.send_goodbye,
+    has_listened = tasks.cancel_when(
+      () => listener.serve(
+        address.host,
+        address.port,
+        talk.options,
+        port => Console.line("listening on {address.line_with_port(port)}"),
+        connection => talk.handle_connection(edit connection),
+        talk.send_goodbye,
+      ),
+      oversee_game,
     )
     if not has_listened { tasks.quit(1) }
+
+    // A game that a signal cut short gets its dictionary too.
+    if shared_state.read(Shared, state => state.finished_rounds()) is some(rounds) {
+      Console.print(wording.ending(rounds))
+    }
   }
+}
+
+// Returns once the game is over.
+fn oversee_game() {
+  _ = room.game_changed.wait_until(
+    forever,
+    () => shared_state.read(Shared, state => state.is_over()),
+  )
+  _ = tasks.sleep(time_for_goodbyes)
 }

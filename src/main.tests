@@ -1,7 +1,8 @@
 // These tests run the real main on a simulated network and clock.
 import tasks
-import server/scenarios { checkpoint, close, send_sigterm, write_bytes }
+import server/scenarios { checkpoint, close, send_sigterm, wait, write_bytes }
 import ./deck { Card }
+import ./weather { Weather }
 import ./wording
 
 fn with_server(scenario: fn()) {
@@ -31,6 +32,13 @@ fn brew(signs: [Str]) {
   for slot, sign in signs {
     _ = send(if slot % 2 == 0 { "cirrus" } else { "nimbus" }, "{sign}\n")
   }
+}
+
+// The clouds put the action, the thing and the place in that order, and the villagers understand.
+fn play_round(round: Int) {
+  said = card(round).message
+  brew([Int(said.action), Int(said.thing), Int(said.place), 4].map(at => Weather.all[at].name))
+  for name in ["ada", "bram"] { _ = send(name, "vote {said.text()}\n") }
 }
 
 test "players take seats, change sides and leave" with scenarios {
@@ -184,5 +192,44 @@ test "a player who stops reading is dropped, and the others play on" with scenar
     for _ in 0..10 { _ = send("ada", "say {"x".repeat(1000)}\n".repeat(20)) }
     expect receive("bram").ends_with("! You fell too far behind.\n")
     expect send("ada", "say hi\n") == "<Ada> hi\n"
+  })
+}
+
+test "the server ends by printing the dictionary that the players were sent" with scenarios {
+  with_server(() => {
+    _ = begin()
+    since = checkpoint()
+    for round in 1..=12 { play_round(round) }
+    last = write_bytes("cirrus", "", 1s)
+    expect last.is_closed()
+    expect receive("late").ends_with("{wording.farewell}\n")
+
+    wait(3s)
+    expect since.exit_codes() == [0]
+    printed = since.output()
+    expect last.bytes().utf8_lossy().ends_with("{printed}{wording.farewell}\n")
+    expect printed.contains("Tests understood: 6 of 6. Parts understood: 18 of 18.")
+    expect printed.count(" = ") == 9
+
+    numbers =
+      List.filled_by(12, at => at + 1).filter(round => card(round).message.action == :gather)
+    n = numbers.size
+    expect printed.contains("""
+      rain in first place = GATHER
+          in {n} of {n} skies with that sign, and {n} of {n} messages with "gather"
+          rounds {numbers.map(round => "{round}").join(", ")}; understood in {n}
+      """)
+  })
+}
+
+test "a game that's cut short prints the dictionary so far" with scenarios {
+  with_server(() => {
+    _ = begin()
+    for round in 1..=6 { play_round(round) }
+    since = checkpoint()
+    send_sigterm()
+    expect since.exit_codes() == [0]
+    expect since.output().contains("The game ended before its first test.")
+    expect since.output().contains("fog in first place = HIDE, perhaps")
   })
 }

@@ -7,10 +7,12 @@ import ./deck { Deck }
 import ./game { Event, Game, Refusal }
 import ./news { Bulletin }
 import ./players { Player, Side }
+import ./round { Round }
 import ./wording
 
 const max_outbox_size = 64 << 10  // A client that falls further behind than this is disconnected.
 const output_added = tasks.Notify.new()
+pub const game_changed = tasks.Notify.new()
 
 pub shared port Shared = SharedState<Room>
 
@@ -43,10 +45,18 @@ pub fn new(take deck: Deck) -> SharedState<Room> {
   shared_state.new(Room { stage: :lobby(deck) }, Room.visit_tables)
 }
 
-pub fn Room.connect(edit self) -> ClientId {
+pub fn Room.is_over(self) -> Bool { @stage is :playing(current) and current.is_over() }
+
+// Returns none if the game hasn't started.
+pub fn Room.finished_rounds(self) -> List<Round>? {
+  if @stage is :playing(current) { current.rounds } else { none }
+}
+
+pub fn Room.connect(edit self, edit tx: Tx) -> ClientId {
   @clients_so_far += 1
   client = ClientId(@clients_so_far)
   @outboxes.put(client, Outbox { text: "{wording.welcome}\n" })
+  if @is_over() { @dismiss(edit tx, client, wording.farewell) }
   client
 }
 
@@ -128,6 +138,12 @@ fn Room.publish(edit self, edit tx: Tx, bulletin: Bulletin) {
       @tell(edit tx, seat.client, wording.report(item, seat.player))
     }
   }
+
+  if @is_over() {
+    for client in @outboxes.keys() { @dismiss(edit tx, client, wording.farewell) }
+  }
+
+  tx.wake_all(game_changed)
 }
 
 pub fn Room.tell(edit self, edit tx: Tx, client: ClientId, text: Str) {

@@ -26,7 +26,7 @@ fn disconnect(id: ClientId) {
 }
 
 pub fn handle_connection(edit connection: listener.Connection) {
-  client = Client { id: shared_state.change(Shared, (state, _) => state.connect()) }
+  client = Client { id: shared_state.change(Shared, (state, tx) => state.connect(edit tx)) }
   loop {
     output = shared_state.change(Shared, (state, _) => state.take_output(client.id))
     connection.send(output.text)

@@ -1,6 +1,7 @@
 // What players read. No text here ends with a newline.
 import ./deck { practice_rounds, total_rounds }
-import ./message { Action, Place, Thing }
+import ./dictionary { Link, Sign }
+import ./message { Action, Meaning, Place, Thing, all_meanings }
 import ./news { News }
 import ./players { Player, Side, on_side }
 import ./round { Round }
@@ -29,6 +30,8 @@ pub const help = """
     help, quit
   """
 
+pub const farewell = "\nThe game is over. Fair weather to you."
+
 pub fn seated(player: Player) -> Text {
   "You are {player.title}, one of the {player.side}. When everyone is here, anyone may type start."
 }
@@ -52,7 +55,7 @@ pub fn report(news: News, reader: Player) -> Text {
     :tied => "The vote is tied. Talk it over, and someone vote again."
     :said(speaker, words) => "<{speaker.title}> {words}"
     :round_ended(round) => outcome(round)
-    :game_over(rounds) => "\n== The sky clears ==\n{score(rounds)}"
+    :game_over(rounds) => ending(rounds)
   }
 }
 
@@ -125,6 +128,56 @@ pub fn history(rounds: [Round]) -> Text {
   })
 
   lines.join("\n")
+}
+
+pub fn ending(rounds: [Round]) -> Text {
+  """
+
+    == The sky clears ==
+    {history(rounds)}
+    {score(rounds)}
+
+    == The dictionary that you seem to have invented ==
+    {glossary(dictionary.compile(rounds))}
+    """
+}
+
+fn glossary(links: [Link]) -> Text {
+  var lines = links.map(link => entry(link))
+  unnamed = all_meanings().filter(meaning => not links.any(link => link.meaning == meaning))
+  if not unnamed.is_empty() {
+    lines.push("No sign has settled for: {unnamed.map(meaning => word(meaning)).join(", ")}.")
+  }
+
+  lines.join("\n")
+}
+
+fn entry(link: Link) -> Text {
+  sign = sign_name(link.sign)
+  meaning = word(link.meaning)
+  count = link.support.size
+  numbers = link.support.map(number => "{number}").join(", ")
+  """
+    {sign} = {meaning.upper_ascii()}{if link.is_firm() { "" } else { ", perhaps" }}
+        in {count} of {link.with_sign} skies with that sign, and {count} of {link.with_meaning} messages with "{meaning}"
+        rounds {numbers}; understood in {link.understood}
+    """
+}
+
+fn sign_name(sign: Sign) -> Text {
+  match sign {
+    :anywhere(weather) => "{weather}"
+    :at(slot, weather) => "{weather} in {["first", "second", "third", "last"][slot]} place"
+    :pair(first, then) => "{first} then {then}"
+  }
+}
+
+fn word(meaning: Meaning) -> Text {
+  match meaning {
+    :action(action) => "{action}"
+    :thing(thing) => "{thing}"
+    :place(place) => "{place}"
+  }
 }
 
 fn score(rounds: [Round]) -> Text {
