@@ -55,7 +55,8 @@ fn practice_messages(edit rng: Rng) -> List<Message> {
   messages
 }
 
-// Tests follow no pattern, or villagers could work one out without looking at the sky.
+// Takes the freshest of a few at random. That keeps one part from filling all the tests, but makes
+// no pattern from which villagers could work out a message without looking at the sky.
 fn draw_test(edit rng: Rng, earlier: [Card]) -> Message {
   claim is_fair_test(result, earlier)
 
@@ -66,7 +67,9 @@ fn draw_test(edit rng: Rng, earlier: [Card]) -> Message {
       and earlier.any(card => card.message.place == message.place)
   })
 
-  rng.choice(candidates) else panic("practice shows every part, and leaves 21 combinations")
+  few = rng.sample(candidates, 4)
+  few.min_by(message => earlier.sum(card => card.message.parts_shared_with(message)))
+    else panic("practice shows every part, and leaves 21 combinations")
 }
 
 fn draw_gust(edit rng: Rng) -> Slot? {

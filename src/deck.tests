@@ -19,3 +19,12 @@ test "the wind blows in about a third of the rounds, at any slot" {
   expect 350 <= gusts.size <= 450
   expect Set.of(gusts).size == sky_size
 }
+
+test "few games have one action in most of their tests" {
+  lopsided = List.filled_by(200, seed => deal(seed)).count(deck => {
+    tests = deck.cards[practice_rounds..]
+    Action.all.any(action => tests.count(card => card.message.action == action) >= 4)
+  })
+
+  expect lopsided < 15  // Even draws would give about 40.
+}
