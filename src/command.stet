@@ -4,7 +4,15 @@ import ./message
 import ./players { Side }
 import ./weather { Weather }
 
-pub type Command = join(wish: Side?) | start | move(Move) | look | history | help | quit
+pub type Command =
+  | join(wish: Side?)
+  | rejoin(key: Text)
+  | start
+  | move(Move)
+  | look
+  | history
+  | help
+  | quit
 
 pub table Mistake | advice: Str {
   unprintable     | "That line has characters that can't be shown."
@@ -23,6 +31,7 @@ pub fn parse(line: [u8]) -> Command fails Mistake {
     ["join"] => :join(none)
     ["join", "clouds" | "cloud"] => :join(:clouds)
     ["join", "villagers" | "villager" | "village"] => :join(:villagers)
+    ["rejoin", key] => :rejoin(key)
     ["start"] => :start
     ["vote", ..] => :move(:vote(message.from_words(words[1..]) else fail Mistake.bad_vote))
     [word, ..] if Weather.from_name(word) is some(sign) => {

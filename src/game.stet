@@ -9,7 +9,7 @@ import ./weather { Sky, Weather, sky_size, smear }
 
 pub type Move = add(Weather) | vote(Message) | say(Text)
 
-pub type Event = moved(Player, Move)
+pub type Event = moved(Player, Move) | left(Player) | returned(Player)
 
 pub table Refusal | advice: Str {
   wrong_numbers   | "A game needs three to eight players, with at least one on each side."
@@ -24,7 +24,8 @@ type Phase = brewing(signs: List<Weather>) | voting(sky: Sky, ballot: Ballot) | 
 
 pub type Game {
   deck: Deck,
-  clouds: List<Player>,  // It's the first one's turn.
+  // These list only the players who are connected. It's the first cloud's turn.
+  clouds: List<Player>,
   villagers: List<Player>,
   pub readonly rounds: List<Round> = [],
   phase: Phase = :brewing([]),
@@ -50,6 +51,8 @@ pub fn Game.apply(edit self, event: Event) -> Bulletin fails Refusal {
     :moved(player, :add(sign)) => @add_sign(player, sign)
     :moved(player, :vote(message)) => @vote(Vote { voter: player, message })
     :moved(player, :say(words)) => to_side(player.side, :said(player, words))
+    :left(player) => @remove_player(player)
+    :returned(player) => @restore_player(player)
   }
 }
 
@@ -84,6 +87,31 @@ fn Game.announce_turn(self) -> Bulletin {
 }
 
 fn Game.pass_turn(edit self) { @clouds.push(@clouds.remove(0)) }
+
+// Only the player's own side is told, or a cloud could signal by coming and going.
+fn Game.remove_player(edit self, player: Player) -> Bulletin {
+  notice = to_side(player.side, :left(player))
+  match player.side {
+    :clouds => {
+      had_turn = @clouds.first() == player
+      @clouds.retain(cloud => cloud != player)
+      if had_turn { notice.then(@announce_turn()) } else { notice }
+    }
+    :villagers => {
+      @villagers.retain(villager => villager != player)
+      notice.then(@close_vote_if_settled())
+    }
+  }
+}
+
+fn Game.restore_player(edit self, player: Player) -> Bulletin {
+  match player.side {
+    :clouds => _ = @clouds.push_unique(player)
+    :villagers => _ = @villagers.push_unique(player)
+  }
+
+  to_side(player.side, :returned(player))
+}
 
 fn Game.add_sign(edit self, player: Player, sign: Weather) -> Bulletin fails Refusal {
   if player.side != :clouds { fail Refusal.not_a_cloud }

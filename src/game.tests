@@ -86,3 +86,25 @@ test "each side's view has just what it was told" {
   expect game.view(:clouds) == [:round_began(1), secret, sky]
   expect game.view(:villagers) == [:round_began(1), sky, vote]
 }
+
+test "a cloud who leaves loses the turn, and comes back last in line" {
+  var game = new_game()
+  expect game.apply(:left(:cirrus)) == Bulletin { clouds: [:left(:cirrus), :turn(:nimbus, [])] }
+  expect game.apply(:returned(:cirrus)) == Bulletin { clouds: [:returned(:cirrus)] }
+  expect game.apply(:moved(:cirrus, :add(:fog))) fails :not_your_turn
+  expect game.apply(:moved(:nimbus, :add(:fog))).clouds == [:turn(:cirrus, [:fog])]
+}
+
+test "a vote doesn't wait for a villager who has left" {
+  var game = new_game()
+  _ = game.brew()
+  _ = game.apply(:moved(:ada, :vote(sheep)))
+  expect game.apply(:left(:bram)).villagers.last() == :round_began(2)
+}
+
+test "an empty village makes no guess" {
+  var game = new_game([:cirrus, :nimbus, :ada])
+  _ = game.brew()
+  _ = game.apply(:left(:ada))
+  expect game.rounds.is_empty()
+}

@@ -28,6 +28,10 @@ fn begin() -> Map<Text, Text> {
   Map.of(cast, name => (name, send(name, if name == "cirrus" { "start\n" } else { "" })))
 }
 
+fn rejoin_line(told_at_start: Str) -> Text {
+  "{told_at_start.lines()[0].cut_text("with: ").1 else panic("no key was given")}\n"
+}
+
 fn brew(signs: [Str]) {
   for slot, sign in signs {
     _ = send(if slot % 2 == 0 { "cirrus" } else { "nimbus" }, "{sign}\n")
@@ -191,7 +195,7 @@ test "a player who stops reading is dropped, and the others play on" with scenar
     _ = begin()
     for _ in 0..10 { _ = send("ada", "say {"x".repeat(1000)}\n".repeat(20)) }
     expect receive("bram").ends_with("! You fell too far behind.\n")
-    expect send("ada", "say hi\n") == "<Ada> hi\n"
+    expect send("ada", "say hi\n") == "Bram has left.\n<Ada> hi\n"
   })
 }
 
@@ -231,5 +235,45 @@ test "a game that's cut short prints the dictionary so far" with scenarios {
     expect since.exit_codes() == [0]
     expect since.output().contains("The game ended before its first test.")
     expect since.output().contains("fog in first place = HIDE, perhaps")
+  })
+}
+
+test "a player who drops out comes back with their key, unseen by the other side" with scenarios {
+  with_server(() => {
+    told = begin()
+    close("cirrus")
+    expect receive("nimbus").starts_with("Cirrus has left.\n")
+    expect send("nimbus", "fog\n").contains("Your turn")
+
+    back = send("again", rejoin_line(told["cirrus"]))
+    expect back.contains("Cirrus is back.") and back.contains(card(1).message.text())
+    expect back.contains("[ fog ")
+    _ = send("nimbus", "fog\n")
+    expect send("again", "rain\n").contains("[ fog      | fog      | rain ")
+    expect receive("ada") == ""
+  })
+}
+
+test "a key takes over from a stale connection, but a wrong key gets nothing" with scenarios {
+  with_server(() => {
+    told = begin()
+    expect send("ada", rejoin_line(told["cirrus"])) == "! You already have a seat.\n"
+    guess = write_bytes("thief", "rejoin {"0".repeat(32)}\nlook\n", 1s)
+    expect guess.bytes() == "{wording.welcome}\n! That key doesn't belong to a seat.\n"
+    expect guess.is_closed()
+
+    expect send("again", rejoin_line(told["cirrus"])).contains("Your turn")
+    expect write_bytes("cirrus", "", 1s).is_closed()
+    expect receive("nimbus") == "Cirrus is back.\n"
+    expect send("again", "rain\n").contains("Nimbus is next.")
+  })
+}
+
+test "of several who use one key at once, one keeps the seat" with scenarios {
+  with_server(() => {
+    line = rejoin_line(begin()["ada"])
+    _ = simulate(only: [], () => tasks.map_index(3, i => send("copy-{i}", line)))
+    _ = send("bram", "say hello\n")
+    expect ["ada", "copy-0", "copy-1", "copy-2"].count(name => receive(name).contains("hello")) == 1
   })
 }

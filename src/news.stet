@@ -13,6 +13,8 @@ pub type News =
   | voted(Vote)
   | tied
   | said(speaker: Player, words: Text)
+  | left(Player)
+  | returned(Player)
   | round_ended(Round)
   | game_over(List<Round>)
 

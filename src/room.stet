@@ -1,5 +1,7 @@
 // The state that all connections share: who sits where, and what each has yet to be sent. A change
 // runs on a draft, so a command that's refused leaves the room as it was.
+import codec
+import sha256
 import shared_state { SharedState, Table, Tx, Visitor }
 import tasks
 import ./command { Command }
@@ -23,18 +25,23 @@ pub data Outbox { text: Text = "", is_last: Bool = false }
 
 data Seat { player: Player, client: ClientId }
 
+// A secret that lets a player take their seat back.
+data Pass { player: Player, key: Text }
+
 type Stage = lobby(Deck) | playing(Game)
 
 pub type Room {
   outboxes: Table<ClientId, Outbox> = Table(),
   clients_so_far: Int = 0,
   seats: List<Seat> = [],
+  passes: List<Pass> = [],
   stage: Stage,
 }
 
 pub table Denial  | advice: Str {
   no_room         | "There's no room there. A game has at most eight players, and seven on a side."
   no_seat         | "You don't have a seat. Type join."
+  has_seat        | "You already have a seat."
   not_started     | "The game hasn't started. When everyone is here, type start."
   already_started | "The game has already started."
 }
@@ -62,15 +69,20 @@ pub fn Room.connect(edit self, edit tx: Tx) -> ClientId {
 
 pub fn Room.disconnect(edit self, edit tx: Tx, client: ClientId) {
   @outboxes.remove(client)
-  if @player_at(client) is none { return }
+  player = @player_at(client) else return
   @seats.retain(seat => seat.client != client)
-  if @stage is :lobby(_) { @announce_lobby(edit tx) }
+  if @stage is :lobby(_) {
+    @announce_lobby(edit tx)
+  } else if not @is_over() {
+    @play(edit tx, :left(player)) catch _ { panic("a game in play never refuses a leaver") }
+  }
 }
 
 pub fn Room.obey(edit self, edit tx: Tx, client: ClientId, command: Command)
     fails Denial | Refusal {
   match command {
     :join(wish) => @join(edit tx, client, wish)
+    :rejoin(key) => @rejoin(edit tx, client, key)
     :start => @start(edit tx, client)
     :move(move) => @play(edit tx, :moved(@require_seat(client), move))
     :look => @show_round(edit tx, client)
@@ -117,7 +129,29 @@ fn Room.start(edit self, edit tx: Tx, client: ClientId) fails Denial | Refusal {
   _ = @require_seat(client)
   (started, opening) = game.start(@seated(), deck)
   @stage = :playing(started)
+  for seat in copy @seats {
+    key = codec.hex(Random.bytes(16))
+    @tell(edit tx, seat.client, wording.key_notice(key))
+    @passes.push(Pass { player: seat.player, key })
+  }
+
   @publish(edit tx, opening)
+}
+
+fn Room.rejoin(edit self, edit tx: Tx, client: ClientId, key: Str) fails Denial | Refusal {
+  if @player_at(client) is not none { fail Denial.has_seat }
+  player = @passes.first_where(pass => sha256.constant_time_eq(pass.key, key))?.player
+    else return @dismiss(edit tx, client, "! That key doesn't belong to a seat.")
+
+  // The old connection may be dead without the server knowing it yet.
+  if @seats.first_where(seat => seat.player == player)?.client is some(stale) {
+    @dismiss(edit tx, stale, "! Your seat was taken back from another connection.")
+    @seats.retain(seat => seat.player != player)
+  }
+
+  @seats.push(Seat { player, client })
+  @play(edit tx, :returned(player))
+  @show_round(edit tx, client)
 }
 
 fn Room.play(edit self, edit tx: Tx, event: Event) fails Denial | Refusal {

@@ -27,6 +27,7 @@ pub const help = """
     say WORDS                 talk to your own side
     look                      show this round again
     history                   show every sky so far, and what it meant
+    rejoin KEY                take your seat back after losing your connection
     help, quit
   """
 
@@ -35,6 +36,8 @@ pub const farewell = "\nThe game is over. Fair weather to you."
 pub fn seated(player: Player) -> Text {
   "You are {player.title}, one of the {player.side}. When everyone is here, anyone may type start."
 }
+
+pub fn key_notice(key: Str) -> Text { "If you lose your connection, come back with: rejoin {key}" }
 
 pub fn lobby(seated: [Player]) -> Text {
   "Clouds: {names(on_side(seated, :clouds))}. Villagers: {names(on_side(seated, :villagers))}."
@@ -54,6 +57,8 @@ pub fn report(news: News, reader: Player) -> Text {
     :voted(vote) => "{vote.voter.title} votes: {vote.message.text()}."
     :tied => "The vote is tied. Talk it over, and someone vote again."
     :said(speaker, words) => "<{speaker.title}> {words}"
+    :left(player) => "{player.title} has left."
+    :returned(player) => "{player.title} is back."
     :round_ended(round) => outcome(round)
     :game_over(rounds) => ending(rounds)
   }
