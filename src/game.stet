@@ -9,7 +9,13 @@ import ./weather { Sky, Weather, sky_size, smear }
 
 pub type Move = add(Weather) | vote(Message) | say(Text)
 
-pub type Event = moved(Player, Move) | left(Player) | returned(Player)
+pub type Event = moved(Player, Move) | left(Player) | returned(Player) | time_up
+
+// What the game is waiting for. The clock for `:time_up` starts again whenever this changes.
+pub type Awaited =
+  | sign(round: Int, slot: Int, cloud: Player?)
+  | verdict(round: Int, has_villagers: Bool)
+  | nothing
 
 pub table Refusal | advice: Str {
   wrong_numbers   | "A game needs three to eight players, with at least one on each side."
@@ -45,6 +51,14 @@ pub fn start(players: [Player], take deck: Deck) -> (Game, Bulletin) fails Refus
 
 pub fn Game.is_over(self) -> Bool { @phase is :over }
 
+pub fn Game.awaited(self) -> Awaited {
+  match @phase {
+    :brewing(signs) => :sign(@rounds.size, signs.size, @clouds.first())
+    :voting(_, _) => :verdict(@rounds.size, not @villagers.is_empty())
+    :over => :nothing
+  }
+}
+
 pub fn Game.apply(edit self, event: Event) -> Bulletin fails Refusal {
   if @is_over() { fail Refusal.game_is_over }
   match event {
@@ -53,6 +67,7 @@ pub fn Game.apply(edit self, event: Event) -> Bulletin fails Refusal {
     :moved(player, :say(words)) => to_side(player.side, :said(player, words))
     :left(player) => @remove_player(player)
     :returned(player) => @restore_player(player)
+    :time_up => @stop_waiting()
   }
 }
 
@@ -111,6 +126,27 @@ fn Game.restore_player(edit self, player: Player) -> Bulletin {
   }
 
   to_side(player.side, :returned(player))
+}
+
+// The server never makes a sign or a vote for anyone, since it would end up in the dictionary.
+fn Game.stop_waiting(edit self) -> Bulletin {
+  match @phase {
+    :brewing(_) => {
+      cloud = @clouds.first() else return to_everyone(:deserted(:clouds)).then(@finish())
+      @pass_turn()
+      to_side(:clouds, :too_slow(cloud)).then(@announce_turn())
+    }
+    :voting(sky, ballot) => {
+      if ballot.leader() is some(guess) {
+        to_side(:villagers, :vote_timed_out).then(@end_round(sky, guess))
+      } else if @villagers.is_empty() {
+        to_everyone(:deserted(:villagers)).then(@finish())
+      } else {
+        to_side(:villagers, :no_votes_yet)
+      }
+    }
+    :over => Bulletin {}
+  }
 }
 
 fn Game.add_sign(edit self, player: Player, sign: Weather) -> Bulletin fails Refusal {

@@ -108,3 +108,20 @@ test "an empty village makes no guess" {
   _ = game.apply(:left(:ada))
   expect game.rounds.is_empty()
 }
+
+test "when time is up, a tie goes to the oldest vote, and no votes are made up" {
+  var game = new_game()
+  _ = game.brew()
+  expect game.apply(:time_up) == Bulletin { villagers: [:no_votes_yet] }
+  _ = game.apply(:moved(:bram, :vote(apples)))
+  _ = game.apply(:moved(:ada, :vote(sheep)))
+  _ = game.apply(:time_up)
+  expect game.rounds.map(round => round.guess) == [apples]
+}
+
+test "a game ends if the village stays empty" {
+  var game = new_game([:cirrus, :nimbus, :ada])
+  _ = game.brew()
+  _ = game.apply(:left(:ada))
+  expect game.apply(:time_up).clouds == [:deserted(:villagers), :game_over([])]
+}

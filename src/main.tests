@@ -277,3 +277,50 @@ test "of several who use one key at once, one keeps the seat" with scenarios {
     expect ["ada", "copy-0", "copy-1", "copy-2"].count(name => receive(name).contains("hello")) == 1
   })
 }
+
+test "each turn and each vote gets three minutes, which talk doesn't extend" with scenarios {
+  with_server(() => {
+    _ = begin()
+    wait(170s)
+    expect send("cirrus", "rain\n").contains("Nimbus is next.")
+    wait(170s)
+    expect send("nimbus", "say hmm\n").ends_with("<Nimbus> hmm\n")
+    wait(15s)
+    expect receive("cirrus").contains("Nimbus has drifted off")
+    expect receive("ada") == ""
+
+    brew(["fog", "fog", "fog"])
+    _ = send("ada", "vote hide sheep hill\n")
+    wait(170s)
+    close("nimbus")
+    expect receive("ada") == ""
+    wait(15s)
+    expect receive("ada").starts_with("Time is up")
+  })
+}
+
+test "the game ends three minutes after the last cloud has gone" with scenarios {
+  with_server(() => {
+    _ = begin()
+    since = checkpoint()
+    close("nimbus")
+    wait(170s)
+    close("cirrus")
+    wait(170s)
+    expect receive("ada") == ""
+    wait(20s)
+    expect receive("ada").starts_with("The clouds have all gone")
+    expect since.exit_codes() == [0]
+    expect since.output().contains("No sign has settled for: gather")
+  })
+}
+
+test "a silent player keeps their seat, but a silent stranger is dropped" with scenarios {
+  with_server(() => {
+    _ = send("player", "join\n")
+    _ = receive("stranger")
+    wait(31m)
+    expect receive("stranger") == "! You were silent for too long.\n"
+    expect not write_bytes("player", "", 1s).is_closed()
+  })
+}

@@ -15,6 +15,10 @@ pub type News =
   | said(speaker: Player, words: Text)
   | left(Player)
   | returned(Player)
+  | too_slow(cloud: Player)
+  | no_votes_yet
+  | vote_timed_out
+  | deserted(Side)
   | round_ended(Round)
   | game_over(List<Round>)
 

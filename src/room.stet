@@ -6,7 +6,7 @@ import shared_state { SharedState, Table, Tx, Visitor }
 import tasks
 import ./command { Command }
 import ./deck { Deck }
-import ./game { Event, Game, Refusal }
+import ./game { Awaited, Event, Game, Refusal }
 import ./news { Bulletin }
 import ./players { Player, Side }
 import ./round { Round }
@@ -53,6 +53,18 @@ pub fn new(take deck: Deck) -> SharedState<Room> {
 }
 
 pub fn Room.is_over(self) -> Bool { @stage is :playing(current) and current.is_over() }
+
+pub fn Room.awaited(self) -> Awaited {
+  if @stage is :playing(current) { current.awaited() } else { :nothing }
+}
+
+// Does nothing if what was awaited has come in the meantime.
+pub fn Room.give_up_on(edit self, edit tx: Tx, awaited: Awaited) {
+  if awaited is :nothing or @awaited() != awaited { return }
+  @play(edit tx, :time_up) catch _ { panic("a game in play never refuses the clock") }
+}
+
+pub fn Room.has_seat(self, client: ClientId) -> Bool { @player_at(client) is not none }
 
 // Returns none if the game hasn't started.
 pub fn Room.finished_rounds(self) -> List<Round>? {
@@ -139,7 +151,7 @@ fn Room.start(edit self, edit tx: Tx, client: ClientId) fails Denial | Refusal {
 }
 
 fn Room.rejoin(edit self, edit tx: Tx, client: ClientId, key: Str) fails Denial | Refusal {
-  if @player_at(client) is not none { fail Denial.has_seat }
+  if @has_seat(client) { fail Denial.has_seat }
   player = @passes.first_where(pass => sha256.constant_time_eq(pass.key, key))?.player
     else return @dismiss(edit tx, client, "! That key doesn't belong to a seat.")
 

@@ -8,10 +8,11 @@ import ./game { Refusal }
 import ./room { ClientId, Denial, Shared }
 
 const max_line_size = 1024
+const time_to_join = 30m
 
 pub const options: listener.Options = listener.Options {
-  // A player may only watch for a long while. TCP keepalive drops one who has vanished.
-  idle_timeout: forever,
+  idle_timeout: time_to_join,
+  read_timeout: 10m,
   shutdown_timeout: 4s,
   files_per_connection: 0,
   memory_per_connection: 128 << 10,
@@ -32,6 +33,9 @@ pub fn handle_connection(edit connection: listener.Connection) {
     connection.send(output.text)
     if output.is_last { return }
 
+    // A player may only watch for a long while. TCP keepalive drops one who has vanished.
+    has_seat = shared_state.read(Shared, state => state.has_seat(client.id))
+    connection.idle_timeout = if has_seat { forever } else { time_to_join }
     connection.mark_idle()
     line = connection.read_line_or(
       max_line_size,
@@ -67,6 +71,7 @@ pub fn send_goodbye(socket: net.Conn, reason: listener.EndReason) {
   match reason {
     :full => _ = Net.write(socket, "! The server is full.\n")
     :draining => _ = Net.write(socket, "! The server is shutting down.\n")
-    :idle | :too_long | :stopped(_) | :closed | :aborted => {}
+    :idle => _ = Net.write(socket, "! You were silent for too long.\n")
+    :too_long | :stopped(_) | :closed | :aborted => {}
   }
 }

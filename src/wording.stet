@@ -59,6 +59,10 @@ pub fn report(news: News, reader: Player) -> Text {
     :said(speaker, words) => "<{speaker.title}> {words}"
     :left(player) => "{player.title} has left."
     :returned(player) => "{player.title} is back."
+    :too_slow(cloud) => "{cloud.title} has drifted off, so the turn moves on."
+    :no_votes_yet => "The clouds are waiting. Type: vote {choices()}"
+    :vote_timed_out => "Time is up, so the leading vote stands."
+    :deserted(side) => "The {side} have all gone, so the game ends here."
     :round_ended(round) => outcome(round)
     :game_over(rounds) => ending(rounds)
   }
