@@ -36,8 +36,20 @@ pub type Game {
   pub readonly rounds: List<Round> = [],
   phase: Phase = :brewing([]),
 }
+  // The rounds follow the deck, so what's proved of its tests holds for the ones that are played.
+  claim @rounds.size <= total_rounds and (@phase is :over or @rounds.size < total_rounds)
+  claim every at, round in @rounds {
+    round.number == at + 1 and round.message == @deck.cards[at].message
+  }
+  claim every cloud in @clouds { cloud.side == :clouds }
 
 pub fn start(players: [Player], take deck: Deck) -> (Game, Bulletin) fails Refusal {
+  claim succeeds
+    == (3 <= players.size <= 8
+      and (any player in players { player.side == :clouds })
+      and (any player in players { player.side == :villagers }))
+  claim if succeeds { result.1.villagers == [:round_began(1)] }
+
   clouds = on_side(players, :clouds)
   villagers = on_side(players, :villagers)
   if not (min_players <= players.size <= max_players) or clouds.is_empty() or villagers.is_empty() {
@@ -60,6 +72,42 @@ pub fn Game.awaited(self) -> Awaited {
 }
 
 pub fn Game.apply(edit self, event: Event) -> Bulletin fails Refusal {
+  // Whatever a cloud does, the villagers get nothing, or else the finished sky after the wind.
+  claim if succeeds and is_by(event, :clouds) {
+    if (old @phase) is :brewing(_) and @phase is :voting(sky, _) {
+      result.villagers == [:sky_shown(smear(sky, @card().gust))]
+    } else {
+      result.villagers.is_empty()
+    }
+  }
+
+  // Nothing that's told to a side is the other's secret.
+  claim if succeeds {
+    every news in result.villagers { may_hear(:villagers, news, @rounds) }
+  }
+
+  claim if succeeds {
+    every news in result.clouds { may_hear(:clouds, news, @rounds) }
+  }
+
+  // The clouds are given the deck's message, and a round ends only from its vote.
+  claim if succeeds {
+    every news in result.clouds {
+      if news is :message_dealt(dealt) { dealt == @card().message }
+    }
+  }
+
+  claim @rounds == old @rounds or (old @phase) is :voting(_, _)
+
+  // A sign or a vote is accepted from just those who may make it.
+  claim if event is :moved(player, :add(_)) {
+    succeeds == ((old @phase) is :brewing(_) and (old @clouds).first() == player)
+  }
+
+  claim if event is :moved(player, :vote(_)) {
+    succeeds == ((old @phase) is :voting(_, _) and player.side == :villagers)
+  }
+
   if @is_over() { fail Refusal.game_is_over }
   match event {
     :moved(player, :add(sign)) => @add_sign(player, sign)
@@ -73,6 +121,13 @@ pub fn Game.apply(edit self, event: Event) -> Bulletin fails Refusal {
 
 // What a side knows of the round that's being played.
 pub fn Game.view(self, side: Side) -> List<News> {
+  claim every news in result { may_hear(side, news, @rounds) }
+
+  // Until the sky is finished, asking tells a villager nothing of what the clouds are doing.
+  claim if side is :villagers and @phase is :brewing(_) {
+    result == [:round_began(@rounds.size + 1)]
+  }
+
   match @phase {
     :brewing(_) => @announce_round().for_side(side)
     :voting(sky, ballot) => {
@@ -132,7 +187,7 @@ fn Game.restore_player(edit self, player: Player) -> Bulletin {
 fn Game.stop_waiting(edit self) -> Bulletin {
   match @phase {
     :brewing(_) => {
-      cloud = @clouds.first() else return to_everyone(:deserted(:clouds)).then(@finish())
+      cloud = @clouds.first() else return @end_early(:clouds)
       @pass_turn()
       to_side(:clouds, :too_slow(cloud)).then(@announce_turn())
     }
@@ -140,7 +195,7 @@ fn Game.stop_waiting(edit self) -> Bulletin {
       if ballot.leader() is some(guess) {
         to_side(:villagers, :vote_timed_out).then(@end_round(sky, guess))
       } else if @villagers.is_empty() {
-        to_everyone(:deserted(:villagers)).then(@finish())
+        @end_early(:villagers)
       } else {
         to_side(:villagers, :no_votes_yet)
       }
@@ -189,12 +244,31 @@ fn Game.end_round(edit self, sky: Sky, guess: Message) -> Bulletin {
   Card { message, gust } = @card()
   round = Round { number: @rounds.size + 1, message, sky, gust, guess }
   @rounds.push(round)
-  if @rounds.size == total_rounds { return to_everyone(:round_ended(round)).then(@finish()) }
-  @phase = :brewing([])
-  to_everyone(:round_ended(round)).then(@announce_round())
+  @phase = if @rounds.size < total_rounds { :brewing([]) } else { :over }
+  next = if @is_over() { to_everyone(:game_over(@rounds)) } else { @announce_round() }
+  to_everyone(:round_ended(round)).then(next)
 }
 
-fn Game.finish(edit self) -> Bulletin {
+fn Game.end_early(edit self, gone: Side) -> Bulletin {
   @phase = :over
-  to_everyone(:game_over(@rounds))
+  to_everyone(:deserted(gone)).then(to_everyone(:game_over(@rounds)))
+}
+
+spec fn is_by(event: Event, side: Side) -> Bool {
+  match event {
+    :moved(player, _) | :left(player) | :returned(player) => player.side == side
+    :time_up => false
+  }
+}
+
+// Who may know what, once the rounds in `finished` have been voted on.
+spec fn may_hear(side: Side, news: News, finished: [Round]) -> Bool {
+  match news {
+    :message_dealt(_) | :turn(_, _) | :too_slow(_) => side is :clouds
+    :voted(_) | :tied | :no_votes_yet | :vote_timed_out => side is :villagers
+    :said(player, _) | :left(player) | :returned(player) => player.side == side
+    :round_ended(round) => finished.has(round)
+    :game_over(rounds) => rounds == finished
+    :round_began(_) | :sky_shown(_) | :deserted(_) => true
+  }
 }

@@ -31,6 +31,10 @@ pub fn on_side(players: [Player], side: Side) -> List<Player> {
 // Finds a name for a newcomer, who goes to the smaller side unless they wish for one. Returns none
 // if there's no room.
 pub fn free_seat(seated: [Player], wish: Side?) -> Player? {
+  claim if result is some(player) {
+    seated.size < 8 and not seated.has(player) and (wish is none or wish == player.side)
+  }
+
   if seated.size >= max_players { return none }
   has_fewer_villagers = on_side(seated, :villagers).size < on_side(seated, :clouds).size
   side: Side = wish else if has_fewer_villagers { :villagers } else { :clouds }
