@@ -125,3 +125,38 @@ test "a game ends if the village stays empty" {
   _ = game.apply(:left(:ada))
   expect game.apply(:time_up).clouds == [:deserted(:villagers), :game_over([])]
 }
+
+type Step = any_event(Event) | next_sign(Weather) | whole_round
+
+test "whatever happens, the sky that's shown is the last four signs that were accepted" (
+  seed: Int,
+  steps: List<Step>,
+) {
+  var game = new_game(seed: seed), signs = List<Weather>()
+  for step in steps {
+    events: List<Event> = match step {
+      :any_event(event) => [event]
+      :next_sign(sign) => game.clouds.map(cloud => Event.moved(cloud, :add(sign)))
+      :whole_round => {
+        (game.clouds + game.clouds).map(cloud => Event.moved(cloud, :add(:hail)))
+          + game.villagers.map(villager => Event.moved(villager, :vote(sheep)))
+      }
+    }
+
+    for event in events {
+      told = game.apply(event) catch _ { continue }
+      if event is :moved(_, :add(sign)) { signs.push(sign) }
+      for news in told.villagers {
+        if news is :sky_shown(seen) {
+          expect signs.size == 4 and seen.count(slot => slot is none) <= 1
+          for slot, shown in seen { expect shown is none or shown == signs[slot] }
+        }
+
+        if news is :round_ended(round) {
+          expect round.sky[..] == signs
+          signs.clear()
+        }
+      }
+    }
+  }
+}

@@ -1,6 +1,6 @@
 // These tests run the real main on a simulated network and clock.
 import tasks
-import server/scenarios { checkpoint, close, send_sigterm, wait, write_bytes }
+import server/scenarios { checkpoint, close, kill, send_sigterm, start, wait, write_bytes }
 import ./deck { Card }
 import ./weather { Weather }
 import ./wording
@@ -322,5 +322,26 @@ test "a silent player keeps their seat, but a silent stranger is dropped" with s
     wait(31m)
     expect receive("stranger") == "! You were silent for too long.\n"
     expect not write_bytes("player", "", 1s).is_closed()
+  })
+}
+
+test "a villager gets the same bytes whatever else the clouds get up to" with scenarios {
+  with_server(() => {
+    _ = begin()
+    brew(["rain", "fog", "sun", "hail"])
+    quiet = send("ada", "look\n")
+
+    kill()
+    for name in cast { close(name) }
+    start([])
+    told = begin()
+    _ = send("cirrus", "say It's sheep!\nrain\nrain\nvote hide sheep hill\nstart\njoin villagers\n")
+    _ = send("cirrus", "sheep\nlook\nhistory\nhelp\nquit\n")
+    _ = send("nimbus", "fog\n")
+    wait(4m)
+    _ = send("again", rejoin_line(told["cirrus"]))
+    _ = send("nimbus", "sun\n")
+    _ = send("again", "hail\nsay It's sheep!\nquit\n")
+    expect quiet.contains("hail") and send("ada", "look\n") == quiet
   })
 }
