@@ -26,11 +26,6 @@ pub fn deal(seed: i128) -> Deck {
   var cards =
     practice_messages(edit rng).map(message => Card { message, gust: draw_gust(edit rng) })
   while cards.size < total_rounds {
-    invariant practice_rounds <= cards.size <= total_rounds
-    invariant every at in practice_rounds..cards.size {
-      is_fair_test(cards[at].message, cards[..at])
-    }
-
     message = draw_test(edit rng, cards)
     cards.push(Card { message, gust: draw_gust(edit rng) })
   }

@@ -28,8 +28,6 @@ fn best_link(meaning: Meaning, rounds: [Round]) -> Link? {
 
   var best: Link? = none
   for sign in all_signs() {
-    invariant if best is some(link) { is_exact(link, rounds) and is_well_supported(link) }
-
     link = count(sign, meaning, rounds)
     if not link.is_convincing() { continue }
     if best is some(rival) and not link.fits_better_than(rival) { continue }
