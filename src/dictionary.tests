@@ -1,4 +1,3 @@
-import arrays
 import random
 import ./deck { deal }
 
@@ -82,7 +81,11 @@ test "one round is no evidence, and nor is a sky that never changes" {
 test "clouds who babble get few firm links" {
   var rng = random.new(1), links = 0
   for seed in 0..100 {
-    rounds = play(seed, _ => arrays.map([0; 4], _ => Weather.all[rng.below(6)]))
+    rounds = play(seed, _ => {
+      signs = List.filled_by(4, _ => Weather.all[rng.below(6)])
+      [signs[0], signs[1], signs[2], signs[3]]
+    })
+
     links += compile(rounds).count(link => link.is_firm())
   }
 
