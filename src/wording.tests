@@ -1,3 +1,12 @@
+import ./message { Message }
+
+const secret: Message = Message { action: :hide, thing: :sheep, place: :hill }
+
+fn round_of(number: Int, guessed: Str) -> Round {
+  guess = message.from_words(guessed.words().list()) else panic("not a message")
+  Round { number, message: secret, sky: [:rain, :fog, :sun, :hail], gust: 1, guess }
+}
+
 test "an entry gives each of its counts in its own place" {
   link = Link {
     sign: :pair(:rain, :fog),
@@ -21,4 +30,51 @@ test "villagers aren't shown the sign that was smeared" {
     "A gust tears through, and smears one sign.",
     "[ rain     | ~~~~     | sun      | thunder  ]  What does it mean?",
   ]
+}
+
+test sign_name {
+  :anywhere(:hail)   => "hail"
+  :at(0, :fog)       => "fog in first place"
+  :at(1, :fog)       => "fog in second place"
+  :at(2, :fog)       => "fog in third place"
+  :at(3, :fog)       => "fog in last place"
+  :pair(:sun, :snow) => "sun then snow"
+}
+
+test "a round's outcome and its history say how many parts got through" {
+  (guessed, parts, verdict) = each(
+    ("guard the apples at the river", 0, "Nothing got through."),
+    ("hide the apples at the river", 1, "One part got through."),
+    ("guard the sheep at the river", 1, "One part got through."),
+    ("guard the apples at the hill", 1, "One part got through."),
+    ("hide the sheep at the market", 2, "So close: two parts got through."),
+    ("hide the sheep at the hill", 3, "Understood! The village bells ring."),
+  )
+  round = round_of(7, guessed)
+  sky = "[ rain     | (fog)    | sun      | hail     ]"
+  expect outcome(round)
+    == "{sky}  meant: hide the sheep at the hill.\nThe village chose: {guessed}. {verdict}"
+  expect history([round]) == " 7 {sky}  hide the sheep at the hill         {parts}/3"
+}
+
+test "the score counts the tests that were played, and only whole messages as understood" {
+  practice = List.filled_by(6, at => round_of(at + 1, "hide sheep hill"))
+  rounds = practice + [
+    round_of(7, "guard apples river"),
+    round_of(8, "hide sheep market"),
+    round_of(9, "hide sheep hill"),
+    round_of(10, "gather sheep river"),
+    round_of(11, "guard sheep hill"),
+    round_of(12, "hide sheep hill"),
+  ]
+
+  (played, line) = each(
+    (0, "The game ended before its first test."),
+    (6, "The game ended before its first test."),
+    (7, "Tests understood: 0 of 1. Parts understood: 0 of 3."),
+    (8, "Tests understood: 0 of 2. Parts understood: 2 of 6."),
+    (10, "Tests understood: 1 of 4. Parts understood: 6 of 12."),
+    (12, "Tests understood: 2 of 6. Parts understood: 11 of 18."),
+  )
+  expect ending(rounds[..played]).lines().has(line)
 }
