@@ -20,17 +20,74 @@ pub fn compile(rounds: [Round]) -> List<Link> {
   claim every link in result { is_exact(link, rounds) }
   claim every link in result { is_well_supported(link) }
 
+  // A meaning that any sign fits well enough has a link, to its best sign, and no meaning has two.
+  claim every meaning: Meaning {
+    every sign: Sign {
+      if qualifies(sign, meaning, rounds) {
+        any link in result { link.meaning == meaning }
+      }
+    }
+  }
+
+  claim every link in result { is_best(link.sign, link.meaning, rounds) }
+  claim every at, link in result {
+    every earlier in result[..at] { earlier.meaning != link.meaning }
+  }
+
   all_meanings().filter_map(meaning => best_link(meaning, rounds))
 }
 
 fn best_link(meaning: Meaning, rounds: [Round]) -> Link? {
   claim if result is some(link) { is_exact(link, rounds) and is_well_supported(link) }
+  claim if result is some(link) {
+    link.meaning == meaning and is_best(link.sign, meaning, rounds)
+  } else {
+    every sign: Sign { not qualifies(sign, meaning, rounds) }
+  }
 
   var best: Link? = none
-  for sign in all_signs() {
+  for tried, sign in all_signs() {
+    invariant if best is some(found) {
+      found.meaning == meaning
+        and is_exact(found, rounds)
+        and is_well_supported(found)
+        and qualifies(found.sign, meaning, rounds)
+        and rank(found.sign) < tried
+    }
+
+    invariant if best is some(found) { has_share(found, rounds) }
+    invariant every rival: Sign {
+      if rank(rival) < tried and qualifies(rival, meaning, rounds) {
+        best is some(found) and is_preferred(found.sign, rival, meaning, rounds)
+      }
+    }
+
     link = count(sign, meaning, rounds)
     if not link.is_convincing() { continue }
+    prove rank(sign) == tried and qualifies(sign, meaning, rounds)
+    prove every other: Sign {
+      if rank(other) == tried { other == sign }
+    }
+
+    prove if best is some(rival) {
+      if link.fits_better_than(rival) {
+        is_preferred(sign, rival.sign, meaning, rounds)
+      } else {
+        is_preferred(rival.sign, sign, meaning, rounds)
+      }
+    }
+
     if best is some(rival) and not link.fits_better_than(rival) { continue }
+    prove every other: Sign {
+      if rank(other) < tried and qualifies(other, meaning, rounds) {
+        is_preferred(sign, other, meaning, rounds)
+      }
+    } by {
+      if best is some(beaten) {
+        preference_carries_over(sign, beaten.sign, other, meaning, rounds)
+      }
+    }
+
     best = link
   }
 
@@ -39,6 +96,9 @@ fn best_link(meaning: Meaning, rounds: [Round]) -> Link? {
 
 // The simplest come first, so that they win a tie.
 fn all_signs() -> List<Sign> {
+  claim result.size == 66
+  claim every at, sign in result { rank(sign) == at }
+
   var signs = Weather.all.map(weather => Sign.anywhere(weather))
   for slot in 0..sky_size {
     for weather in Weather.all { signs.push(:at(slot, weather)) }
@@ -65,6 +125,7 @@ fn Sign.is_in(self, sky: Sky) -> Bool {
 fn count(sign: Sign, meaning: Meaning, rounds: [Round]) -> Link {
   claim result.sign == sign and result.meaning == meaning and is_exact(result, rounds)
   claim result.support.size <= result.with_sign and result.support.size <= result.with_meaning
+  claim has_share(result, rounds)
 
   supporting = rounds.filter(round => sign.is_in(round.sky) and round.message.has(meaning))
   Link {
@@ -106,6 +167,49 @@ pub spec fn is_well_supported(link: Link) -> Bool {
   support >= 2 and 3 * support >= 2 * link.with_sign and 3 * support >= 2 * link.with_meaning
 }
 
+// The sign fits the meaning well enough, and none that does is preferred to it.
+pub spec fn is_best(sign: Sign, meaning: Meaning, rounds: [Round]) -> Bool {
+  qualifies(sign, meaning, rounds) and every rival: Sign {
+    if qualifies(rival, meaning, rounds) { is_preferred(sign, rival, meaning, rounds) }
+  }
+}
+
+// At least two rounds had both, and they're two thirds of those that had either.
+pub spec fn qualifies(sign: Sign, meaning: Meaning, rounds: [Round]) -> Bool {
+  both = with_both(sign, meaning, rounds)
+  both >= 2 and 3 * both >= 2 * with_either(sign, meaning, rounds)
+}
+
+// The sign has a larger share than its rival, or has the same share and is at least as simple.
+spec fn is_preferred(sign: Sign, rival: Sign, meaning: Meaning, rounds: [Round]) -> Bool {
+  ours = with_both(sign, meaning, rounds) * with_either(rival, meaning, rounds)
+  theirs = with_both(rival, meaning, rounds) * with_either(sign, meaning, rounds)
+  ours > theirs or (ours == theirs and rank(sign) <= rank(rival))
+}
+
+spec fn has_share(link: Link, rounds: [Round]) -> Bool {
+  both = link.support.size
+  both == with_both(link.sign, link.meaning, rounds)
+    and link.with_sign + link.with_meaning - both == with_either(link.sign, link.meaning, rounds)
+}
+
+spec fn with_both(sign: Sign, meaning: Meaning, rounds: [Round]) -> Int {
+  rounds.count(round => shows(round.sky, sign) and means(round.message, meaning))
+}
+
+spec fn with_either(sign: Sign, meaning: Meaning, rounds: [Round]) -> Int {
+  rounds.count(round => shows(round.sky, sign) or means(round.message, meaning))
+}
+
+// Orders the signs from the simplest: 6 that may be anywhere, 24 in a given place, and 36 pairs.
+spec fn rank(sign: Sign) -> Int {
+  match sign {
+    :anywhere(weather) => Int(weather)
+    :at(slot, weather) => 6 + 6 * slot + Int(weather)
+    :pair(first, then) => 30 + 6 * Int(first) + Int(then)
+  }
+}
+
 spec fn shows(sky: Sky, sign: Sign) -> Bool {
   match sign {
     :anywhere(weather) => any slot in 0..sky_size { sky[slot] == weather }
@@ -120,4 +224,18 @@ spec fn means(message: Message, meaning: Meaning) -> Bool {
   meaning == :action(message.action)
     or meaning == :thing(message.thing)
     or meaning == :place(message.place)
+}
+
+proof fn preference_carries_over(
+  first: Sign,
+  second: Sign,
+  third: Sign,
+  meaning: Meaning,
+  rounds: [Round],
+) {
+  require with_either(first, meaning, rounds) > 0
+  require with_either(second, meaning, rounds) > 0
+  require with_either(third, meaning, rounds) > 0
+  require is_preferred(first, second, meaning, rounds), is_preferred(second, third, meaning, rounds)
+  claim is_preferred(first, third, meaning, rounds)
 }

@@ -91,3 +91,45 @@ test "clouds who babble get few firm links" {
 
   expect links < 100
 }
+
+// The link for "hide", after one round for each of the skies that meant it and of those that
+// didn't.
+fn link_for_hide(hiding: [Sky], others: [Sky]) -> Link? {
+  var rounds = List<Round>()
+  for sky in hiding {
+    rounds.push(round_of(rounds.size + 1, sky, "hide sheep hill"))
+  }
+
+  for sky in others {
+    rounds.push(round_of(rounds.size + 1, sky, "guard sheep hill"))
+  }
+
+  compile(rounds).first_where(link => link.meaning == :action(:hide))
+}
+
+test "the simpler sign wins a tie, but not against a better share" {
+  hiding: List<Sky> = [[:hail, :sun, :sun, :sun], [:hail, :sun, :sun, :sun]]
+  expect link_for_hide(hiding, [[:sun, :sun, :sun, :sun]])?.sign == :anywhere(:hail)
+  expect link_for_hide(hiding, [[:sun, :sun, :sun, :hail]])?.sign == :at(0, :hail)
+  expect link_for_hide(hiding, [[:sun, :sun, :sun, :hail], [:hail, :fog, :sun, :sun]])?.sign
+    == :pair(:hail, :sun)
+}
+
+type Standing = unlinked | perhaps | firm
+
+// Fog fills every sky, of which `hits` meant "hide" and `misses` didn't.
+fn standing(hits: Size, misses: Size) -> Standing {
+  fog: Sky = [:fog, :fog, :fog, :fog]
+  link = link_for_hide(List.filled(hits, fog), List.filled(misses, fog)) else return :unlinked
+  if link.is_firm() { :firm } else { :perhaps }
+}
+
+test standing {
+  1, 0 => :unlinked
+  2, 0 => :perhaps
+  3, 0 => :firm
+  7, 4 => :unlinked
+  8, 4 => :perhaps
+  8, 3 => :perhaps
+  9, 3 => :firm
+}

@@ -10,6 +10,9 @@ pub data Message { action: Action, thing: Thing, place: Place }
 pub type Meaning = action(Action) | thing(Thing) | place(Place)
 
 pub fn all_meanings() -> List<Meaning> {
+  claim every meaning: Meaning { result.has(meaning) }
+  claim every at, meaning in result { not result[..at].has(meaning) }
+
   Action.all.map(action => Meaning.action(action))
     + Thing.all.map(thing => Meaning.thing(thing))
     + Place.all.map(place => Meaning.place(place))
