@@ -1,5 +1,7 @@
 // The rules of play. A game takes events, and answers with what each side is to be told.
-import ./ballot { Ballot, Vote }
+part game_rules
+
+import ./ballot { Ballot, Vote, has_clear_winner, leads, with_vote }
 import ./deck { Card, Deck, total_rounds }
 import ./message { Message }
 import ./news { Bulletin, News, to_everyone, to_side }
@@ -41,7 +43,10 @@ pub type Game {
   claim every at, round in @rounds {
     round.number == at + 1 and round.message == @deck.cards[at].message
   }
+  claim every at, round in @rounds { round.gust == @deck.cards[at].gust }
   claim every cloud in @clouds { cloud.side == :clouds }
+  claim every villager in @villagers { villager.side == :villagers }
+  claim if @phase is :brewing(signs) { signs.size < sky_size }
 
 pub fn start(players: [Player], take deck: Deck) -> (Game, Bulletin) fails Refusal {
   claim succeeds
@@ -49,6 +54,16 @@ pub fn start(players: [Player], take deck: Deck) -> (Game, Bulletin) fails Refus
       and (any player in players { player.side == :clouds })
       and (any player in players { player.side == :villagers }))
   claim if succeeds { result.1.villagers == [:round_began(1)] }
+
+  // It begins with an empty sky, and with everyone there.
+  claim if succeeds {
+    result.0.rounds.is_empty() and result.0.phase is :brewing([])
+  }
+
+  claim if succeeds {
+    result.0.clouds == players.filter(player => player.side == :clouds)
+      and result.0.villagers == players.filter(player => player.side == :villagers)
+  }
 
   clouds = on_side(players, :clouds)
   villagers = on_side(players, :villagers)
@@ -106,6 +121,37 @@ pub fn Game.apply(edit self, event: Event) -> Bulletin fails Refusal {
 
   claim if event is :moved(player, :vote(_)) {
     succeeds == ((old @phase) is :voting(_, _) and player.side == :villagers)
+  }
+
+  // Nothing else is refused while the game lasts, and a refusal changes nothing.
+  claim if event is not :moved(_, :add(_) | :vote(_)) { fails == ((old @phase) is :over) }
+  claim if fails { identical(self, old self) }
+
+  // A round ends just when its vote is settled or timed out, and records what happened in it. Until
+  // then, the sky and the ballot hold just what the players put there.
+  claim if succeeds {
+    if closes_vote(old self, event, @villagers) {
+      records_round(old self, event, self)
+    } else {
+      continues_round(old self, event, self)
+    }
+  }
+
+  claim identical(@deck, old @deck)
+
+  // Only the clock can end a round before a villager who's there has had their say.
+  claim if @rounds != old @rounds and event is not :time_up {
+    every villager in @villagers {
+      any vote in votes_after(old self, event) { vote.voter == villager }
+    }
+  }
+
+  // Who has the turn, and whose votes are waited for.
+  claim if succeeds { @clouds == turns_after(old self, event) }
+  claim if succeeds {
+    every player: Player {
+      @villagers.has(player) == is_voter_after(old self, event, player)
+    }
   }
 
   if @is_over() { fail Refusal.game_is_over }

@@ -102,6 +102,17 @@ test "a vote doesn't wait for a villager who has left" {
   expect game.apply(:left(:bram)).villagers.last() == :round_began(2)
 }
 
+test "a vote stands when its voter leaves" {
+  var game = new_game()
+  _ = game.brew()
+  _ = game.apply(:moved(:ada, :vote(sheep)))
+  _ = game.apply(:left(:ada))
+  expect game.apply(:moved(:bram, :vote(apples))).villagers.last() == :tied
+  _ = game.apply(:left(:bram))
+  _ = game.apply(:time_up)
+  expect game.rounds.map(round => round.guess) == [sheep] and not game.is_over()
+}
+
 test "an empty village makes no guess" {
   var game = new_game([:cirrus, :nimbus, :ada])
   _ = game.brew()

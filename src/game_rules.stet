@@ -1,0 +1,78 @@
+// How an event may change a game, in the words of the claims on `Game.apply`.
+part of game
+
+spec fn closes_vote(before: Game, event: Event, voters: [Player]) -> Bool {
+  votes = votes_after(before, event)
+  is_settled = has_clear_winner(votes) and every voter in voters {
+    any vote in votes { vote.voter == voter }
+  }
+
+  match event {
+    :time_up => not votes.is_empty()
+    :moved(_, :vote(_)) => is_settled
+    :left(player) => player.side == :villagers and is_settled
+    :moved(_, :add(_) | :say(_)) | :returned(_) => false
+  }
+}
+
+// One round is added, with the sky that was made and the ballot's leader. The next starts afresh.
+spec fn records_round(before: Game, event: Event, after: Game) -> Bool {
+  played = before.rounds.size
+  after.rounds.size == played + 1
+    and after.rounds[..played] == before.rounds
+    and before.phase is :voting(sky, _)
+    and after.rounds[played].sky == sky
+    and leads(after.rounds[played].guess, votes_after(before, event))
+    and if played + 1 == 12 { after.phase is :over } else { after.phase is :brewing([]) }
+}
+
+spec fn continues_round(before: Game, event: Event, after: Game) -> Bool {
+  signs = signs_after(before, event)
+  after.rounds == before.rounds
+    and if is_deserted(before, event) {
+      after.phase is :over
+    } else if signs.size < sky_size {
+      after.phase is :brewing(made) and made == signs
+    } else {
+      after.phase is :voting(sky, ballot)
+        and sky == signs
+        and ballot.votes == votes_after(before, event)
+    }
+}
+
+// Time has run out for a side that has nobody there.
+spec fn is_deserted(before: Game, event: Event) -> Bool {
+  awaited = if before.phase is :brewing(_) { before.clouds } else { before.villagers }
+  event is :time_up and awaited.is_empty()
+}
+
+spec fn signs_after(before: Game, event: Event) -> [Weather] {
+  match before.phase {
+    :brewing(signs) => if event is :moved(_, :add(sign)) { signs + [sign] } else { signs }
+    :voting(sky, _) => sky
+    :over => []
+  }
+}
+
+spec fn votes_after(before: Game, event: Event) -> [Vote] {
+  :voting(_, ballot) = before.phase else return []
+  :moved(voter, :vote(message)) = event else return ballot.votes
+  with_vote(ballot.votes, Vote { voter, message })
+}
+
+// A cloud goes last on adding a sign, running out of time or coming back.
+spec fn turns_after(before: Game, event: Event) -> [Player] {
+  clouds = before.clouds
+  match event {
+    :moved(_, :add(_)) | :time_up if before.phase is :brewing(_) and not clouds.is_empty() =>
+      clouds[1..] + [clouds[0]]
+    :left(player) if player.side == :clouds => clouds.filter(cloud => cloud != player)
+    :returned(player) if player.side == :clouds and not clouds.has(player) => clouds + [player]
+    else => clouds
+  }
+}
+
+spec fn is_voter_after(before: Game, event: Event, player: Player) -> Bool {
+  if event == :returned(player) { return player.side == :villagers }
+  before.villagers.has(player) and event != :left(player)
+}
