@@ -1,5 +1,5 @@
 // The rules of play. A game takes events, and answers with what each side is to be told.
-part game_rules
+part game_rules, game_secrets
 
 import ./ballot { Ballot, Vote, has_clear_winner, leads, with_vote }
 import ./deck { Card, Deck, total_rounds }
@@ -7,7 +7,7 @@ import ./message { Message }
 import ./news { Bulletin, News, to_everyone, to_side }
 import ./players { Player, Side, max_players, min_players, on_side }
 import ./round { Round }
-import ./weather { Sky, Weather, sky_size, smear }
+import ./weather { SeenSky, Sky, Weather, sky_size, smear }
 
 pub type Move = add(Weather) | vote(Message) | say(Text)
 
@@ -54,6 +54,9 @@ pub fn start(players: [Player], take deck: Deck) -> (Game, Bulletin) fails Refus
       and (any player in players { player.side == :clouds })
       and (any player in players { player.side == :villagers }))
   claim if succeeds { result.1.villagers == [:round_began(1)] }
+  claim if succeeds {
+    every news in result.1.clouds { may_hear(:clouds, news, result.0) }
+  }
 
   // It begins with an empty sky, and with everyone there.
   claim if succeeds {
@@ -98,20 +101,25 @@ pub fn Game.apply(edit self, event: Event) -> Bulletin fails Refusal {
 
   // Nothing that's told to a side is the other's secret.
   claim if succeeds {
-    every news in result.villagers { may_hear(:villagers, news, @rounds) }
+    every news in result.villagers { may_hear(:villagers, news, self) }
   }
 
   claim if succeeds {
-    every news in result.clouds { may_hear(:clouds, news, @rounds) }
+    every news in result.clouds { may_hear(:clouds, news, self) }
   }
 
-  // The clouds are given the deck's message, and a round ends only from its vote.
+  // Talk and votes are passed on as they were made, and none is made up.
   claim if succeeds {
-    every news in result.clouds {
-      if news is :message_dealt(dealt) { dealt == @card().message }
+    every news in result.villagers + result.clouds {
+      match news {
+        :said(player, words) => event == :moved(player, :say(words))
+        :voted(vote) => event == :moved(vote.voter, :vote(vote.message))
+        else => true
+      }
     }
   }
 
+  // A round ends only from its vote.
   claim @rounds == old @rounds or (old @phase) is :voting(_, _)
 
   // A sign or a vote is accepted from just those who may make it.
@@ -167,11 +175,18 @@ pub fn Game.apply(edit self, event: Event) -> Bulletin fails Refusal {
 
 // What a side knows of the round that's being played.
 pub fn Game.view(self, side: Side) -> List<News> {
-  claim every news in result { may_hear(side, news, @rounds) }
+  claim every news in result { may_hear(side, news, self) }
 
   // Until the sky is finished, asking tells a villager nothing of what the clouds are doing.
   claim if side is :villagers and @phase is :brewing(_) {
     result == [:round_began(@rounds.size + 1)]
+  }
+
+  // During a vote, it shows them the sky after the wind, and their own side's votes.
+  claim if side is :villagers and @phase is :voting(sky, ballot) {
+    result
+      == [News.round_began(@rounds.size + 1), :sky_shown(smear(sky, @card().gust))]
+        + ballot.votes.map(vote => News.voted(vote))
   }
 
   match @phase {
@@ -298,23 +313,4 @@ fn Game.end_round(edit self, sky: Sky, guess: Message) -> Bulletin {
 fn Game.end_early(edit self, gone: Side) -> Bulletin {
   @phase = :over
   to_everyone(:deserted(gone)).then(to_everyone(:game_over(@rounds)))
-}
-
-spec fn is_by(event: Event, side: Side) -> Bool {
-  match event {
-    :moved(player, _) | :left(player) | :returned(player) => player.side == side
-    :time_up => false
-  }
-}
-
-// Who may know what, once the rounds in `finished` have been voted on.
-spec fn may_hear(side: Side, news: News, finished: [Round]) -> Bool {
-  match news {
-    :message_dealt(_) | :turn(_, _) | :too_slow(_) => side is :clouds
-    :voted(_) | :tied | :no_votes_yet | :vote_timed_out => side is :villagers
-    :said(player, _) | :left(player) | :returned(player) => player.side == side
-    :round_ended(round) => finished.has(round)
-    :game_over(rounds) => rounds == finished
-    :round_began(_) | :sky_shown(_) | :deserted(_) => true
-  }
 }

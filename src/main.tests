@@ -190,6 +190,24 @@ test "look and history show the message to villagers only after their vote" with
   })
 }
 
+test "neither look, history nor rejoining shows a villager the smeared sign" with scenarios {
+  with_server(() => {
+    told = begin()
+    calm_rounds =
+      deck.deal(7).cards.find_where(dealt => dealt.gust is not none) else panic("no wind")
+    for round in 1..=calm_rounds { play_round(round) }
+    _ = receive("ada")
+
+    gust = card(calm_rounds + 1).gust
+    brew([0, 1, 2, 3].map(slot => if gust == slot { Weather.hail.name } else { Weather.snow.name }))
+    heard = send("ada", "look\nhistory\n") + send("again", rejoin_line(told["ada"]))
+    expect heard.count("~~~~") == 3 and heard.count("snow") == 9 and not heard.contains("hail")
+
+    _ = send("bram", "vote hide sheep hill\n")
+    expect send("again", "vote hide sheep hill\n").contains("(hail)")
+  })
+}
+
 test "a player who stops reading is dropped, and the others play on" with scenarios {
   with_server(() => {
     _ = begin()
