@@ -37,3 +37,52 @@ spec fn is_overhead(seen: SeenSky, game: Game) -> Bool {
     if gust == slot { seen[slot] is none } else { seen[slot] == sky[slot] }
   }
 }
+
+// The villagers can't tell these two games apart. They may differ in every message and gust still
+// to come, in a sky that's being made, in a smeared sign, and in which clouds are there.
+pub spec fn look_alike(one: Game, other: Game) -> Bool {
+  one.rounds == other.rounds
+    and one.villagers == other.villagers
+    and match (one.phase, other.phase) {
+      (:brewing(_), :brewing(_)) | (:over, :over) => true
+      (:voting(sky, ballot), :voting(other_sky, other_ballot)) => {
+        gust = one.deck.cards[one.rounds.size].gust
+        ballot.votes == other_ballot.votes
+          and gust == other.deck.cards[other.rounds.size].gust
+          and every slot in 0..sky_size { gust == slot or sky[slot] == other_sky[slot] }
+      }
+      else => false
+    }
+}
+
+// The two ways that games which looked alike are meant to come apart: a round has ended in both,
+// and revealed different secrets, or one has ended because its clouds have all gone.
+pub spec fn have_parted(one: Game, other: Game) -> Bool {
+  one.rounds.size == other.rounds.size
+    and (one.rounds != other.rounds
+      or (one.phase is :over and one.clouds.is_empty() and other.phase is :brewing(_))
+      or (other.phase is :over and other.clouds.is_empty() and one.phase is :brewing(_)))
+}
+
+pub proof fn view_keeps_secrets(one: Game, other: Game) {
+  require look_alike(one, other)
+  claim one.view(:villagers) == other.view(:villagers)
+}
+
+type Answer = told(List<News>) | refused(Refusal)
+
+fn Game.answer(edit self, event: Event) -> Answer {
+  :told((@apply(event) catch refusal { return :refused(refusal) }).villagers)
+}
+
+// A villager's move or the clock gets the same news or the same refusal in games that look alike,
+// and leaves them looking alike. Nothing calls this: it's here to be proved.
+pub fn event_keeps_secrets(edit one: Game, edit other: Game, event: Event) -> ProofOnly<Bool>
+    fails nothing {
+  proved require look_alike(one, other), not is_by(event, :clouds)
+  claim result
+
+  first = one.answer(event)
+  second = other.answer(event)
+  proof_only(have_parted(one, other) or (first == second and look_alike(one, other)))
+}
