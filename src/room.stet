@@ -1,5 +1,7 @@
 // The state that all connections share: who sits where, and what each has yet to be sent. A change
 // runs on a draft, so a command that's refused leaves the room as it was.
+part room_secrets
+
 import codec
 import sha256
 import shared_state { SharedState, Table, Tx, Visitor }
@@ -7,21 +9,18 @@ import tasks
 import ./command { Command }
 import ./deck { Deck }
 import ./game { Awaited, Event, Game, Refusal }
-import ./news { Bulletin }
+import ./news { Bulletin, News }
+import ./outbox { Outbox }
 import ./players { Player, Side }
 import ./round { Round }
 import ./wording
 
-const max_outbox_size = 64 << 10  // A client that falls further behind than this is disconnected.
 const output_added = tasks.Notify.new()
 pub const game_changed = tasks.Notify.new()
 
 pub shared port Shared = SharedState<Room>
 
 pub type ClientId = distinct Int
-
-// What a client has yet to be sent. If `is_last` is set, its connection ends after that.
-pub data Outbox { text: Text = "", is_last: Bool = false }
 
 data Seat { player: Player, client: ClientId }
 
@@ -37,6 +36,10 @@ pub type Room {
   passes: List<Pass> = [],
   stage: Stage,
 }
+  // No connection has two seats, and no player has two connections.
+  claim every at, seat in @seats {
+    every other in @seats[..at] { other.client != seat.client and other.player != seat.player }
+  }
 
 pub table Denial  | advice: Str {
   no_room         | "There's no room there. A game has at most eight players, and seven on a side."
@@ -174,35 +177,75 @@ fn Room.play(edit self, edit tx: Tx, event: Event) fails Denial | Refusal {
 
 fn Room.show_round(edit self, edit tx: Tx, client: ClientId) fails Denial {
   player = @require_seat(client)
-  for item in @game().view(player.side) { @tell(edit tx, client, wording.report(item, player)) }
+  @report(edit tx, Seat { player, client }, @game().view(player.side))
 }
 
 // This is the only way that one player's move reaches another.
 fn Room.publish(edit self, edit tx: Tx, bulletin: Bulletin) {
-  for seat in copy @seats {
-    for item in bulletin.for_side(seat.player.side) {
-      @tell(edit tx, seat.client, wording.report(item, seat.player))
-    }
+  // Each player gets all of their own side's news and no other, and someone with no seat gets none.
+  claim every client: ClientId {
+    due = (old self).outbox_after(client, bulletin)
+    @outbox(client) == due or (@is_over() and @outbox(client) == due?.closed(wording.farewell))
   }
 
-  if @is_over() {
-    for client in @outboxes.keys() { @dismiss(edit tx, client, wording.farewell) }
-  }
-
+  @deliver(edit tx, bulletin)
+  if @is_over() { @dismiss_everyone(edit tx) }
   tx.wake_all(game_changed)
 }
 
+fn Room.deliver(edit self, edit tx: Tx, bulletin: Bulletin) {
+  claim every client: ClientId { @outbox(client) == (old self).outbox_after(client, bulletin) }
+
+  for done, seat in copy @seats {
+    invariant every told in @seats[..done] {
+      news = bulletin.for_side(told.player.side)
+      @outbox(told.client) == (old self).outbox(told.client)?.with_news(news, told.player)
+    }
+
+    invariant every client: ClientId {
+      (any told in @seats[..done] { told.client == client })
+        or @outbox(client) == (old self).outbox(client)
+    }
+
+    @report(edit tx, seat, bulletin.for_side(seat.player.side))
+  }
+}
+
+fn Room.dismiss_everyone(edit self, edit tx: Tx) {
+  claim every client: ClientId {
+    is_bid_farewell_at_most((old self).outbox(client), @outbox(client))
+  }
+
+  for client in @outboxes.keys() {
+    invariant every id: ClientId { is_bid_farewell_at_most((old self).outbox(id), @outbox(id)) }
+
+    @dismiss(edit tx, client, wording.farewell)
+  }
+}
+
+fn Room.report(edit self, edit tx: Tx, seat: Seat, news: [News]) {
+  claim @outbox(seat.client) == (old self).outbox(seat.client)?.with_news(news, seat.player)
+  claim reaches_only(seat.client, old self, self)
+
+  if news.is_empty() { return }
+  @outboxes.at_to_edit(seat.client).add_news(news, seat.player)
+  tx.wake_all(output_for(seat.client))
+}
+
 pub fn Room.tell(edit self, edit tx: Tx, client: ClientId, text: Str) {
-  edit outbox = @outboxes.at_to_edit(client)
-  if outbox.is_last { return }
-  outbox.is_last = outbox.text.size + text.size >= max_outbox_size
-  outbox.text.add(if outbox.is_last { "! You fell too far behind.\n" } else { "{text}\n" })
+  claim @outbox(client) == (old self).outbox(client)?.with_line(text)
+  claim reaches_only(client, old self, self)
+
+  @outboxes.at_to_edit(client).add_line(text)
   tx.wake_all(output_for(client))
 }
 
 fn Room.dismiss(edit self, edit tx: Tx, client: ClientId, last_words: Str) {
-  @tell(edit tx, client, last_words)
-  @outboxes.at_to_edit(client).is_last = true
+  claim @outbox(client) == (old self).outbox(client)?.closed(last_words)
+  claim reaches_only(client, old self, self)
+
+  @outboxes.at_to_edit(client).close(last_words)
+  tx.wake_all(output_for(client))
 }
 
 pub fn output_for(client: ClientId) -> tasks.Notify { output_added.derive(Int(client)) }
