@@ -99,6 +99,11 @@ pub fn Game.apply(edit self, event: Event) -> Bulletin fails Refusal {
     }
   }
 
+  // Whatever a villager does, the clouds get nothing until the round ends.
+  claim if succeeds and is_by(event, :villagers) and @rounds == old @rounds {
+    result.clouds.is_empty() and not @is_over()
+  }
+
   // Nothing that's told to a side is the other's secret.
   claim if succeeds {
     every news in result.villagers { may_hear(:villagers, news, self) }

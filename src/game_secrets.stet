@@ -38,6 +38,12 @@ spec fn is_overhead(seen: SeenSky, game: Game) -> Bool {
   }
 }
 
+// The sky that the villagers can see, if they're voting on one.
+pub spec fn Game.sky_overhead(self) -> SeenSky? {
+  :voting(sky, _) = @phase else return none
+  smear(sky, @deck.cards[@rounds.size].gust)
+}
+
 // The villagers can't tell these two games apart. They may differ in every message and gust still
 // to come, in a sky that's being made, in a smeared sign, and in which clouds are there.
 pub spec fn look_alike(one: Game, other: Game) -> Bool {

@@ -9,37 +9,53 @@ const max_size = 64 << 10  // A client that falls further behind than this is di
 pub data Outbox { text: Text = "", is_last: Bool = false }
 
 pub fn Outbox.add_line(edit self, line: Str) {
+  claim @queued() == (old self).queued().with_line(line)
+
   if @is_last { return }
   @is_last = @text.size + line.size >= max_size
   @text.add(if @is_last { "! You fell too far behind.\n" } else { "{line}\n" })
 }
 
 pub fn Outbox.add_news(edit self, news: [News], reader: Player) {
-  claim if news.is_empty() { self == old self }
+  claim @queued() == (old self).queued().with_news(news, reader)
 
-  for item in news { @add_line(wording.report(item, reader)) }
+  for done, item in news {
+    invariant @queued() == (old self).queued().with_news(news[..done], reader)
+
+    @add_line(wording.report(item, reader))
+  }
 }
 
 pub fn Outbox.close(edit self, last_words: Str) {
+  claim @queued() == (old self).queued().closed(last_words)
+
   @add_line(last_words)
   @is_last = true
 }
 
-// A claim can't call a method that edits, so these give each one's result.
-pub fn Outbox.with_line(self, line: Str) -> Outbox {
-  var next = copy self
-  next.add_line(line)
-  next
+// An outbox as claims see it, with no limit on its size.
+pub spec data Queued { text: List<u8>, is_last: Bool }
+
+pub spec fn Outbox.queued(self) -> Queued { Queued { text: @text.bytes, is_last: @is_last } }
+
+pub spec fn Queued.with_line(self, line: [u8]) -> Queued {
+  opaque
+  if @is_last { return self }
+  if @text.size + line.size < 65_536 {
+    Queued { text: @text + line + "\n".bytes, is_last: false }
+  } else {
+    Queued { text: @text + "! You fell too far behind.\n".bytes, is_last: true }
+  }
 }
 
-pub fn Outbox.with_news(self, news: [News], reader: Player) -> Outbox {
-  var next = copy self
-  next.add_news(news, reader)
-  next
+pub spec fn Queued.with_news(self, news: [News], reader: Player) -> Queued {
+  latest = news.last() else return self
+  @with_news(news[..news.size - 1], reader).with_line(worded(latest, reader) else "")
 }
 
-pub fn Outbox.closed(self, last_words: Str) -> Outbox {
-  var next = copy self
-  next.close(last_words)
-  next
+pub spec fn Queued.closed(self, last_words: [u8]) -> Queued {
+  if @is_last { self } else { Queued { text: @with_line(last_words).text, is_last: true } }
 }
+
+// To a proof, this is none if `report` doesn't return, so `with_news` needn't suppose that it does.
+fn worded(news: News, reader: Player) -> Text? { wording.report(news, reader) }

@@ -8,9 +8,9 @@ import shared_state { SharedState, Table, Tx, Visitor }
 import tasks
 import ./command { Command }
 import ./deck { Deck }
-import ./game { Awaited, Event, Game, Refusal }
+import ./game { Awaited, Event, Game, Refusal, have_parted, is_by, look_alike }
 import ./news { Bulletin, News }
-import ./outbox { Outbox }
+import ./outbox { Outbox, Queued }
 import ./players { Player, Side }
 import ./round { Round }
 import ./wording
@@ -83,6 +83,10 @@ pub fn Room.connect(edit self, edit tx: Tx) -> ClientId {
 }
 
 pub fn Room.disconnect(edit self, edit tx: Tx, client: ClientId) {
+  claim if (old self).player_at(client) is some(leaver) {
+    stays_on_side(leaver.side, old self, self)
+  }
+
   @outboxes.remove(client)
   player = @player_at(client) else return
   @seats.retain(seat => seat.client != client)
@@ -95,6 +99,11 @@ pub fn Room.disconnect(edit self, edit tx: Tx, client: ClientId) {
 
 pub fn Room.obey(edit self, edit tx: Tx, client: ClientId, command: Command)
     fails Denial | Refusal {
+  // Whatever is typed, the other side gets only a finished sky or the end of a round.
+  claim if succeeds and (old self).side_behind(client, command) is some(side) {
+    stays_on_side(side, old self, self)
+  }
+
   match command {
     :join(wish) => @join(edit tx, client, wish)
     :rejoin(key) => @rejoin(edit tx, client, key)
@@ -154,6 +163,12 @@ fn Room.start(edit self, edit tx: Tx, client: ClientId) fails Denial | Refusal {
 }
 
 fn Room.rejoin(edit self, edit tx: Tx, client: ClientId, key: Str) fails Denial | Refusal {
+  // A key gives the seat that it was issued for, and a wrong one gives none.
+  claim if succeeds { @player_at(client) == (old self).key_holder(key) }
+  claim if succeeds and (old self).key_holder(key) is some(holder) {
+    stays_on_side(holder.side, old self, self)
+  }
+
   if @has_seat(client) { fail Denial.has_seat }
   player = @passes.first_where(pass => sha256.constant_time_eq(pass.key, key))?.player
     else return @dismiss(edit tx, client, "! That key doesn't belong to a seat.")
@@ -170,8 +185,12 @@ fn Room.rejoin(edit self, edit tx: Tx, client: ClientId, key: Str) fails Denial 
 }
 
 fn Room.play(edit self, edit tx: Tx, event: Event) fails Denial | Refusal {
+  claim if succeeds and is_by(event, :clouds) { stays_on_side(:clouds, old self, self) }
+  claim if succeeds and is_by(event, :villagers) { stays_on_side(:villagers, old self, self) }
+
   :playing(current) = edit @stage else fail Denial.not_started
   bulletin = current.apply(event)
+  prove every seat in @seats { @player_at(seat.client) == seat.player }
   @publish(edit tx, bulletin)
 }
 
@@ -184,8 +203,8 @@ fn Room.show_round(edit self, edit tx: Tx, client: ClientId) fails Denial {
 fn Room.publish(edit self, edit tx: Tx, bulletin: Bulletin) {
   // Each player gets all of their own side's news and no other, and someone with no seat gets none.
   claim every client: ClientId {
-    due = (old self).outbox_after(client, bulletin)
-    @outbox(client) == due or (@is_over() and @outbox(client) == due?.closed(wording.farewell))
+    due = (old self).queued_after(client, bulletin)
+    @queued(client) == due or (@is_over() and @queued(client) == due.closed(wording.farewell))
   }
 
   @deliver(edit tx, bulletin)
@@ -194,17 +213,16 @@ fn Room.publish(edit self, edit tx: Tx, bulletin: Bulletin) {
 }
 
 fn Room.deliver(edit self, edit tx: Tx, bulletin: Bulletin) {
-  claim every client: ClientId { @outbox(client) == (old self).outbox_after(client, bulletin) }
+  claim every client: ClientId { @queued(client) == (old self).queued_after(client, bulletin) }
 
   for done, seat in copy @seats {
     invariant every told in @seats[..done] {
-      news = bulletin.for_side(told.player.side)
-      @outbox(told.client) == (old self).outbox(told.client)?.with_news(news, told.player)
+      @queued(told.client) == (old self).queued_after(told.client, bulletin)
     }
 
     invariant every client: ClientId {
       (any told in @seats[..done] { told.client == client })
-        or @outbox(client) == (old self).outbox(client)
+        or @queued(client) == (old self).queued(client)
     }
 
     @report(edit tx, seat, bulletin.for_side(seat.player.side))
@@ -213,18 +231,18 @@ fn Room.deliver(edit self, edit tx: Tx, bulletin: Bulletin) {
 
 fn Room.dismiss_everyone(edit self, edit tx: Tx) {
   claim every client: ClientId {
-    is_bid_farewell_at_most((old self).outbox(client), @outbox(client))
+    is_bid_farewell_at_most((old self).queued(client), @queued(client))
   }
 
   for client in @outboxes.keys() {
-    invariant every id: ClientId { is_bid_farewell_at_most((old self).outbox(id), @outbox(id)) }
+    invariant every id: ClientId { is_bid_farewell_at_most((old self).queued(id), @queued(id)) }
 
     @dismiss(edit tx, client, wording.farewell)
   }
 }
 
 fn Room.report(edit self, edit tx: Tx, seat: Seat, news: [News]) {
-  claim @outbox(seat.client) == (old self).outbox(seat.client)?.with_news(news, seat.player)
+  claim @queued(seat.client) == (old self).queued(seat.client).with_news(news, seat.player)
   claim reaches_only(seat.client, old self, self)
 
   if news.is_empty() { return }
@@ -233,7 +251,7 @@ fn Room.report(edit self, edit tx: Tx, seat: Seat, news: [News]) {
 }
 
 pub fn Room.tell(edit self, edit tx: Tx, client: ClientId, text: Str) {
-  claim @outbox(client) == (old self).outbox(client)?.with_line(text)
+  claim @queued(client) == (old self).queued(client).with_line(text)
   claim reaches_only(client, old self, self)
 
   @outboxes.at_to_edit(client).add_line(text)
@@ -241,7 +259,7 @@ pub fn Room.tell(edit self, edit tx: Tx, client: ClientId, text: Str) {
 }
 
 fn Room.dismiss(edit self, edit tx: Tx, client: ClientId, last_words: Str) {
-  claim @outbox(client) == (old self).outbox(client)?.closed(last_words)
+  claim @queued(client) == (old self).queued(client).closed(last_words)
   claim reaches_only(client, old self, self)
 
   @outboxes.at_to_edit(client).close(last_words)
