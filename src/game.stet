@@ -99,6 +99,11 @@ pub fn Game.apply(edit self, event: Event) -> Bulletin fails Refusal {
     }
   }
 
+  // Otherwise, they're told just what happened in the village, and how the round ended if it did.
+  claim if succeeds and not is_by(event, :clouds) {
+    result.villagers == village_news(old self, event, self)
+  }
+
   // Whatever a villager does, the clouds get nothing until the round ends.
   claim if succeeds and is_by(event, :villagers) and @rounds == old @rounds {
     result.clouds.is_empty() and not @is_over()
@@ -122,6 +127,11 @@ pub fn Game.apply(edit self, event: Event) -> Bulletin fails Refusal {
         else => true
       }
     }
+  }
+
+  // Coming back ends nothing, and only the player's own side hears of it.
+  claim if succeeds and event is :returned(player) {
+    not @is_over() and @rounds == old @rounds and result == to_side(player.side, :returned(player))
   }
 
   // A round ends only from its vote.

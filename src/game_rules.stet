@@ -3,15 +3,18 @@ part of game
 
 spec fn closes_vote(before: Game, event: Event, voters: [Player]) -> Bool {
   votes = votes_after(before, event)
-  is_settled = has_clear_winner(votes) and every voter in voters {
-    any vote in votes { vote.voter == voter }
-  }
-
+  is_settled = has_clear_winner(votes) and have_all_voted(voters, votes)
   match event {
     :time_up => not votes.is_empty()
     :moved(_, :vote(_)) => is_settled
     :left(player) => player.side == :villagers and is_settled
     :moved(_, :add(_) | :say(_)) | :returned(_) => false
+  }
+}
+
+spec fn have_all_voted(voters: [Player], votes: [Vote]) -> Bool {
+  every voter in voters {
+    any vote in votes { vote.voter == voter }
   }
 }
 

@@ -38,6 +38,40 @@ spec fn is_overhead(seen: SeenSky, game: Game) -> Bool {
   }
 }
 
+// All that the villagers are told of a move of their own, or of the clock.
+spec fn village_news(before: Game, event: Event, after: Game) -> [News] {
+  has_ended = after.rounds.size > before.rounds.size
+  votes = votes_after(before, event)
+  sequel: [News] = if has_ended {
+    [
+      :round_ended(after.rounds[before.rounds.size]),
+      if after.phase is :over {
+        :game_over(after.rounds)
+      } else {
+        :round_began(after.rounds.size + 1)
+      },
+    ]
+  } else if not votes.is_empty() and have_all_voted(after.villagers, votes) {
+    [:tied]
+  } else {
+    []
+  }
+
+  match event {
+    :moved(_, :add(_)) => []
+    :moved(voter, :vote(message)) => [News.voted(Vote { voter, message })] + sequel
+    :moved(player, :say(words)) => [:said(player, words)]
+    :left(player) => [News.left(player)] + sequel
+    :returned(player) => [:returned(player)]
+    :time_up if has_ended => [News.vote_timed_out] + sequel
+    :time_up if after.phase is :over => [
+      :deserted(if before.phase is :brewing(_) { :clouds } else { :villagers }),
+      :game_over(after.rounds),
+    ]
+    :time_up => if before.phase is :voting(_, _) { [:no_votes_yet] } else { [] }
+  }
+}
+
 // The sky that the villagers can see, if they're voting on one.
 pub spec fn Game.sky_overhead(self) -> SeenSky? {
   :voting(sky, _) = @phase else return none
@@ -70,25 +104,46 @@ pub spec fn have_parted(one: Game, other: Game) -> Bool {
       or (other.phase is :over and other.clouds.is_empty() and one.phase is :brewing(_)))
 }
 
-pub proof fn view_keeps_secrets(one: Game, other: Game) {
-  require look_alike(one, other)
-  claim one.view(:villagers) == other.view(:villagers)
+pub type Outcome = played(next: Game, told: Bulletin) | refused(Refusal)
+
+// What `apply` and `view` would give. These are for claims, to which they're none if the call
+// doesn't return.
+pub fn Game.outcome(self, event: Event) -> Outcome? {
+  var next = copy self
+  told = next.apply(event) catch refusal { return :refused(refusal) }
+  :played(next, told)
 }
 
-type Answer = told(List<News>) | refused(Refusal)
+pub fn Game.known_view(self, side: Side) -> List<News>? { @view(side) }
 
-fn Game.answer(edit self, event: Event) -> Answer {
-  :told((@apply(event) catch refusal { return :refused(refusal) }).villagers)
+pub proof fn view_keeps_secrets(one: Game, other: Game) {
+  require look_alike(one, other)
+  claim if one.known_view(:villagers) is some(first)
+      and other.known_view(:villagers) is some(second) {
+    first == second
+  }
+}
+
+// Nothing that's hidden can restart a vote's clock.
+pub proof fn vote_clock_keeps_secrets(one: Game, other: Game) {
+  require look_alike(one, other), one.phase is :voting(_, _)
+  claim one.awaited() == other.awaited()
 }
 
 // A villager's move or the clock gets the same news or the same refusal in games that look alike,
-// and leaves them looking alike. Nothing calls this: it's here to be proved.
-pub fn event_keeps_secrets(edit one: Game, edit other: Game, event: Event) -> ProofOnly<Bool>
-    fails nothing {
-  proved require look_alike(one, other), not is_by(event, :clouds)
-  claim result
-
-  first = one.answer(event)
-  second = other.answer(event)
-  proof_only(have_parted(one, other) or (first == second and look_alike(one, other)))
+// and leaves them looking alike.
+pub proof fn event_keeps_secrets(one: Game, other: Game, event: Event) {
+  require look_alike(one, other), not is_by(event, :clouds)
+  claim if one.outcome(event) is some(first) and other.outcome(event) is some(second) {
+    match (first, second) {
+      (:refused(refusal), :refused(other_refusal)) => refusal == other_refusal
+      (:played(next, told), :played(other_next, other_told)) => {
+        have_parted(next, other_next)
+          or (told.villagers == other_told.villagers and look_alike(next, other_next))
+      }
+      else => false
+    }
+  } by {
+    cases event
+  }
 }

@@ -1,6 +1,6 @@
 // The state that all connections share: who sits where, and what each has yet to be sent. A change
 // runs on a draft, so a command that's refused leaves the room as it was.
-part room_secrets
+part room_rules, room_secrets
 
 import codec
 import sha256
@@ -87,9 +87,28 @@ pub fn Room.disconnect(edit self, edit tx: Tx, client: ClientId) {
     stays_on_side(leaver.side, old self, self)
   }
 
+  claim every id: ClientId {
+    @player_at(id) == if id == client { none } else { (old self).player_at(id) }
+  }
+
+  claim if (old @stage) is :playing(was) and not was.is_over() {
+    @stage is :playing(now)
+      and if (old self).player_at(client) is some(leaver) {
+        was.outcome(:left(leaver)) is some(:played(next, told))
+          and identical(now, next)
+          and every id: ClientId { id == client or is_published(told, id, old self, self) }
+      } else {
+        identical(now, was) and reaches_only(client, old self, self)
+      }
+  }
+
   @outboxes.remove(client)
   player = @player_at(client) else return
   @seats.retain(seat => seat.client != client)
+  prove every id: ClientId {
+    @player_at(id) == if id == client { none } else { (old self).player_at(id) }
+  }
+
   if @stage is :lobby(_) {
     @announce_lobby(edit tx)
   } else if not @is_over() {
@@ -104,6 +123,17 @@ pub fn Room.obey(edit self, edit tx: Tx, client: ClientId, command: Command)
     stays_on_side(side, old self, self)
   }
 
+  // During a game, each command is refused or carried out just as room_rules.stet says.
+  claim if (old self).is_in_play() {
+    (old self).reply_due(client, command) is some(reply) and match reply {
+      :obeyed => succeeds
+      :denied(denial) => fails Denial(given) and given == denial
+      :refused(refusal) => fails Refusal(given) and given == refusal
+    }
+  }
+
+  claim if succeeds and (old self).is_in_play() { is_obeyed(client, command, old self, self) }
+
   match command {
     :join(wish) => @join(edit tx, client, wish)
     :rejoin(key) => @rejoin(edit tx, client, key)
@@ -115,11 +145,14 @@ pub fn Room.obey(edit self, edit tx: Tx, client: ClientId, command: Command)
       @tell(edit tx, client, wording.history(@game().rounds))
     }
     :help => @tell(edit tx, client, wording.help)
-    :quit => @dismiss(edit tx, client, "Goodbye.")
+    :quit => @dismiss(edit tx, client, wording.goodbye)
   }
 }
 
 fn Room.player_at(self, client: ClientId) -> Player? {
+  claim every seat in @seats { seat.client != client or result == seat.player }
+  claim if result is some(player) { @seats.has(Seat { player, client }) }
+
   @seats.first_where(seat => seat.client == client)?.player
 }
 
@@ -169,24 +202,63 @@ fn Room.rejoin(edit self, edit tx: Tx, client: ClientId, key: Str) fails Denial 
     stays_on_side(holder.side, old self, self)
   }
 
+  claim if (old self).has_seat(client) {
+    fails Denial(:has_seat)
+  } else if (old self).is_in_play() {
+    succeeds
+  }
+
+  claim if succeeds { is_rejoined(client, key, old self, self) }
+
   if @has_seat(client) { fail Denial.has_seat }
   player = @passes.first_where(pass => sha256.constant_time_eq(pass.key, key))?.player
-    else return @dismiss(edit tx, client, "! That key doesn't belong to a seat.")
+    else return @dismiss(edit tx, client, wording.wrong_key)
 
   // The old connection may be dead without the server knowing it yet.
   if @seats.first_where(seat => seat.player == player)?.client is some(stale) {
-    @dismiss(edit tx, stale, "! Your seat was taken back from another connection.")
+    @dismiss(edit tx, stale, wording.seat_taken)
     @seats.retain(seat => seat.player != player)
   }
 
   @seats.push(Seat { player, client })
+  prove every id: ClientId {
+    was = (old self).player_at(id)
+    @player_at(id) == if id == client { player } else if was == player { none } else { was }
+  }
+
+  prove every id: ClientId {
+    before = (old self).queued(id)
+    @queued(id)
+      == if (old self).player_at(id) == player { before.closed(wording.seat_taken) } else { before }
+  }
+
+  spec seated = self
   @play(edit tx, :returned(player))
+  prove not @is_over()
+  prove every id: ClientId {
+    @queued(id)
+      == if seated.player_at(id) is some(reader) and reader.side == player.side {
+        seated.queued(id).with_news([:returned(player)], reader)
+      } else {
+        seated.queued(id)
+      }
+  }
+
   @show_round(edit tx, client)
 }
 
 fn Room.play(edit self, edit tx: Tx, event: Event) fails Denial | Refusal {
   claim if succeeds and is_by(event, :clouds) { stays_on_side(:clouds, old self, self) }
   claim if succeeds and is_by(event, :villagers) { stays_on_side(:villagers, old self, self) }
+
+  claim if succeeds { is_played(event, old self, self) }
+  claim if (old @stage) is :playing(was) {
+    if was.outcome(event) is some(:refused(refusal)) {
+      fails Refusal(given) and given == refusal
+    } else {
+      succeeds
+    }
+  }
 
   :playing(current) = edit @stage else fail Denial.not_started
   bulletin = current.apply(event)
@@ -202,10 +274,7 @@ fn Room.show_round(edit self, edit tx: Tx, client: ClientId) fails Denial {
 // This is the only way that one player's move reaches another.
 fn Room.publish(edit self, edit tx: Tx, bulletin: Bulletin) {
   // Each player gets all of their own side's news and no other, and someone with no seat gets none.
-  claim every client: ClientId {
-    due = (old self).queued_after(client, bulletin)
-    @queued(client) == due or (@is_over() and @queued(client) == due.closed(wording.farewell))
-  }
+  claim every id: ClientId { is_published(bulletin, id, old self, self) }
 
   @deliver(edit tx, bulletin)
   if @is_over() { @dismiss_everyone(edit tx) }

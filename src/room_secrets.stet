@@ -1,24 +1,7 @@
-// What each connection may be sent.
+// Proves that a villager, or someone with no seat, is sent nothing that depends on a secret. Each
+// `keeps_secrets` function takes one step in two rooms that differ in their secrets, and compares
+// what the watcher gets. Nothing calls them: they're here to be proved.
 part of room
-
-spec fn Room.queued(self, client: ClientId) -> Queued {
-  @outboxes.get(client)?.queued() else Queued { text: [], is_last: true }
-}
-
-spec fn Room.queued_after(self, client: ClientId, bulletin: Bulletin) -> Queued {
-  player = @player_at(client) else return @queued(client)
-  @queued(client).with_news(bulletin.for_side(player.side), player)
-}
-
-spec fn reaches_only(client: ClientId, before: Room, after: Room) -> Bool {
-  every other: ClientId {
-    other == client or after.queued(other) == before.queued(other)
-  }
-}
-
-spec fn is_bid_farewell_at_most(before: Queued, after: Queued) -> Bool {
-  after == before or after == before.closed(wording.farewell)
-}
 
 spec fn Room.side_at(self, client: ClientId) -> Side? { @player_at(client)?.side }
 
@@ -27,10 +10,6 @@ spec fn Room.side_behind(self, client: ClientId, command: Command) -> Side? {
   if @side_at(client) is some(side) { return side }
   :rejoin(key) = command else return none
   @key_holder(key)?.side
-}
-
-spec fn Room.key_holder(self, key: Str) -> Player? {
-  @passes.first_where(pass => pass.key == key)?.player
 }
 
 // What one side has done in a game left the other's seats and outboxes alone, with two exceptions.
@@ -50,6 +29,185 @@ spec fn stays_on_side(side: Side, before: Room, after: Room) -> Bool {
         }
         :villagers => now.rounds != was.rounds or after.queued(seat.client) == outbox
       }
+    }
+  }
+}
+
+// Two rooms whose games differ only in what's hidden from the villagers.
+spec fn rooms_look_alike(one: Room, other: Room) -> Bool {
+  one.stage is :playing(first)
+    and other.stage is :playing(second)
+    and look_alike(first, second)
+    and one.passes == other.passes
+}
+
+// The client isn't a cloud, and has the same seat, if any, and the same outbox in both rooms.
+// That everyone gets the farewell is only tested, so here it's added wherever it's missing.
+spec fn is_treated_alike(client: ClientId, one: Room, other: Room) -> Bool {
+  one.side_at(client) != :clouds
+    and one.player_at(client) == other.player_at(client)
+    and if one.is_over() {
+      one.queued(client).closed(wording.farewell) == other.queued(client).closed(wording.farewell)
+    } else {
+      one.queued(client) == other.queued(client)
+    }
+}
+
+spec fn has_learned_nothing(watcher: ClientId, one: Room, other: Room) -> Bool {
+  opaque
+  (one.stage is :playing(first) and other.stage is :playing(second) and have_parted(first, second))
+    or (rooms_look_alike(one, other) and is_treated_alike(watcher, one, other))
+}
+
+fn Room.reply(edit self, edit tx: Tx, client: ClientId, command: Command) -> Reply {
+  proved require @is_in_play()
+  claim (old self).reply_due(client, command) is some(due) and due == result
+  claim if result is :obeyed { is_obeyed(client, command, old self, self) }
+
+  @obey(edit tx, client, command) catch e {
+    return match e {
+      Denial(denial) => :denied(denial)
+      Refusal(refusal) => :refused(refusal)
+    }
+  }
+
+  :obeyed
+}
+
+// A refused command's draft is dropped, so only the refusal itself is compared.
+pub fn command_keeps_secrets(
+  edit one: Room,
+  edit other: Room,
+  edit tx: Tx,
+  sender: ClientId,
+  command: Command,
+  watcher: ClientId,
+) -> ProofOnly<Bool> fails nothing {
+  proved require rooms_look_alike(one, other), not one.is_over()
+  proved require is_treated_alike(sender, one, other), is_treated_alike(watcher, one, other)
+  proved require one.side_behind(sender, command) != :clouds
+  claim result
+
+  reply = one.reply(edit tx, sender, command)
+  other_reply = other.reply(edit tx, sender, command)
+  proof replies_agree(old one, old other, sender, command)
+  prove (old one).reply_due(sender, command) is some(due) and due == reply
+  prove (old other).reply_due(sender, command) is some(due) and due == other_reply
+  prove reply == other_reply
+  proof if reply is :obeyed {
+    effects_agree(old one, old other, sender, command, watcher, one, other)
+  }
+
+  proof_only(
+    reply == other_reply and (reply is not :obeyed or has_learned_nothing(watcher, one, other))
+  )
+}
+
+pub fn clock_keeps_secrets(
+  edit one: Room,
+  edit other: Room,
+  edit tx: Tx,
+  watcher: ClientId,
+) -> ProofOnly<Bool> fails nothing {
+  proved require rooms_look_alike(one, other),
+    not one.is_over(),
+    is_treated_alike(watcher, one, other)
+  claim result
+
+  proof if one.stage is :playing(first) and other.stage is :playing(second) {
+    game.event_keeps_secrets(first, second, :time_up)
+  }
+
+  one.give_up_on(edit tx, one.awaited())
+  other.give_up_on(edit tx, other.awaited())
+  proof_only(has_learned_nothing(watcher, one, other))
+}
+
+pub fn leaving_keeps_secrets(
+  edit one: Room,
+  edit other: Room,
+  edit tx: Tx,
+  leaver: ClientId,
+  watcher: ClientId,
+) -> ProofOnly<Bool> fails nothing {
+  proved require rooms_look_alike(one, other), not one.is_over()
+  proved require leaver != watcher,
+    is_treated_alike(leaver, one, other),
+    is_treated_alike(watcher, one, other)
+  claim result
+
+  proof if one.stage is :playing(first)
+      and other.stage is :playing(second)
+      and one.player_at(leaver) is some(player) {
+    game.event_keeps_secrets(first, second, :left(player))
+  }
+
+  one.disconnect(edit tx, leaver)
+  other.disconnect(edit tx, leaver)
+  proof_only(has_learned_nothing(watcher, one, other))
+}
+
+proof fn replies_agree(one: Room, other: Room, sender: ClientId, command: Command) {
+  require rooms_look_alike(one, other), is_treated_alike(sender, one, other)
+  claim if one.reply_due(sender, command) is some(reply)
+      and other.reply_due(sender, command) is some(other_reply) {
+    reply == other_reply
+  }
+
+  if one.stage is :playing(first)
+      and other.stage is :playing(second)
+      and command is :move(move)
+      and one.player_at(sender) is some(player) {
+    game.event_keeps_secrets(first, second, :moved(player, move))
+  }
+}
+
+proof fn effects_agree(
+  one: Room,
+  other: Room,
+  sender: ClientId,
+  command: Command,
+  watcher: ClientId,
+  one_after: Room,
+  other_after: Room,
+) {
+  require rooms_look_alike(one, other), not one.is_over()
+  require is_treated_alike(sender, one, other), is_treated_alike(watcher, one, other)
+  require one.side_behind(sender, command) != :clouds,
+    command is not :rejoin(_) or one.player_at(sender) is none
+  require is_obeyed(sender, command, one, one_after), is_obeyed(sender, command, other, other_after)
+  claim has_learned_nothing(watcher, one_after, other_after)
+
+  if one.stage is :playing(first) and other.stage is :playing(second) {
+    if command is :move(move) and one.player_at(sender) is some(player) {
+      prove first.outcome(:moved(player, move)) is not none
+      prove other.player_at(sender) == player
+      prove second.outcome(:moved(player, move)) is not none
+      game.event_keeps_secrets(first, second, :moved(player, move))
+      prove has_learned_nothing(watcher, one_after, other_after)
+    }
+
+    if command is :look {
+      game.view_keeps_secrets(first, second)
+      prove first.known_view(:villagers) is not none
+      prove has_learned_nothing(watcher, one_after, other_after)
+    }
+
+    if command is :history {
+      prove known_history(first.rounds) == known_history(second.rounds)
+      prove has_learned_nothing(watcher, one_after, other_after)
+    }
+
+    if command is :rejoin(key) {
+      prove one.key_holder(key) == other.key_holder(key)
+      if one.key_holder(key) is some(player)
+          and one_after.stage is :playing(next)
+          and other_after.stage is :playing(other_next) {
+        game.event_keeps_secrets(first, second, :returned(player))
+        if look_alike(next, other_next) { game.view_keeps_secrets(next, other_next) }
+      }
+
+      prove has_learned_nothing(watcher, one_after, other_after)
     }
   }
 }

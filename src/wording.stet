@@ -33,6 +33,10 @@ pub const help = """
 
 pub const farewell = "\nThe game is over. Fair weather to you."
 
+pub const goodbye = "Goodbye."
+pub const wrong_key = "! That key doesn't belong to a seat."
+pub const seat_taken = "! Your seat was taken back from another connection."
+
 pub fn seated(player: Player) -> Text {
   "You are {player.title}, one of the {player.side}. When everyone is here, anyone may type start."
 }
