@@ -15,6 +15,7 @@ pub type Command =
   | quit
 
 pub table Mistake | advice: Str {
+  too_long        | "That line is too long."
   unprintable     | "That line has characters that can't be shown."
   bad_vote        | "A vote is one action, one thing and one place, as in: vote hide sheep hill"
   many_signs      | "Add one sign at a time."

@@ -6,7 +6,7 @@ import codec
 import sha256
 import shared_state { SharedState, Table, Tx, Visitor }
 import tasks
-import ./command { Command }
+import ./command { Command, Mistake }
 import ./deck { Deck }
 import ./game { Awaited, Event, Game, Refusal, have_parted, is_by, look_alike }
 import ./news { Bulletin, News }
@@ -49,6 +49,17 @@ pub table Denial  | advice: Str {
   already_started | "The game has already started."
 }
 
+// Why a line wasn't obeyed.
+pub type Problem = mistake(Mistake) | denial(Denial) | refusal(Refusal)
+
+fn Problem.advice(self) -> Str {
+  match self {
+    :mistake(mistake) => mistake.advice
+    :denial(denial) => denial.advice
+    :refusal(refusal) => refusal.advice
+  }
+}
+
 fn Room.visit_tables(edit self, edit visitor: Visitor) { @outboxes.visit(edit visitor) }
 
 pub fn new(take deck: Deck) -> SharedState<Room> {
@@ -75,6 +86,10 @@ pub fn Room.finished_rounds(self) -> List<Round>? {
 }
 
 pub fn Room.connect(edit self, edit tx: Tx) -> ClientId {
+  // Nobody hears of a new connection.
+  claim reaches_only(result, old self, self)
+  claim identical(@stage, old @stage) and identical(@seats, old @seats)
+
   @clients_so_far += 1
   client = ClientId(@clients_so_far)
   @outboxes.put(client, Outbox { text: "{wording.welcome}\n" })
@@ -319,7 +334,20 @@ fn Room.report(edit self, edit tx: Tx, seat: Seat, news: [News]) {
   tx.wake_all(output_for(seat.client))
 }
 
-pub fn Room.tell(edit self, edit tx: Tx, client: ClientId, text: Str) {
+// Other modules can add nothing else to an outbox, so they can't word a refusal that names a
+// secret.
+pub fn Room.advise(edit self, edit tx: Tx, client: ClientId, problem: Problem) {
+  claim only_answers(
+    client,
+    (old self).queued(client).with_line("! {problem.advice()}"),
+    old self,
+    self,
+  )
+
+  @tell(edit tx, client, "! {problem.advice()}")
+}
+
+fn Room.tell(edit self, edit tx: Tx, client: ClientId, text: Str) {
   claim @queued(client) == (old self).queued(client).with_line(text)
   claim reaches_only(client, old self, self)
 
@@ -340,6 +368,9 @@ pub fn output_for(client: ClientId) -> tasks.Notify { output_added.derive(Int(cl
 pub fn Room.has_output(self, client: ClientId) -> Bool { @outboxes.at(client).text != "" }
 
 pub fn Room.take_output(edit self, client: ClientId) -> Outbox {
+  claim result.queued() == (old self).queued(client)
+  claim only_answers(client, Queued { text: [], is_last: result.is_last }, old self, self)
+
   edit outbox = @outboxes.at_to_edit(client)
   Outbox { text: replace(edit outbox.text, ""), is_last: outbox.is_last }
 }

@@ -5,7 +5,7 @@ import tasks
 import server/listener
 import ./command
 import ./game { Refusal }
-import ./room { ClientId, Denial, Shared }
+import ./room { ClientId, Denial, Problem, Shared }
 
 const max_line_size = 1024
 const time_to_join = 30m
@@ -43,7 +43,7 @@ pub fn handle_connection(edit connection: listener.Connection) {
       () => shared_state.read(Shared, state => state.has_output(client.id)),
     ) catch :too_long {
       connection.skip_line()
-      advise(client.id, "That line is too long.")
+      advise(client.id, :mistake(:too_long))
       continue
     }
 
@@ -53,17 +53,17 @@ pub fn handle_connection(edit connection: listener.Connection) {
 
 // People type these lines by hand, so a mistake doesn't cost them their connection.
 fn handle_line(id: ClientId, line: [u8]) {
-  parsed = command.parse(line) catch mistake { return advise(id, mistake.advice) }
+  parsed = command.parse(line) catch mistake { return advise(id, :mistake(mistake)) }
   shared_state.change(Shared, (state, tx) => state.obey(edit tx, id, parsed)) catch e {
     match e {
-      Denial(denial) => advise(id, denial.advice)
-      Refusal(refusal) => advise(id, refusal.advice)
+      Denial(denial) => advise(id, :denial(denial))
+      Refusal(refusal) => advise(id, :refusal(refusal))
     }
   }
 }
 
-fn advise(id: ClientId, advice: Str) {
-  shared_state.change(Shared, (state, tx) => state.tell(edit tx, id, "! {advice}"))
+fn advise(id: ClientId, problem: Problem) {
+  shared_state.change(Shared, (state, tx) => state.advise(edit tx, id, problem))
 }
 
 // The listener calls this whenever a connection ends, unless handle_connection returned normally.
