@@ -363,3 +363,127 @@ test "a villager gets the same bytes whatever else the clouds get up to" with sc
     expect quiet.contains("hail") and send("ada", "look\n") == quiet
   })
 }
+
+// These seeds deal the same first round, and then different messages under the same wind.
+const twin_seeds: [Int; 2] = [103, 138]
+
+test "the twin seeds differ in just the secret" {
+  (one, other) = (deck.deal(twin_seeds[0]).cards, deck.deal(twin_seeds[1]).cards)
+  expect one[0] == other[0] and one[1].gust == 2 and other[1].gust == 2
+  expect one[1].message.parts_shared_with(other[1].message) == 0
+  expect Probe.right_in_one.line == "vote {one[1].message.text()}"
+  expect Probe.right_in_other.line == "vote {other[1].message.text()}"
+}
+
+type Outsider = ada | bram | stranger
+
+table Probe      | line: Str {
+  look           | "look"
+  history        | "history"
+  help           | "help"
+  talk           | "say Any ideas?"
+  right_in_one   | "vote gather the lanterns at the river"
+  right_in_other | "vote guard the apples at the hill"
+  half_a_vote    | "vote gather"
+  sign           | "hail"
+  join           | "join clouds"
+  start          | "start"
+  wrong_key      | "rejoin 00"
+  quit           | "quit"
+}
+
+type Step = types(Outsider, Probe) | hangs_up(Outsider) | uses_adas_key(Outsider) | time_passes
+type Steps = List<Step> where it.size <= 5
+
+// Returns what has arrived on each outsider's connection.
+fn hear_outsiders() -> List<Text> {
+  Outsider.all.map(outsider => send_briefly(outsider.name, ""))
+}
+
+fn send_briefly(connection: Str, text: Str) -> Text {
+  reply = write_bytes(connection, text, 50ms)
+  "{reply.bytes().utf8_lossy()}{if reply.is_closed() { "(closed)" } else { "" }}"
+}
+
+// Plays round 2 of one twin, with steps under an empty, a half-made and a finished sky. In the
+// second twin, the clouds also make another sign where the wind hits, and as much noise as they
+// can. Returns all that outsiders are sent, but for their random keys, until the round is revealed.
+fn watch_twin(twin: Int, stages: [[Step]]) -> List<Text> {
+  for name in cast + ["stranger"] {
+    _ = send_briefly(name, "")  // Only an open connection can be closed.
+    close(name)
+  }
+
+  start(["--listen", "127.0.0.1:8090", "--seed", "{twin_seeds[twin]}", "--patience", "30s"])
+  told = begin()
+  var heard = ["ada", "bram"].map(name => told[name].replace(rejoin_line(told[name]), ""))
+  brew(["rain", "fog", "sun", "sun"])
+  for name in ["ada", "bram"] { heard.push(send(name, "vote hide sheep hill\n")) }
+  heard.append(hear_outsiders())
+
+  signs: List<List<Text>> = [
+    [],
+    ["snow", "fog", if twin == 0 { "hail" } else { "thunder" }],
+    ["sun"],
+  ]
+  noise = "say It's apples!\nvote hide sheep hill\nlook\nhistory\nstart\njoin villagers\nsheep\n"
+  for stage, steps in stages {
+    for sign in signs[stage] {
+      _ = send_briefly("cirrus", "")
+      cloud = if send_briefly("cirrus", "look\n").contains("Your turn") {
+        "cirrus"
+      } else {
+        "nimbus"
+      }
+
+      _ = send_briefly(cloud, "{sign}\n")
+      heard.append(hear_outsiders())
+    }
+
+    for step in steps {
+      earlier = heard.size
+      if twin == 1 { close("nimbus") }
+      _ = send_briefly("nimbus", if twin == 1 { rejoin_line(told["nimbus"]) + noise } else { "" })
+      match step {
+        :types(outsider, probe) => heard.push(send_briefly(outsider.name, "{probe.line}\n"))
+        :hangs_up(outsider) => close(outsider.name)
+        :uses_adas_key(outsider) =>
+          heard.push(send_briefly(outsider.name, rejoin_line(told["ada"])))
+        :time_passes => wait(31s)
+      }
+
+      heard.append(hear_outsiders())
+      if send_briefly("cirrus", "").contains("== Round 3") {
+        latest = heard.split_off(earlier)
+        return heard + latest.map(text => "{text.cut_text("[ snow     | fog      | (").0}")
+      }
+    }
+  }
+
+  heard
+}
+
+test "outsiders get the same bytes whatever the secrets are" (
+  empty: Steps,
+  half_made: Steps,
+  finished: Steps,
+) with scenarios {
+  with_server(() => {
+    expect watch_twin(0, [empty, half_made, finished])
+      == watch_twin(1, [empty, half_made, finished])
+  })
+}
+
+test "no command gives a secret away, under any sky" with scenarios {
+  outsider = each(Outsider.ada, :stranger)
+  steps = Probe.all.map(probe => Step.types(outsider, probe))
+    + [Step.hangs_up(outsider), :uses_adas_key(outsider), :time_passes]
+  with_server(() => {
+    heard = watch_twin(0, [steps, steps, steps])
+    expect heard.any(
+      text => text.contains("Ada is back.")
+        and text.contains("[ snow     | fog      | ~~~~     | sun      ]")
+    )
+    expect watch_twin(1, [steps, steps, steps]) == heard
+  })
+}
