@@ -130,6 +130,16 @@ test "when time is up, a tie goes to the oldest vote, and no votes are made up" 
   expect game.rounds.map(round => round.guess) == [apples]
 }
 
+test "when time is up, the most votes win, though someone hasn't voted" {
+  var game = new_game([:cirrus, :ada, :bram, :cleo, :dov])
+  _ = game.brew()
+  _ = game.apply(:moved(:ada, :vote(sheep)))
+  for voter in [Player.bram, :cleo] { _ = game.apply(:moved(voter, :vote(apples))) }
+  expect game.rounds.is_empty()
+  _ = game.apply(:time_up)
+  expect game.rounds.map(round => round.guess) == [apples]
+}
+
 test "a game ends if the village stays empty" {
   var game = new_game([:cirrus, :nimbus, :ada])
   _ = game.brew()

@@ -287,6 +287,28 @@ test "a key takes over from a stale connection, but a wrong key gets nothing" wi
   })
 }
 
+test "each player is given one key, which is for their own seat" with scenarios {
+  with_server(() => {
+    for name, told in begin() {
+      expect told.count("rejoin") == 1
+      expect send("new-{name}", rejoin_line(told)).lower_ascii().contains("\n{name} is back.\n")
+    }
+  })
+}
+
+test "without a seed, games don't all begin with the same message" with scenarios {
+  scenarios.run(main, settings: ["--listen", "127.0.0.1:8090"], () => {
+    var messages = Set<Text>()
+    for _ in 0..6 {
+      messages.add(begin()["cirrus"].cut_text("Tell the village: ").1 else panic("no message"))
+      for name in cast { close(name) }
+      start([])
+    }
+
+    expect messages.size > 1
+  })
+}
+
 test "of several who use one key at once, one keeps the seat" with scenarios {
   with_server(() => {
     line = rejoin_line(begin()["ada"])
