@@ -318,6 +318,16 @@ test "of several who use one key at once, one keeps the seat" with scenarios {
   })
 }
 
+test "a connection that has just lost its seat can't take it back as it closes" with scenarios {
+  with_server(() => {
+    line = rejoin_line(begin()["ada"])
+    _ = receive("again")
+    _ = simulate(only: [], () => tasks.map(["again", "ada"], name => send(name, line)))
+    _ = send("bram", "say hello\n")
+    expect receive("again") == "<Bram> hello\n"
+  })
+}
+
 test "each turn and each vote gets three minutes, which talk doesn't extend" with scenarios {
   with_server(() => {
     _ = begin()

@@ -367,6 +367,8 @@ pub fn output_for(client: ClientId) -> tasks.Notify { output_added.derive(Int(cl
 
 pub fn Room.has_output(self, client: ClientId) -> Bool { @outboxes.at(client).text != "" }
 
+pub fn Room.is_closing(self, client: ClientId) -> Bool { @outboxes.at(client).is_last }
+
 pub fn Room.take_output(edit self, client: ClientId) -> Outbox {
   claim result.queued() == (old self).queued(client)
   claim only_answers(client, Queued { text: [], is_last: result.is_last }, old self, self)

@@ -54,7 +54,11 @@ pub fn handle_connection(edit connection: listener.Connection) {
 // People type these lines by hand, so a mistake doesn't cost them their connection.
 fn handle_line(id: ClientId, line: [u8]) {
   parsed = command.parse(line) catch mistake { return advise(id, :mistake(mistake)) }
-  shared_state.change(Shared, (state, tx) => state.obey(edit tx, id, parsed)) catch e {
+  shared_state.change(Shared, (state, tx) => {
+    // A line can arrive just as its connection is dismissed, and a `rejoin` would then take a seat
+    // that it can't keep.
+    if not state.is_closing(id) { state.obey(edit tx, id, parsed) }
+  }) catch e {
     match e {
       Denial(denial) => advise(id, :denial(denial))
       Refusal(refusal) => advise(id, :refusal(refusal))
