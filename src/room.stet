@@ -249,7 +249,6 @@ fn Room.rejoin(edit self, edit tx: Tx, client: ClientId, key: Str) fails Denial 
 
   spec seated = self
   @play(edit tx, :returned(player))
-  prove not @is_over()
   prove every id: ClientId {
     @queued(id)
       == if seated.player_at(id) is some(reader) and reader.side == player.side {
@@ -318,11 +317,7 @@ fn Room.dismiss_everyone(edit self, edit tx: Tx) {
     is_bid_farewell_at_most((old self).queued(client), @queued(client))
   }
 
-  for client in @outboxes.keys() {
-    invariant every id: ClientId { is_bid_farewell_at_most((old self).queued(id), @queued(id)) }
-
-    @dismiss(edit tx, client, wording.farewell)
-  }
+  for client in @outboxes.keys() { @dismiss(edit tx, client, wording.farewell) }
 }
 
 fn Room.report(edit self, edit tx: Tx, seat: Seat, news: [News]) {

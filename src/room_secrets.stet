@@ -91,9 +91,6 @@ pub fn command_keeps_secrets(
   reply = one.reply(edit tx, sender, command)
   other_reply = other.reply(edit tx, sender, command)
   proof replies_agree(old one, old other, sender, command)
-  prove (old one).reply_due(sender, command) is some(due) and due == reply
-  prove (old other).reply_due(sender, command) is some(due) and due == other_reply
-  prove reply == other_reply
   proof if reply is :obeyed {
     effects_agree(old one, old other, sender, command, watcher, one, other)
   }
@@ -180,34 +177,21 @@ proof fn effects_agree(
 
   if one.stage is :playing(first) and other.stage is :playing(second) {
     if command is :move(move) and one.player_at(sender) is some(player) {
-      prove first.outcome(:moved(player, move)) is not none
       prove other.player_at(sender) == player
       prove second.outcome(:moved(player, move)) is not none
       game.event_keeps_secrets(first, second, :moved(player, move))
       prove has_learned_nothing(watcher, one_after, other_after)
     }
 
-    if command is :look {
-      game.view_keeps_secrets(first, second)
-      prove first.known_view(:villagers) is not none
-      prove has_learned_nothing(watcher, one_after, other_after)
-    }
-
-    if command is :history {
-      prove known_history(first.rounds) == known_history(second.rounds)
-      prove has_learned_nothing(watcher, one_after, other_after)
-    }
+    if command is :look { game.view_keeps_secrets(first, second) }
 
     if command is :rejoin(key) {
-      prove one.key_holder(key) == other.key_holder(key)
       if one.key_holder(key) is some(player)
           and one_after.stage is :playing(next)
           and other_after.stage is :playing(other_next) {
         game.event_keeps_secrets(first, second, :returned(player))
         if look_alike(next, other_next) { game.view_keeps_secrets(next, other_next) }
       }
-
-      prove has_learned_nothing(watcher, one_after, other_after)
     }
   }
 }
