@@ -74,6 +74,12 @@ pub fn Room.awaited(self) -> Awaited {
 
 // Does nothing if what was awaited has come in the meantime.
 pub fn Room.give_up_on(edit self, edit tx: Tx, awaited: Awaited) {
+  claim if (old self).is_in_play() and (old self).awaited() == awaited {
+    is_played(:time_up, old self, self)
+  } else {
+    identical(self, old self)
+  }
+
   if awaited is :nothing or @awaited() != awaited { return }
   @play(edit tx, :time_up) catch _ { panic("a game in play never refuses the clock") }
 }
