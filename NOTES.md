@@ -4,15 +4,17 @@
 - **Does the server stop when the game does?** The spec says that it "ends by printing the dictionary". So one run is one game: the dictionary goes to the players and to standard output, and the server exits.
 - **Does a smeared sign count in the dictionary?** It does. The counts are of the skies as the clouds made them, and everyone is shown that sky after the vote, so they can check.
 - **Is the moment that a sky appears "weather"?** The villagers get a sky as soon as it's finished, so clouds who dawdle on purpose could signal by that. Hiding it would make every round as slow as the slowest, so it's left to good sportsmanship, like opening a second connection.
+- **May villagers work out a message without the sky?** Practice shows each part exactly twice, so the sixth message is the three parts that have come up only once. That's left as it is, since practice isn't scored, but a right guess there does count as "understood" in the dictionary.
 
 ## Rules that must always hold
-1. Villagers get nothing from the clouds except weather, and aren't told the message until their vote has closed.
+1. Villagers get nothing from the clouds except weather, and aren't told the message or a smeared sign until their vote has closed. They never see a half-made sky.
 2. What I say is heard only by my own side.
 3. Every test message is a combination that we haven't had, of parts that we have had.
 4. The wind smears at most one sign, and never turns it into another.
 5. Every count in the dictionary is exact, and each link names just the rounds that support it.
 6. A game starts with three to eight players, and somebody on each side.
 7. Only the cloud whose turn it is adds weather, and each villager has one vote.
+8. A round ends only with a settled or timed-out vote, and records the sky that was made and the ballot's leader.
 
 ## Other rules
 - The server names the players, and there's no talk before the start, so that no word crosses sides. Any seated player may start the game, and nobody can join after that.

@@ -36,11 +36,28 @@ After the vote, everyone is shown the message and the whole sky. Six practice ro
 
 ## What's proved
 
-- Once the game has started, nothing that a cloud does gives the villagers any news but the finished sky, after the wind. Villagers aren't told a message until its round is over, and talk goes only to the speaker's side. That's proved of the news that the game gives each side. Wording it and getting it to the right connections are only tested.
-- Every test message differs from all earlier messages, and each of its parts was in one of them. That the dealer always finds one is only tested.
-- The wind smears at most one sign, and leaves the others as they were.
-- Each link's counts and round numbers are exact for the recorded rounds. It has at least two supporting rounds, which are at least two thirds of its sign's rounds and of its meaning's. Recording the skies, finding the best link and printing it are only tested.
-- A game starts just when it has three to eight players, with someone on each side.
-- Only the cloud whose turn it is can add a sign, only villagers can vote, and each has one vote. No message has more votes than the ballot's leader. The order of turns and when a vote closes are only tested.
+**Secrets.** These hold for each step of a game in play. They reach as far as the bytes that are queued for each connection.
 
-Seating, rejoining, time limits, slow readers and shutdown are only tested, on a simulated network. test/run.stet plays a whole game of eight on real sockets.
+- Nothing that a cloud types, and no cloud's leaving or rejoining, sends a villager anything but the finished sky, after the wind. Nothing that a villager does reaches the clouds until it ends the round. So talk stays on its side.
+- What a villager or a seatless visitor is sent doesn't depend on a message that's still hidden, a half-made sky or a smeared sign. That covers every command, including `look`, `history` and `rejoin`, every refusal, hanging up and running out of time. Which clouds are connected shows only if the game ends because none is.
+- Each player is queued all of their own side's news, and none of the other's, unless they've fallen too far behind or their connection is closing. A key gives the seat that it's recorded for, and a wrong one gives none.
+
+Only tested: the lobby, handing out the keys at the start, the wording, the farewell, and moving lines between the sockets and the room. One test plays the whole server twice, with different secrets and generated moves, and compares the outsiders' bytes. Nothing checks *when* a sky arrives (see NOTES.md).
+
+**Rounds.**
+
+- A game starts just when it has three to eight players, with someone on each side. Passing it the seated players is only tested.
+- Every test message differs from all earlier messages, and each of its parts was in one of them. That the dealer always finds one is only tested.
+- Only the cloud whose turn it is can add a sign, and turns go round in order. The wind smears at most one sign, and leaves the others as they were.
+- Only villagers can vote, and each has one vote.
+- A round ends just when a vote or a villager's leaving settles it, so that every connected villager has voted and one message leads, or when time runs out with a vote cast. Measuring that time is only tested.
+- A round's record has the message and wind that were dealt, the four signs that were added, and the message with the most votes, or on a tie the one with the oldest vote. It never changes afterward.
+
+**The dictionary.**
+
+- Each link's counts and round numbers are exact for the recorded rounds. It has at least two supporting rounds, which are at least two thirds of those that had its sign or its meaning.
+- Every meaning that has such a sign gets just one link: to the sign with the largest share, and the simplest of those that tie.
+
+Printing it, marking a link "perhaps" and the score are only tested.
+
+Reading commands, seating, slow readers and shutdown are only tested, on a simulated network. test/run.stet plays a whole game of eight on real sockets. The proofs are about calls that return, and don't rule out a panic. That's why `stet prove` lists four helpers under "Assumed": each only repeats a call that the server makes.
