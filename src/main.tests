@@ -256,6 +256,17 @@ test "a game that's cut short prints the dictionary so far" with scenarios {
   })
 }
 
+test "a shutdown during a vote doesn't settle it" with scenarios {
+  with_server(() => {
+    _ = begin()
+    brew(["rain", "fog", "sun", "sun"])
+    _ = send("ada", "vote hide sheep hill\n")
+    since = checkpoint()
+    send_sigterm()
+    expect since.output().contains("No round has been finished.")
+  })
+}
+
 test "a player who drops out comes back with their key, unseen by the other side" with scenarios {
   with_server(() => {
     told = begin()
