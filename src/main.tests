@@ -2,6 +2,7 @@
 import tasks
 import server/scenarios { checkpoint, close, kill, send_sigterm, start, wait, write_bytes }
 import ./deck { Card }
+import ./message { Thing }
 import ./weather { Weather }
 import ./wording
 
@@ -264,6 +265,37 @@ test "a shutdown during a vote doesn't settle it" with scenarios {
     since = checkpoint()
     send_sigterm()
     expect since.output().contains("No round has been finished.")
+  })
+}
+
+type Villager = ada | bram
+type Play = whole_sky | votes(Villager, Thing) | leaves(Villager) | pauses
+type Plays = List<Play> where it.size <= 12
+
+// A half-typed line keeps its connection open well into the shutdown, so time can run out there.
+test "whenever the server is stopped, it counts just the rounds that were seen to end" (
+  plays: Plays,
+  still_typing: Villager?,
+) with scenarios {
+  scenarios.run(main, settings: ["--listen", "127.0.0.1:8090", "--patience", "3s"], () => {
+    _ = begin()
+    close("nimbus")
+    var seen = ""
+    for play in [Play.whole_sky] + plays {
+      match play {
+        :whole_sky => seen += send_briefly("cirrus", "rain\n".repeat(4))
+        :votes(villager, thing) => _ = send_briefly(villager.name, "vote hide {thing} hill\n")
+        :leaves(villager) => _ = send_briefly(villager.name, "quit\n")
+        :pauses => wait(2s)
+      }
+    }
+
+    if still_typing is some(villager) { _ = send_briefly(villager.name, "say Wai") }
+    since = checkpoint()
+    send_sigterm()
+    seen += receive("cirrus")
+    expect since.exit_codes() == [0]
+    expect since.output().count("/3\n") == seen.count("The village chose")
   })
 }
 
