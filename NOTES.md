@@ -25,5 +25,5 @@
 - If the game waits that long for a side that has nobody connected, it ends with the dictionary so far. Until then, the other side isn't told who has come or gone.
 - A key takes its seat over from any connection that still has it. A wrong key closes the connection, but a mistyped command doesn't. A line from a connection that's being closed is ignored.
 - A dictionary sign is a kind of weather anywhere, one in a given place, or two in a row. Each meaning gets the sign with the largest share of rounds that had both, among those that had either, and the simpler sign wins a tie. It needs two rounds and a share of two thirds, and is marked "perhaps" below three rounds or three quarters. One sign may have several meanings.
-- If the server is stopped by a signal, the dictionary so far is printed, and the players are only told of the shutdown.
+- On Ctrl-C or SIGTERM, the dictionary of the finished rounds is printed, and the players are only told of the shutdown. A vote that's left open doesn't count.
 - A line may have 1,024 bytes, and no control characters. A connection is dropped if it falls 64 KB behind, stalls for 10 minutes within a line, or is silent for 30 minutes without a seat.

@@ -53,6 +53,9 @@ fn oversee_game(patience: Duration) {
     })
 
     if tasks.is_canceled() { return }
+
+    // Time doesn't run out for players whom a shutdown has cut off.
+    if listener.is_stopping() { continue }
     shared_state.change(Shared, (state, tx) => state.give_up_on(edit tx, awaited))
   }
 

@@ -23,6 +23,8 @@ pub const options: listener.Options = listener.Options {
 unique type Client { id: ClientId } cleanup disconnect(id)
 
 fn disconnect(id: ClientId) {
+  // A player whom a shutdown cuts off hasn't left the game, so that mustn't settle a vote.
+  if listener.is_stopping() { return }
   shared_state.change(Shared, (state, tx) => state.disconnect(edit tx, id))
 }
 
