@@ -280,6 +280,7 @@ test "whenever the server is stopped, it counts just the rounds that were seen t
   scenarios.run(main, settings: ["--listen", "127.0.0.1:8090", "--patience", "3s"], () => {
     _ = begin()
     close("nimbus")
+    since = checkpoint()
     var seen = ""
     for play in [Play.whole_sky] + plays {
       match play {
@@ -291,8 +292,7 @@ test "whenever the server is stopped, it counts just the rounds that were seen t
     }
 
     if still_typing is some(villager) { _ = send_briefly(villager.name, "say Wai") }
-    since = checkpoint()
-    send_sigterm()
+    if since.exit_codes().is_empty() { send_sigterm() }  // A deserted game ends by itself.
     seen += receive("cirrus")
     expect since.exit_codes() == [0]
     expect since.output().count("/3\n") == seen.count("The village chose")
