@@ -392,6 +392,20 @@ test "each turn and each vote gets three minutes, which talk doesn't extend" wit
   })
 }
 
+test "a tied vote ends on time, though the village empties and fills again" with scenarios {
+  with_server(() => {
+    told = begin()
+    brew(["rain", "fog", "sun", "sun"])
+    _ = send("ada", "vote hide sheep hill\n")
+    _ = send("bram", "vote hide apples hill\n")
+    wait(170s)
+    for name in ["ada", "bram"] { close(name) }
+    _ = send("again", rejoin_line(told["ada"]))
+    wait(15s)
+    expect receive("again").starts_with("Time is up")
+  })
+}
+
 test "the game ends three minutes after the last cloud has gone" with scenarios {
   with_server(() => {
     _ = begin()
