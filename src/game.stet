@@ -169,6 +169,11 @@ pub fn Game.apply(edit self, event: Event) -> Bulletin fails Refusal {
     }
   }
 
+  // Once a vote has been cast, nothing that anyone does buys the round more time.
+  claim if (old @phase) is :voting(_, ballot) and not ballot.votes.is_empty() {
+    @rounds != old @rounds or @awaited() == (old self).awaited()
+  }
+
   // Who has the turn, and whose votes are waited for.
   claim if succeeds { @clouds == turns_after(old self, event) }
   claim if succeeds {
