@@ -21,7 +21,7 @@
 - Practice shows each part twice, with different partners.
 - Turns go round the clouds in the order that they joined, and carry on from round to round. One who drops out and rejoins goes last.
 - A vote is for a whole message, and can be changed. It closes once every connected villager has voted and one message leads. Only villagers see who voted for what, and a vote stands if its voter leaves.
-- When `--patience` runs out, a cloud's turn passes on, or the leading vote stands, with a tie going to the oldest vote. With no votes, the villagers are reminded. The server never makes a sign or a vote itself.
+- When `--patience` runs out, a cloud's turn passes on, or the leading vote stands, with a tie going to the oldest vote. Once a vote is cast, nothing extends that time. With no votes, the villagers are reminded. The server never makes a sign or a vote itself.
 - If the game waits that long for a side that has nobody connected, it ends with the dictionary so far. Until then, the other side isn't told who has come or gone.
 - A key takes its seat over from any connection that still has it. A wrong key closes the connection, but a mistyped command doesn't. A line from a connection that's being closed is ignored.
 - A dictionary sign is a kind of weather anywhere, one in a given place, or two in a row. Each meaning gets the sign with the largest share of rounds that had both, among those that had either, and the simpler sign wins a tie. It needs two rounds and a share of two thirds, and is marked "perhaps" below three rounds or three quarters. One sign may have several meanings.

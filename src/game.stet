@@ -16,7 +16,7 @@ pub type Event = moved(Player, Move) | left(Player) | returned(Player) | time_up
 // What the game is waiting for. The clock for `:time_up` starts again whenever this changes.
 pub type Awaited =
   | sign(round: Int, slot: Int, cloud: Player?)
-  | verdict(round: Int, has_villagers: Bool)
+  | verdict(round: Int, is_deserted: Bool)
   | nothing
 
 pub table Refusal | advice: Str {
@@ -84,7 +84,7 @@ pub fn Game.is_over(self) -> Bool { @phase is :over }
 pub fn Game.awaited(self) -> Awaited {
   match @phase {
     :brewing(signs) => :sign(@rounds.size, signs.size, @clouds.first())
-    :voting(_, _) => :verdict(@rounds.size, not @villagers.is_empty())
+    :voting(_, ballot) => :verdict(@rounds.size, @villagers.is_empty() and ballot.votes.is_empty())
     :over => :nothing
   }
 }
