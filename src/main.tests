@@ -209,6 +209,15 @@ test "neither look, history nor rejoining shows a villager the smeared sign" wit
   })
 }
 
+test "a villager who's partway through too long a line still sees the sky" with scenarios {
+  with_server(() => {
+    _ = begin()
+    _ = send("ada", "say {"x".repeat(2000)}")
+    brew(["rain", "fog", "sun", "sun"])
+    expect receive("ada").contains("What does it mean?")
+  })
+}
+
 test "a player who stops reading is dropped, and the others play on" with scenarios {
   with_server(() => {
     _ = begin()
