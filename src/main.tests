@@ -218,6 +218,20 @@ test "a villager who's partway through too long a line still sees the sky" with 
   })
 }
 
+test "news arrives wherever a line pauses, and the line still gets its one answer" with scenarios {
+  size = each(7, 1023, 1024, 1025, 1031, 2048, 2049, 70_000)
+  line = "history".pad_start(size) + each("\n", "\r\n")
+  pause_at = each(1, size / 2, size - 1, line.size - 1)
+  answer = if size <= 1024 { "No round has been finished." } else { "! That line is too long." }
+  with_server(() => {
+    _ = begin()
+    expect send("ada", line[..pause_at]) == ""
+    _ = send("bram", "say hello\n")
+    expect receive("ada") == "<Bram> hello\n"
+    expect send("ada", "{line[pause_at..]}say hi\n") == "{answer}\n<Ada> hi\n"
+  })
+}
+
 test "a player who stops reading is dropped, and the others play on" with scenarios {
   with_server(() => {
     _ = begin()
