@@ -30,6 +30,7 @@ fn disconnect(id: ClientId) {
 
 pub fn handle_connection(edit connection: listener.Connection) {
   client = Client { id: shared_state.change(Shared, (state, tx) => state.connect(edit tx)) }
+  var is_line_too_long = false
   loop {
     output = shared_state.change(Shared, (state, _) => state.take_output(client.id))
     connection.send(output.text)
@@ -44,12 +45,19 @@ pub fn handle_connection(edit connection: listener.Connection) {
       room.output_for(client.id),
       () => shared_state.read(Shared, state => state.has_output(client.id)),
     ) catch :too_long {
-      connection.skip_line()
-      advise(client.id, :mistake(:too_long))
+      // The line is dropped a piece at a time, so that news still goes out until it ends.
+      connection.skip(max_line_size)
+      is_line_too_long = true
       continue
     }
 
-    if line is some(typed) and not typed.trim().is_empty() { handle_line(client.id, typed) }
+    typed = line else continue
+    if is_line_too_long {
+      advise(client.id, :mistake(:too_long))
+      is_line_too_long = false
+    } else if not typed.trim().is_empty() {
+      handle_line(client.id, typed)
+    }
   }
 }
 
