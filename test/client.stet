@@ -15,7 +15,7 @@ pub fn start_server(port: net.Port) -> exec.Child {
 }
 
 // `unread` has arrived, but hasn't been waited for yet.
-pub type Player { socket: net.Conn, unread: Text = "" }
+pub type Player { pub socket: net.Conn, unread: Text = "" }
 
 pub fn Player.type_line(self, line: Str) { @socket.add("{line}\n".bytes) }
 

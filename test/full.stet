@@ -1,0 +1,39 @@
+// Fills the server with idle strangers, and checks that a player can still rejoin. A simulated
+// server is never full, so this needs real sockets. A free port is in PORT.
+import net
+import settings
+import tasks
+import ./client { join }
+
+// The listener only counts a connection as idle after five seconds.
+const time_to_go_idle = 7s
+
+// Each stranger sends `text`, and then falls silent.
+fn rejoin_among_strangers(port: net.Port, text: Str) {
+  _server = client.start_server(port)
+  var cirrus = join(port, "clouds"), ada = join(port, "villagers"), bram = join(port, "villagers")
+  cirrus.type_line("start")
+  _ = ada.read_until("come back with: ")
+  rejoin_line = ada.read_until("\n")
+
+  _crowd = List.filled_by(256, _ => {
+    stranger = client.connect(port)
+    stranger.socket.add(text.bytes)
+    stranger
+  })
+
+  _ = tasks.sleep(time_to_go_idle)
+  var again = client.connect(port)
+  if again.read_until("\n") == "! The server is full." { panic("strangers kept a player out") }
+  again.type_line(rejoin_line)
+
+  // The players were idle for longest, but none of them was dropped to make room.
+  if bram.read_until("Ada is back.").contains("has left") { panic("a player was dropped") }
+  cirrus.type_line("say hello")
+  _ = cirrus.read_until("<Cirrus> hello")
+}
+
+fn main() {
+  port = settings.port("PORT") else panic("PORT isn't set")
+  rejoin_among_strangers(port, "join\n")
+}
