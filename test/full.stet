@@ -1,5 +1,5 @@
 // Fills the server with idle strangers, and checks that a player can still rejoin. A simulated
-// server is never full, so this needs real sockets. A free port is in PORT.
+// server is never full, so this needs real sockets. Free ports begin at PORT.
 import net
 import settings
 import tasks
@@ -7,6 +7,9 @@ import ./client { join }
 
 // The listener only counts a connection as idle after five seconds.
 const time_to_go_idle = 7s
+
+// A stranger can fall silent before, within or after a first line, or within a later one.
+const last_words: List<Text> = ["", "jo", "join\n", "join\njo"]
 
 // Each stranger sends `text`, and then falls silent.
 fn rejoin_among_strangers(port: net.Port, text: Str) {
@@ -35,5 +38,7 @@ fn rejoin_among_strangers(port: net.Port, text: Str) {
 
 fn main() {
   port = settings.port("PORT") else panic("PORT isn't set")
-  rejoin_among_strangers(port, "join\n")
+  _ = tasks.map_index(last_words.size, at => {
+    rejoin_among_strangers(net.Port(Int(port) + at), last_words[at])
+  })
 }
