@@ -26,4 +26,4 @@
 - A key takes its seat over from any connection that still has it. A wrong key closes the connection, but a mistyped command doesn't. A line from a connection that's being closed is ignored.
 - A dictionary sign is a kind of weather anywhere, one in a given place, or two in a row. Each meaning gets the sign with the largest share of rounds that had both, among those that had either, and the simpler sign wins a tie. It needs two rounds and a share of two thirds, and is marked "perhaps" below three rounds or three quarters. One sign may have several meanings.
 - On Ctrl-C or SIGTERM, the dictionary of the finished rounds is printed, and the players are only told of the shutdown. A vote that's left open doesn't count.
-- A line may have 1,024 bytes, and no control characters. A connection is dropped if it falls 64 KB behind, stalls for 10 minutes within a line, or is silent for 30 minutes without a seat.
+- A line may have 1,024 bytes, and no control characters. A connection is dropped if it falls 64 KB behind, stalls for 10 minutes within a line, or is silent for 30 minutes without a seat. In a full server, five seconds of silence without a seat lets a newcomer take its place.

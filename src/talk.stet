@@ -39,6 +39,9 @@ pub fn handle_connection(edit connection: listener.Connection) {
     // A player may only watch for a long while. TCP keepalive drops one who has vanished.
     has_seat = shared_state.read(Shared, state => state.has_seat(client.id))
     connection.idle_timeout = if has_seat { forever } else { time_to_join }
+
+    // In a full server, an idle stranger makes way, so that a player can rejoin.
+    connection.evict_when_full = if has_seat { :never } else { :any_idle }
     connection.mark_idle()
     line = connection.read_line_or(
       max_line_size,
