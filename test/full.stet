@@ -13,7 +13,7 @@ const last_words: List<Text> = ["", "jo", "join\n", "join\njo"]
 
 // Each stranger sends `text`, and then falls silent.
 fn rejoin_among_strangers(port: net.Port, text: Str) {
-  _server = client.start_server(port)
+  server = client.start_server(port)
   var cirrus = join(port, "clouds"), ada = join(port, "villagers"), bram = join(port, "villagers")
   cirrus.type_line("start")
   _ = ada.read_until("come back with: ")
@@ -34,6 +34,7 @@ fn rejoin_among_strangers(port: net.Port, text: Str) {
   if bram.read_until("Ada is back.").contains("has left") { panic("a player was dropped") }
   cirrus.type_line("say hello")
   _ = cirrus.read_until("<Cirrus> hello")
+  _ = take server  // This kills it.
 }
 
 fn main() {
