@@ -1,4 +1,5 @@
 // These tests run the real main on a simulated network and clock.
+import codec
 import tasks
 import server/scenarios { checkpoint, close, kill, send_sigterm, start, wait, write_bytes }
 import ./deck { Card }
@@ -359,6 +360,19 @@ test "each player is given one key, which is for their own seat" with scenarios 
       expect told.count("rejoin") == 1
       expect send("new-{name}", rejoin_line(told)).lower_ascii().contains("\n{name} is back.\n")
     }
+  })
+}
+
+test "a key is 32 hex digits, and the same deal never gives the same one" with scenarios {
+  with_server(() => {
+    var keys = Set<Text>()
+    for _ in 0..2 {
+      for _, told in begin() { keys.add(rejoin_line(told).trim().trim_prefix("rejoin ")) }
+      for name in cast { close(name) }
+      start([])
+    }
+
+    expect keys.size == 8 and keys.all(key => codec.from_hex(key)?.size == 16)
   })
 }
 

@@ -92,6 +92,10 @@ pub fn Room.finished_rounds(self) -> List<Round>? {
 }
 
 pub fn Room.connect(edit self, edit tx: Tx) -> ClientId {
+  // Whatever the game holds, a newcomer gets the next id and just the welcome.
+  claim @clients_so_far == old @clients_so_far + 1 and result == ClientId(@clients_so_far)
+  claim @queued(result) == if @is_over() { welcomed().closed(wording.farewell) } else { welcomed() }
+
   // Nobody hears of a new connection.
   claim reaches_only(result, old self, self)
   claim identical(@stage, old @stage) and identical(@seats, old @seats)
@@ -203,11 +207,28 @@ fn Room.announce_lobby(edit self, edit tx: Tx) {
 }
 
 fn Room.start(edit self, edit tx: Tx, client: ClientId) fails Denial | Refusal {
+  // The start tells a villager just a key and that round 1 has begun, and a visitor nothing.
+  claim if succeeds {
+    every id: ClientId { is_started(id, old self, self) }
+  }
+
   :lobby(deck) = @stage else fail Denial.already_started
   _ = @require_seat(client)
   (started, opening) = game.start(@seated(), deck)
   @stage = :playing(started)
-  for seat in copy @seats {
+  for done, seat in copy @seats {
+    invariant @passes.size == old @passes.size + done
+    invariant every at, told in @seats[..done] {
+      pass = @passes[old @passes.size + at]
+      pass.player == told.player
+        and @queued(told.client)
+          == (old self).queued(told.client).with_line(wording.key_notice(pass.key))
+    }
+
+    invariant every id: ClientId {
+      (any told in @seats[..done] { told.client == id }) or @queued(id) == (old self).queued(id)
+    }
+
     key = codec.hex(Random.bytes(16))
     @tell(edit tx, seat.client, wording.key_notice(key))
     @passes.push(Pass { player: seat.player, key })

@@ -88,6 +88,20 @@ spec fn is_rejoined(client: ClientId, key: Str, before: Room, after: Room) -> Bo
   }
 }
 
+spec fn welcomed() -> Queued {
+  Queued { text: wording.welcome.bytes + "\n".bytes, is_last: false }
+}
+
+spec fn is_started(client: ClientId, before: Room, after: Room) -> Bool {
+  queued = before.queued(client)
+  player = before.player_at(client) else return after.queued(client) == queued
+  player.side == :clouds or any pass in after.passes {
+    pass.player == player
+      and after.queued(client)
+        == queued.with_line(wording.key_notice(pass.key)).with_news([:round_began(1)], player)
+  }
+}
+
 spec fn Room.key_holder(self, key: Str) -> Player? {
   @passes.first_where(pass => pass.key == key)?.player
 }
