@@ -32,6 +32,13 @@ test "villagers aren't shown the sign that was smeared" {
   ]
 }
 
+test "just the last six rounds are announced as tests" {
+  number = each(1..=12)
+  kind = if number <= 6 { "practice" } else { "test, a message that you've never had" }
+  expect report(:round_began(number), each(Player.cirrus, :ada)).lines()[1]
+    == "== Round {number} of 12: {kind} =="
+}
+
 test sign_name {
   :anywhere(:hail)   => "hail"
   :at(0, :fog)       => "fog in first place"
