@@ -183,6 +183,7 @@ proof fn effects_agree(
       prove has_learned_nothing(watcher, one_after, other_after)
     }
 
+    // `look` sends just the view, which is the same in both games.
     if command is :look { game.view_keeps_secrets(first, second) }
 
     if command is :rejoin(key) {
