@@ -2,9 +2,10 @@
 
 ## Open questions
 - **Does the server stop when the game does?** The spec says that it "ends by printing the dictionary". So one run is one game: the dictionary goes to the players and to standard output, and the server exits.
-- **Does a smeared sign count in the dictionary?** It does. The counts are of the skies as the clouds made them, and everyone is shown that sky after the vote, so they can check.
-- **Is the moment that a sky appears "weather"?** The villagers get a sky as soon as it's finished, so clouds who dawdle on purpose could signal by that. Hiding it would make every round as slow as the slowest, so it's left to good sportsmanship, like opening a second connection.
-- **May villagers work out a message without the sky?** Practice shows each part exactly twice, so the sixth message is the three parts that have come up only once. That's left as it is, since practice isn't scored, but a right guess there does count as "understood" in the dictionary.
+- **Does a smeared sign count in the dictionary?** It does. The counts are of the skies as the clouds made them, and everyone is shown that sky after the vote, so they can check. But a link can then rest on a sign that no villager saw in time: with `--seed 1368`, the wind hits the second sign of every "lanterns" sky. The alternative is to count skies as the villagers saw them, which weakens the links of a language that was used without a slip.
+- **Is the moment that a sky appears "weather"?** The villagers get a sky as soon as it's finished, so clouds who dawdle on purpose can signal by that. Scripted players score 6 of 6 that way, with nothing but rain. Hiding it means showing each sky at a fixed time, which is 12 minutes if all four turns keep their time. So it's left to good sportsmanship, like opening a second connection.
+- **May villagers work out a message without the sky?** Practice shows each part exactly twice, so the sixth message is the three parts that have come up only once. The fifth can be guessed one time in two. Practice isn't scored, but a right guess there does count as "understood" in the dictionary. Tests favor the parts that have come up least, so guessing those wins about 15% of them, where even draws would give 5%. The alternative is to draw at random, which teaches and tests the parts unevenly.
+- **Should a client's pace be limited?** It isn't. A script that floods `say`, or `join` in the lobby, can get a slower reader dropped for falling behind. Strangers who fill the server and keep typing can keep a player from rejoining. Limits on lines a second and on connections without a seat would curb both, but the spec gives no numbers.
 
 ## Rules that must always hold
 1. Villagers get nothing from the clouds except weather, and aren't told the message or a smeared sign until their vote has closed. They never see a half-made sky.

@@ -39,10 +39,10 @@ After the vote, everyone is shown the message and the whole sky. Six practice ro
 **Secrets.** These hold for each step of a game in play. They reach as far as the bytes that are queued for each connection.
 
 - Nothing that a cloud types, and no cloud's leaving or rejoining, sends a villager anything but the finished sky, after the wind. Nothing that a villager does reaches the clouds until it ends the round. So talk stays on its side.
-- What a villager or a seatless visitor is sent doesn't depend on a message that's still hidden, a half-made sky or a smeared sign. That covers every command, including `look`, `history` and `rejoin`, every refusal, hanging up and running out of time. Which clouds are connected shows only if the game ends because none is.
+- What a villager or a seatless visitor is sent doesn't depend on a message that's still hidden, a half-made sky or a smeared sign. That covers the start, connecting, every command, including `look`, `history` and `rejoin`, every refusal, hanging up and running out of time. Which clouds are connected shows only if the game ends because none is.
 - Each player is queued all of their own side's news, and none of the other's, unless they've fallen too far behind or their connection is closing. A key gives the seat that it's recorded for, and a wrong one gives none.
 
-Only tested: the lobby, handing out the keys at the start, the wording, the farewell, and moving lines between the sockets and the room. One test plays the whole server twice, with different secrets and generated moves, and compares the outsiders' bytes. Nothing checks *when* a sky arrives (see NOTES.md).
+Only tested: the lobby, that keys are random, that no two connections share an outbox, that the clouds are told their keys, each message and each turn, the wording, the farewell, and moving lines between the sockets and the room. One test plays the whole server twice, with different secrets and generated moves, and compares the outsiders' bytes. Nothing checks *when* a sky arrives (see NOTES.md).
 
 **Rounds.**
 
@@ -50,7 +50,7 @@ Only tested: the lobby, handing out the keys at the start, the wording, the fare
 - Every test message differs from all earlier messages, and each of its parts was in one of them. That the dealer always finds one is only tested.
 - Only the cloud whose turn it is can add a sign, and turns go round in order. The wind smears at most one sign, and leaves the others as they were.
 - Only villagers can vote, and each has one vote.
-- A round ends just when a vote or a villager's leaving settles it, so that every connected villager has voted and one message leads, or when time runs out with a vote cast. Measuring that time is only tested.
+- A round ends just when a vote or a villager's leaving settles it, so that every connected villager has voted and one message leads, or when time runs out with a vote cast. Once a vote is cast, no move, leaving or rejoining restarts its clock. Measuring that time is only tested, and so is that a shutdown closes no vote.
 - A round's record has the message and wind that were dealt, the four signs that were added, and the message with the most votes, or on a tie the one with the oldest vote. It never changes afterward.
 
 **The dictionary.**
@@ -60,4 +60,4 @@ Only tested: the lobby, handing out the keys at the start, the wording, the fare
 
 Printing it, marking a link "perhaps" and the score are only tested.
 
-Reading commands, seating, slow readers and shutdown are only tested, on a simulated network. test/run.stet plays a whole game of eight on real sockets. The proofs are about calls that return, and don't rule out a panic. That's why `stet prove` lists four helpers under "Assumed": each only repeats a call that the server makes.
+Reading commands, seating, slow readers and shutdown are only tested, on a simulated network. test/run.stet plays a whole game of eight on real sockets, and test/full.stet rejoins a server that's full of strangers. The proofs are about calls that return, and don't rule out a panic. That's why `stet prove` lists five helpers under "Assumed": each only repeats a call that the server makes.

@@ -50,8 +50,8 @@ fn practice_messages(edit rng: Rng) -> List<Message> {
   messages
 }
 
-// Takes the freshest of a few at random. That keeps one part from filling all the tests, but makes
-// no pattern from which villagers could work out a message without looking at the sky.
+// Takes the freshest of a few at random. That keeps one part from filling all the tests, and leaves
+// villagers at most one chance in four of guessing a test without looking at the sky.
 fn draw_test(edit rng: Rng, earlier: [Card]) -> Message {
   claim is_fair_test(result, earlier)
 
