@@ -2,6 +2,8 @@
 
 A cooperative game for three to eight players, served over TCP. The clouds are given a message, such as "hide the sheep at the river", and have only weather to say it with. The villagers see the sky and vote on what it meant. No sign means anything until the group makes it.
 
+It's for players who trust each other. Nothing stops a cloud from signaling by when a sky arrives, a player from opening a second connection, or a client from flooding the others with lines.
+
 ## Running it
 
     stet build
@@ -42,7 +44,7 @@ After the vote, everyone is shown the message and the whole sky. Six practice ro
 - What a villager or a seatless visitor is sent doesn't depend on a message that's still hidden, a half-made sky or a smeared sign. That covers the start, connecting, every command, including `look`, `history` and `rejoin`, every refusal, hanging up and running out of time. Which clouds are connected shows only if the game ends because none is.
 - Each player is queued all of their own side's news, and none of the other's, unless they've fallen too far behind or their connection is closing. A key gives the seat that it's recorded for, and a wrong one gives none.
 
-Only tested: the lobby, that keys are random, that no two connections share an outbox, that the clouds are told their keys, each message and each turn, the wording, the farewell, and moving lines between the sockets and the room. One test plays the whole server twice, with different secrets and generated moves, and compares the outsiders' bytes. Nothing checks *when* a sky arrives (see NOTES.md).
+Only tested: the lobby, that keys are random, that no two connections share an outbox, that the clouds are told their keys, each message and each turn, the wording, the farewell, and moving lines between the sockets and the room. One test plays the whole server twice, with different secrets and generated moves, and compares the outsiders' bytes. Nothing checks *when* a sky arrives.
 
 **Rounds.**
 
