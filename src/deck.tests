@@ -1,3 +1,13 @@
+import codec
+import sha256
+
+// The digest was taken when every game had one set of practice.
+test "with one set, a seed deals the messages and wind that it always has" {
+  cards = List.filled_by(200, seed => deal(seed)).flat_map(deck => deck.cards)
+  dealt = cards.map(card => "{card.message.text()} {card.gust else -1}").join("\n")
+  expect codec.hex(sha256.sha256(dealt)[..8]) == "3599a589f081bd7e"
+}
+
 test "practice shows each part twice, and no two parts together twice" (seed: i128) {
   practice = deal(seed).cards[..practice_rounds].map(card => card.message)
   for at, message in practice {
