@@ -3,15 +3,18 @@ import random { Rng }
 import ./message { Action, Message, Place, Thing, all_messages }
 import ./weather { Slot, sky_size }
 
-pub const practice_rounds = 6
+const practice_rounds = 6
 pub const test_rounds = 6
-pub const total_rounds = practice_rounds + test_rounds
+const total_rounds = practice_rounds + test_rounds
 
 pub data Card { message: Message, gust: Slot? }
 
 pub type Deck { pub readonly cards: List<Card> }
   claim @cards.size == total_rounds
   claim every at in practice_rounds..total_rounds { is_fair_test(@cards[at].message, @cards[..at]) }
+
+// A game's tests are its last rounds, however many it has.
+pub fn is_test_round(number: Int, total: Int) -> Bool { number > total - test_rounds }
 
 // A test message is a new combination of parts that have already appeared.
 pub spec fn is_fair_test(message: Message, earlier: [Card]) -> Bool {

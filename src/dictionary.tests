@@ -8,6 +8,7 @@ fn play(seed: Int, speak: fn(Message) -> Sky) -> List<Round> {
     message = card.message
     rounds.push(Round {
       number: at + 1,
+      is_test: at >= 6,
       message,
       sky: speak(message),
       gust: card.gust,
@@ -19,7 +20,14 @@ fn play(seed: Int, speak: fn(Message) -> Sky) -> List<Round> {
 }
 
 fn round_of(number: Int, sky: Sky, words: Str, guess: Str = "guard lanterns market") -> Round {
-  Round { number, sky, gust: 0, message: read_message(words), guess: read_message(guess) }
+  Round {
+    number,
+    is_test: false,
+    sky,
+    gust: 0,
+    message: read_message(words),
+    guess: read_message(guess),
+  }
 }
 
 fn read_message(words: Str) -> Message {

@@ -2,7 +2,7 @@
 part game_rules, game_secrets
 
 import ./ballot { Ballot, Vote, has_clear_winner, leads, with_vote }
-import ./deck { Card, Deck, total_rounds }
+import ./deck { Card, Deck, is_test_round }
 import ./message { Message }
 import ./news { Bulletin, News, to_everyone, to_side }
 import ./players { Player, Side, max_players, min_players, on_side }
@@ -39,7 +39,7 @@ pub type Game {
   phase: Phase = :brewing([]),
 }
   // The rounds follow the deck, so what's proved of its tests holds for the ones that are played.
-  claim @rounds.size <= total_rounds and (@phase is :over or @rounds.size < total_rounds)
+  claim @rounds.size <= @deck.cards.size and (@phase is :over or @rounds.size < @deck.cards.size)
   claim every at, round in @rounds {
     round.number == at + 1 and round.message == @deck.cards[at].message
   }
@@ -53,7 +53,7 @@ pub fn start(players: [Player], take deck: Deck) -> (Game, Bulletin) fails Refus
     == (3 <= players.size <= 8
       and (any player in players { player.side == :clouds })
       and (any player in players { player.side == :villagers }))
-  claim if succeeds { result.1.villagers == [:round_began(1)] }
+  claim if succeeds { result.1.villagers == [:round_began(1, deck.cards.size)] }
   claim if succeeds {
     every news in result.1.clouds { may_hear(:clouds, news, result.0) }
   }
@@ -199,14 +199,16 @@ pub fn Game.view(self, side: Side) -> List<News> {
 
   // Until the sky is finished, asking tells a villager nothing of what the clouds are doing.
   claim if side is :villagers and @phase is :brewing(_) {
-    result == [:round_began(@rounds.size + 1)]
+    result == [:round_began(@rounds.size + 1, @deck.cards.size)]
   }
 
   // During a vote, it shows them the sky after the wind, and their own side's votes.
   claim if side is :villagers and @phase is :voting(sky, ballot) {
     result
-      == [News.round_began(@rounds.size + 1), :sky_shown(smear(sky, @card().gust))]
-        + ballot.votes.map(vote => News.voted(vote))
+      == [
+        News.round_began(@rounds.size + 1, @deck.cards.size),
+        :sky_shown(smear(sky, @card().gust)),
+      ] + ballot.votes.map(vote => News.voted(vote))
   }
 
   match @phase {
@@ -224,7 +226,7 @@ pub fn Game.view(self, side: Side) -> List<News> {
 fn Game.card(self) -> Card { @deck.cards[@rounds.size] }
 
 fn Game.announce_round(self) -> Bulletin {
-  to_everyone(:round_began(@rounds.size + 1))
+  to_everyone(:round_began(@rounds.size + 1, @deck.cards.size))
     .then(Bulletin { clouds: [:message_dealt(@card().message)] })
     .then(@announce_turn())
 }
@@ -323,9 +325,11 @@ fn Game.close_vote_if_settled(edit self) -> Bulletin {
 
 fn Game.end_round(edit self, sky: Sky, guess: Message) -> Bulletin {
   Card { message, gust } = @card()
-  round = Round { number: @rounds.size + 1, message, sky, gust, guess }
+  number = @rounds.size + 1
+  is_test = is_test_round(number, @deck.cards.size)
+  round = Round { number, is_test, message, sky, gust, guess }
   @rounds.push(round)
-  @phase = if @rounds.size < total_rounds { :brewing([]) } else { :over }
+  @phase = if @rounds.size < @deck.cards.size { :brewing([]) } else { :over }
   next = if @is_over() { to_everyone(:game_over(@rounds)) } else { @announce_round() }
   to_everyone(:round_ended(round)).then(next)
 }

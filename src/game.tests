@@ -24,8 +24,9 @@ test "a game needs three to eight players, on both sides" {
 
 test "only the clouds are told the message" {
   (game, told) = start([:cirrus, :ada, :bram], deal(1))
-  expect told.clouds == [:round_began(1), :message_dealt(game.card().message), :turn(:cirrus, [])]
-  expect told.villagers == [:round_began(1)]
+  expect told.clouds
+    == [:round_began(1, 12), :message_dealt(game.card().message), :turn(:cirrus, [])]
+  expect told.villagers == [:round_began(1, 12)]
 }
 
 test "clouds take turns, and the order carries on into the next round" {
@@ -52,7 +53,7 @@ test "a vote closes when all have voted and one message leads" {
   expect game.apply(:moved(:ada, :vote(sheep)))
     == Bulletin { villagers: [:voted(Vote { voter: :ada, message: sheep })] }
   expect game.apply(:moved(:bram, :vote(apples))).villagers.last() == :tied
-  expect game.apply(:moved(:ada, :vote(apples))).villagers.last() == :round_began(2)
+  expect game.apply(:moved(:ada, :vote(apples))).villagers.last() == :round_began(2, 12)
   expect game.rounds.map(round => round.guess) == [apples]
 }
 
@@ -65,6 +66,7 @@ test "the game is over after the twelfth round" {
 
   expect told.villagers.last() == :game_over(game.rounds)
   expect game.rounds.map(round => round.message) == deal(1).cards.map(card => card.message)
+  expect game.rounds.all(round => round.is_test == (round.number > 6))
   expect game.apply(:moved(:cirrus, :add(:fog))) fails :game_is_over
 }
 
@@ -78,13 +80,13 @@ test "each side's view has just what it was told" {
   var game = new_game()
   secret = News.message_dealt(game.card().message)
   _ = game.brew([:hail])
-  expect game.view(:clouds) == [:round_began(1), secret, :turn(:nimbus, [:hail])]
-  expect game.view(:villagers) == [:round_began(1)]
+  expect game.view(:clouds) == [:round_began(1, 12), secret, :turn(:nimbus, [:hail])]
+  expect game.view(:villagers) == [:round_began(1, 12)]
 
   sky = game.brew([:fog, :fog, :fog]).villagers[0]
   vote = game.apply(:moved(:ada, :vote(sheep))).villagers[0]
-  expect game.view(:clouds) == [:round_began(1), secret, sky]
-  expect game.view(:villagers) == [:round_began(1), sky, vote]
+  expect game.view(:clouds) == [:round_began(1, 12), secret, sky]
+  expect game.view(:villagers) == [:round_began(1, 12), sky, vote]
 }
 
 test "a cloud who leaves loses the turn, and comes back last in line" {
@@ -99,7 +101,7 @@ test "a vote doesn't wait for a villager who has left" {
   var game = new_game()
   _ = game.brew()
   _ = game.apply(:moved(:ada, :vote(sheep)))
-  expect game.apply(:left(:bram)).villagers.last() == :round_began(2)
+  expect game.apply(:left(:bram)).villagers.last() == :round_began(2, 12)
 }
 
 test "a vote stands when its voter leaves" {

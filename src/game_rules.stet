@@ -26,7 +26,11 @@ spec fn records_round(before: Game, event: Event, after: Game) -> Bool {
     and before.phase is :voting(sky, _)
     and after.rounds[played].sky == sky
     and leads(after.rounds[played].guess, votes_after(before, event))
-    and if played + 1 == 12 { after.phase is :over } else { after.phase is :brewing([]) }
+    and if played + 1 == after.deck.cards.size {
+      after.phase is :over
+    } else {
+      after.phase is :brewing([])
+    }
 }
 
 spec fn continues_round(before: Game, event: Event, after: Game) -> Bool {

@@ -20,7 +20,7 @@ pub spec fn may_hear(side: Side, news: News, game: Game) -> Bool {
     :too_slow(_) => side is :clouds
     :voted(_) | :tied | :no_votes_yet | :vote_timed_out => side is :villagers
     :said(player, _) | :left(player) | :returned(player) => player.side == side
-    :round_began(number) => number == game.rounds.size + 1
+    :round_began(number, total) => number == game.rounds.size + 1 and total == game.deck.cards.size
     :sky_shown(seen) => is_overhead(seen, game)
     :round_ended(round) => game.rounds.has(round)
     :deserted(:clouds) => game.phase is :over and game.clouds.is_empty()
@@ -48,7 +48,7 @@ spec fn village_news(before: Game, event: Event, after: Game) -> [News] {
       if after.phase is :over {
         :game_over(after.rounds)
       } else {
-        :round_began(after.rounds.size + 1)
+        :round_began(after.rounds.size + 1, after.deck.cards.size)
       },
     ]
   } else if not votes.is_empty() and have_all_voted(after.villagers, votes) {
@@ -82,6 +82,7 @@ pub spec fn Game.sky_overhead(self) -> SeenSky? {
 // to come, in a sky that's being made, in a smeared sign, and in which clouds are there.
 pub spec fn look_alike(one: Game, other: Game) -> Bool {
   one.rounds == other.rounds
+    and one.deck.cards.size == other.deck.cards.size
     and one.villagers == other.villagers
     and match (one.phase, other.phase) {
       (:brewing(_), :brewing(_)) | (:over, :over) => true

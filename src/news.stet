@@ -6,7 +6,7 @@ import ./round { Round }
 import ./weather { SeenSky, Weather }
 
 pub type News =
-  | round_began(number: Int)
+  | round_began(number: Int, total: Int)
   | message_dealt(Message)
   | turn(cloud: Player, signs_so_far: List<Weather>)
   | sky_shown(SeenSky)

@@ -98,7 +98,7 @@ spec fn is_started(client: ClientId, before: Room, after: Room) -> Bool {
   player.side == :clouds or any pass in after.passes {
     pass.player == player
       and after.queued(client)
-        == queued.with_line(wording.key_notice(pass.key)).with_news([:round_began(1)], player)
+        == queued.with_line(wording.key_notice(pass.key)).with_news([:round_began(1, 12)], player)
   }
 }
 

@@ -1,5 +1,5 @@
 // What players read. No text here ends with a newline.
-import ./deck { practice_rounds, total_rounds }
+import ./deck { is_test_round }
 import ./dictionary { Link, Sign }
 import ./message { Action, Meaning, Place, Thing, all_meanings }
 import ./news { News }
@@ -54,7 +54,7 @@ fn names(players: [Player]) -> Text {
 // Words a piece of news for one reader. It's given nothing of the game but that news.
 pub fn report(news: News, reader: Player) -> Text {
   match news {
-    :round_began(number) => round_heading(number, reader.side)
+    :round_began(number, total) => round_heading(number, total, reader.side)
     :message_dealt(message) => "Tell the village: {message.text()}."
     :turn(cloud, signs) => "{partial_sky(signs)}  {turn_prompt(cloud, reader)}"
     :sky_shown(seen) => sky_report(seen, reader.side)
@@ -72,14 +72,14 @@ pub fn report(news: News, reader: Player) -> Text {
   }
 }
 
-fn round_heading(number: Int, side: Side) -> Text {
-  kind = if number <= practice_rounds {
-    "practice"
-  } else {
+fn round_heading(number: Int, total: Int, side: Side) -> Text {
+  kind = if is_test_round(number, total) {
     "test, a message that you've never had"
+  } else {
+    "practice"
   }
 
-  heading = "\n== Round {number} of {total_rounds}: {kind} =="
+  heading = "\n== Round {number} of {total}: {kind} =="
   if side is :clouds { heading } else { "{heading}\nThe clouds are gathering. Watch the sky." }
 }
 
@@ -194,7 +194,7 @@ fn word(meaning: Meaning) -> Text {
 }
 
 fn score(rounds: [Round]) -> Text {
-  tests = rounds.filter(round => round.number > practice_rounds)
+  tests = rounds.filter(round => round.is_test)
   if tests.is_empty() { return "The game ended before its first test." }
   whole = tests.count(round => round.parts_understood() == 3)
   parts = tests.sum(round => round.parts_understood())

@@ -4,7 +4,14 @@ const secret: Message = Message { action: :hide, thing: :sheep, place: :hill }
 
 fn round_of(number: Int, guessed: Str) -> Round {
   guess = message.from_words(guessed.words().list()) else panic("not a message")
-  Round { number, message: secret, sky: [:rain, :fog, :sun, :hail], gust: 1, guess }
+  Round {
+    number,
+    is_test: number > 6,
+    message: secret,
+    sky: [:rain, :fog, :sun, :hail],
+    gust: 1,
+    guess,
+  }
 }
 
 test "an entry gives each of its counts in its own place" {
@@ -33,10 +40,11 @@ test "villagers aren't shown the sign that was smeared" {
 }
 
 test "just the last six rounds are announced as tests" {
-  number = each(1..=12)
-  kind = if number <= 6 { "practice" } else { "test, a message that you've never had" }
-  expect report(:round_began(number), each(Player.cirrus, :ada)).lines()[1]
-    == "== Round {number} of 12: {kind} =="
+  (practice, total) = each((6, 12), (12, 18), (18, 24))
+  number = each(1..=total)
+  kind = if number <= practice { "practice" } else { "test, a message that you've never had" }
+  expect report(:round_began(number, total), each(Player.cirrus, :ada)).lines()[1]
+    == "== Round {number} of {total}: {kind} =="
 }
 
 test sign_name {
