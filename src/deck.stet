@@ -1,17 +1,23 @@
-// All of a game's luck, which is drawn before it starts: each round's message and wind.
+// All of a game's luck: each round's message and wind. It depends on just the seed and the number
+// of sets of practice.
 import random { Rng }
 import ./message { Action, Message, Place, Thing, all_messages }
 import ./weather { Slot, sky_size }
 
-const practice_rounds = 6
-pub const test_rounds = 6
-const total_rounds = practice_rounds + test_rounds
+const set_size = 6
+const max_sets = 3
+const test_rounds = 6
 
 pub data Card { message: Message, gust: Slot? }
 
-pub type Deck { pub readonly cards: List<Card> }
-  claim @cards.size == total_rounds
-  claim every at in practice_rounds..total_rounds { is_fair_test(@cards[at].message, @cards[..at]) }
+// One to three sets of practice, and then the tests. `rng` is what another set would be drawn from.
+pub type Deck { pub readonly cards: List<Card>, rng: Rng }
+  claim @cards.size is 12 | 18 | 24
+  claim every at in @cards.size - 6..@cards.size { is_fair_test(@cards[at].message, @cards[..at]) }
+
+pub fn Deck.practice_rounds(self) -> Int { @cards.size - test_rounds }
+
+pub fn Deck.can_add_set(self) -> Bool { @practice_rounds() < max_sets * set_size }
 
 // A game's tests are its last rounds, however many it has.
 pub fn is_test_round(number: Int, total: Int) -> Bool { number > total - test_rounds }
@@ -24,22 +30,40 @@ pub spec fn is_fair_test(message: Message, earlier: [Card]) -> Bool {
     and (any card in earlier { card.message.place == message.place })
 }
 
-pub fn deal(seed: i128) -> Deck {
-  var rng = random.new(seed)
-  var cards =
-    practice_messages(edit rng).map(message => Card { message, gust: draw_gust(edit rng) })
-  while cards.size < total_rounds {
+pub fn deal(seed: i128) -> Deck { deal_after([], random.new(seed)) }
+
+// The tests are dealt again, since the new set may use their messages.
+pub fn Deck.with_another_set(self) -> Deck {
+  require @can_add_set()
+
+  deal_after(@cards[..@practice_rounds()], @rng)
+}
+
+// Follows the earlier practice with one set, and then the tests.
+fn deal_after(earlier: [Card], take rng: Rng) -> Deck {
+  set = draw_set(edit rng, earlier).map(message => Card { message, gust: draw_gust(edit rng) })
+  var cards = earlier + set
+  for _ in 0..test_rounds {
     message = draw_test(edit rng, cards)
     cards.push(Card { message, gust: draw_gust(edit rng) })
   }
 
-  Deck { cards }
+  Deck { cards, rng }
+}
+
+// `practice_messages` can give 36 sets. Six of them share no message with a first set, and three
+// of those share none with a second either, so a few tries find one.
+fn draw_set(edit rng: Rng, earlier: [Card]) -> List<Message> {
+  loop {
+    messages = practice_messages(edit rng)
+    if earlier.all(card => not messages.has(card.message)) { return messages }
+  }
 }
 
 // Each part comes up twice, with different partners each time, so that players can tell which part
 // of a sky goes with which part of a message.
 fn practice_messages(edit rng: Rng) -> List<Message> {
-  claim result.size == practice_rounds
+  claim result.size == set_size
 
   var actions = copy Action.all, things = copy Thing.all, places = copy Place.all
   rng.shuffle(edit actions)
@@ -54,7 +78,8 @@ fn practice_messages(edit rng: Rng) -> List<Message> {
 }
 
 // Takes the freshest of a few at random. That keeps one part from filling all the tests, and leaves
-// villagers at most one chance in four of guessing a test without looking at the sky.
+// villagers at most one chance in four of guessing a test without looking at the sky. For that, the
+// few are never more than a quarter of the messages that are left.
 fn draw_test(edit rng: Rng, earlier: [Card]) -> Message {
   claim is_fair_test(result, earlier)
 
@@ -65,9 +90,9 @@ fn draw_test(edit rng: Rng, earlier: [Card]) -> Message {
       and earlier.any(card => card.message.place == message.place)
   })
 
-  few = rng.sample(candidates, 4)
+  few = rng.sample(candidates, min(4, candidates.size / 4))
   few.min_by(message => earlier.sum(card => card.message.parts_shared_with(message)))
-    else panic("practice shows every part, and leaves 21 combinations")
+    else panic("practice shows every part, and leaves at least four messages for the last test")
 }
 
 fn draw_gust(edit rng: Rng) -> Slot? {

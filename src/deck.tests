@@ -1,6 +1,10 @@
 import codec
 import sha256
 
+fn deal_sets(seed: i128, sets: Int) -> Deck {
+  if sets == 1 { deal(seed) } else { deal_sets(seed, sets - 1).with_another_set() }
+}
+
 // The digest was taken when every game had one set of practice.
 test "with one set, a seed deals the messages and wind that it always has" {
   cards = List.filled_by(200, seed => deal(seed)).flat_map(deck => deck.cards)
@@ -8,31 +12,77 @@ test "with one set, a seed deals the messages and wind that it always has" {
   expect codec.hex(sha256.sha256(dealt)[..8]) == "3599a589f081bd7e"
 }
 
-test "practice shows each part twice, and no two parts together twice" (seed: i128) {
-  practice = deal(seed).cards[..practice_rounds].map(card => card.message)
-  for at, message in practice {
-    expect practice.count(other => other.action == message.action) == 2
-    expect practice.count(other => other.thing == message.thing) == 2
-    expect practice.count(other => other.place == message.place) == 2
-    expect practice[..at].all(other => other.parts_shared_with(message) <= 1)
+test "each set shows each part twice, and no two parts together twice" (seed: i128) {
+  sets = each(1..=3)
+  for set in deal_sets(seed, sets).cards[..6 * sets].chunks(6) {
+    practice = set.map(card => card.message)
+    for at, message in practice {
+      expect practice.count(other => other.action == message.action) == 2
+      expect practice.count(other => other.thing == message.thing) == 2
+      expect practice.count(other => other.place == message.place) == 2
+      expect practice[..at].all(other => other.parts_shared_with(message) <= 1)
+    }
   }
 }
 
 test "no message comes up twice" (seed: i128) {
-  expect Set.of(deal(seed).cards.map(card => card.message)).size == 12
+  (sets, total) = each((1, 12), (2, 18), (3, 24))
+  cards = deal_sets(seed, sets).cards
+  expect cards.size == total and Set.of(cards.map(card => card.message)).size == total
+}
+
+test "another set leaves the earlier practice as it was" (seed: i128) {
+  sets = each(1, 2)
+  expect deal_sets(seed, sets + 1).cards[..6 * sets] == deal_sets(seed, sets).cards[..6 * sets]
+}
+
+// Otherwise `draw_set` would never return.
+test "whichever sets came first, there's another that shares no message with them" {
+  var rng = random.new(1)
+  sets = Set.of(List.filled_by(1000, _ => {
+    practice_messages(edit rng).map(message => message.text()).sorted()
+  })).keys()
+
+  expect sets.size == 36
+
+  for first in sets {
+    seconds = sets.filter(set => not set.any(message => first.has(message)))
+    expect seconds.size == 6
+    for second in seconds {
+      expect seconds.count(set => not set.any(message => second.has(message))) == 3
+    }
+  }
+}
+
+test "however long the practice, guessing the freshest message wins about one test in four at most" {
+  sets = each(1..=3)
+  var wins = [0; 6]
+  for seed in 0..400 {
+    cards = deal_sets(seed, sets).cards
+    for at, dealt in cards[6 * sets..] {
+      earlier = cards[..6 * sets + at].map(card => card.message)
+      unseen = all_messages().filter(message => not earlier.has(message))
+      guess = unseen.min_by(message => earlier.sum(other => other.parts_shared_with(message)))
+      if guess == dealt.message { wins[at] += 1 }
+    }
+  }
+
+  expect wins.all(count => count < 125)  // That's 100, and three standard deviations.
 }
 
 test "the wind blows in about a third of the rounds, at any slot" {
+  sets = each(1..=3)
   gusts = List
-    .filled_by(100, seed => deal(seed))
-    .flat_map(deck => deck.cards.filter_map(card => card.gust))
+    .filled_by(100, seed => deal_sets(seed, sets))
+    .flat_map(deck => deck.cards.last_items(12).filter_map(card => card.gust))
   expect 350 <= gusts.size <= 450
   expect Set.of(gusts).size == sky_size
 }
 
 test "few games have one action in most of their tests" {
-  lopsided = List.filled_by(200, seed => deal(seed)).count(deck => {
-    tests = deck.cards[practice_rounds..]
+  sets = each(1..=3)
+  lopsided = List.filled_by(200, seed => deal_sets(seed, sets)).count(deck => {
+    tests = deck.cards.last_items(6)
     Action.all.any(action => tests.count(card => card.message.action == action) >= 4)
   })
 
