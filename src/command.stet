@@ -40,6 +40,8 @@ pub fn parse(line: [u8]) -> Command fails Mistake {
       :move(:add(sign))
     }
     ["say", _, ..] => :move(:say(text.trim()["say".size..].trim()))
+    ["more"] => :move(:more)
+    ["enough"] => :move(:enough)
     ["look"] => :look
     ["history"] => :history
     ["help"] => :help
@@ -56,6 +58,9 @@ expect parse("vote hide the sheep at the hill") == parse("vote hill sheep hide")
 expect parse("vote") fails :bad_vote
 expect parse(" Say  Rain is HIDE, né? ") == :move(:say("Rain is HIDE, né?"))
 expect parse("say hi\rAda votes") fails :unprintable
+expect parse(" More ") == :move(:more)
+expect parse("enough") == :move(:enough)
+expect parse("more rain") fails :unknown
 expect parse("join sheep") fails :unknown
 expect parse("join\u{1b}[2J") fails :unprintable
 expect parse([0xff]) fails :unprintable

@@ -9,7 +9,7 @@ import ./players { Player, Side, max_players, min_players, on_side }
 import ./round { Round }
 import ./weather { SeenSky, Sky, Weather, sky_size, smear }
 
-pub type Move = add(Weather) | vote(Message) | say(Text)
+pub type Move = add(Weather) | vote(Message) | say(Text) | more | enough
 
 pub type Event = moved(Player, Move) | left(Player) | returned(Player) | time_up
 
@@ -19,13 +19,16 @@ pub type Awaited =
   | verdict(round: Int, is_deserted: Bool)
   | nothing
 
-pub table Refusal | advice: Str {
-  wrong_numbers   | "A game needs three to eight players, with at least one on each side."
-  not_a_cloud     | "Only clouds make weather. To guess, type vote ACTION THING PLACE."
-  not_your_turn   | "It isn't your turn."
-  not_a_villager  | "Only villagers vote."
-  no_sky_yet      | "There's no sky to vote on yet."
-  game_is_over    | "The game is over."
+pub table Refusal  | advice: Str {
+  wrong_numbers    | "A game needs three to eight players, with at least one on each side."
+  not_a_cloud      | "Only clouds make weather. To guess, type vote ACTION THING PLACE."
+  not_your_turn    | "It isn't your turn."
+  not_a_villager   | "Only villagers vote."
+  no_sky_yet       | "There's no sky to vote on yet."
+  not_yours_to_ask | "Only villagers decide whether there's more practice."
+  in_last_set      | "This is the third set of practice, and a game has three at most."
+  in_tests         | "The tests have begun, so practice is over."
+  game_is_over     | "The game is over."
 }
 
 type Phase = brewing(signs: List<Weather>) | voting(sky: Sky, ballot: Ballot) | over
@@ -35,6 +38,8 @@ pub type Game {
   // These list only the players who are connected. It's the first cloud's turn.
   clouds: List<Player>,
   villagers: List<Player>,
+  // Who has asked for another set during this one, including any who have since left.
+  requests: List<Player> = [],
   pub readonly rounds: List<Round> = [],
   phase: Phase = :brewing([]),
 }
@@ -187,6 +192,8 @@ pub fn Game.apply(edit self, event: Event) -> Bulletin fails Refusal {
     :moved(player, :add(sign)) => @add_sign(player, sign)
     :moved(player, :vote(message)) => @vote(Vote { voter: player, message })
     :moved(player, :say(words)) => to_side(player.side, :said(player, words))
+    :moved(player, :more) => @ask(player)
+    :moved(player, :enough) => @stop_asking(player)
     :left(player) => @remove_player(player)
     :returned(player) => @restore_player(player)
     :time_up => @stop_waiting()
@@ -212,11 +219,12 @@ pub fn Game.view(self, side: Side) -> List<News> {
   }
 
   match @phase {
-    :brewing(_) => @announce_round().for_side(side)
+    :brewing(_) => @announce_round().then(@list_requests()).for_side(side)
     :voting(sky, ballot) => {
       @announce_round()
         .then(to_everyone(:sky_shown(smear(sky, @card().gust))))
         .then(Bulletin { villagers: ballot.votes.map(vote => News.voted(vote)) })
+        .then(@list_requests())
         .for_side(side)
     }
     :over => [:game_over(@rounds)]
@@ -228,6 +236,7 @@ fn Game.card(self) -> Card { @deck.cards[@rounds.size] }
 fn Game.announce_round(self) -> Bulletin {
   to_everyone(:round_began(@rounds.size + 1, @deck.cards.size))
     .then(Bulletin { clouds: [:message_dealt(@card().message)] })
+    .then(Bulletin { villagers: if @is_last_chance_to_ask() { [:last_chance_to_ask] } else { [] } })
     .then(@announce_turn())
 }
 
@@ -323,15 +332,54 @@ fn Game.close_vote_if_settled(edit self) -> Bulletin {
   if ballot.is_tied() { Bulletin { villagers: [:tied] } } else { @end_round(sky, guess) }
 }
 
+fn Game.ask(edit self, player: Player) -> Bulletin fails Refusal {
+  @check_may_ask(player)
+  _ = @requests.push_unique(player)
+  to_side(:villagers, :asked(player))
+}
+
+fn Game.stop_asking(edit self, player: Player) -> Bulletin fails Refusal {
+  @check_may_ask(player)
+  @requests.retain(asker => asker != player)
+  to_side(:villagers, :stopped_asking(player))
+}
+
+fn Game.check_may_ask(self, player: Player) fails Refusal {
+  if player.side != :villagers { fail Refusal.not_yours_to_ask }
+  if @rounds.size >= @deck.practice_rounds() { fail Refusal.in_tests }
+  if not @deck.can_add_set() { fail Refusal.in_last_set }
+}
+
+// The villagers whose requests count, since they're connected.
+fn Game.asking(self) -> List<Player> { @villagers.filter(villager => @requests.has(villager)) }
+
+fn Game.list_requests(self) -> Bulletin {
+  asking = @asking()
+  if asking.is_empty() { Bulletin {} } else { to_side(:villagers, :asking(asking)) }
+}
+
+fn Game.is_last_chance_to_ask(self) -> Bool {
+  @rounds.size + 1 == @deck.practice_rounds() and @deck.can_add_set()
+}
+
+fn Game.settle_requests(edit self) -> Bulletin {
+  is_wanted = 2 * @asking().size > @villagers.size
+  @requests.clear()
+  if not is_wanted { return Bulletin {} }
+  @deck = @deck.with_another_set()
+  to_everyone(:set_added)
+}
+
 fn Game.end_round(edit self, sky: Sky, guess: Message) -> Bulletin {
   Card { message, gust } = @card()
   number = @rounds.size + 1
   is_test = is_test_round(number, @deck.cards.size)
   round = Round { number, is_test, message, sky, gust, guess }
+  decision = if @is_last_chance_to_ask() { @settle_requests() } else { Bulletin {} }
   @rounds.push(round)
   @phase = if @rounds.size < @deck.cards.size { :brewing([]) } else { :over }
   next = if @is_over() { to_everyone(:game_over(@rounds)) } else { @announce_round() }
-  to_everyone(:round_ended(round)).then(next)
+  to_everyone(:round_ended(round)).then(decision).then(next)
 }
 
 fn Game.end_early(edit self, gone: Side) -> Bulletin {

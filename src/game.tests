@@ -149,6 +149,72 @@ test "a game ends if the village stays empty" {
   expect game.apply(:time_up).clouds == [:deserted(:villagers), :game_over([])]
 }
 
+fn Game.play_rounds(edit self, count: Int) -> Bulletin {
+  var told = Bulletin {}
+  for _ in 0..count {
+    _ = @brew()
+    for villager in copy @villagers { told = @apply(:moved(villager, :vote(sheep))) }
+  }
+
+  told
+}
+
+fn Game.ask_all(edit self, villagers: [Player]) {
+  for villager in villagers { _ = @apply(:moved(villager, :more)) }
+}
+
+test "another set takes more than half of the villagers" {
+  (size, needed) = each((1, 1), (2, 2), (3, 2), (4, 3), (5, 3), (6, 4))
+  asking = each(0..=size)
+  villagers = on_side(Player.all, :villagers)
+  var game = new_game([Player.cirrus, :nimbus] + villagers[..size])
+  game.ask_all(villagers[..asking])
+  told = game.play_rounds(6)
+  sequel: List<News> = if asking >= needed {
+    [:set_added, :round_began(7, 18)]
+  } else {
+    [:round_began(7, 12)]
+  }
+
+  expect told.villagers[2..] == sequel and told.clouds[1..1 + sequel.size] == sequel
+  expect game.view(:villagers) == sequel.last_items(1)
+}
+
+test "with no villager connected as a set ends, the tests follow" {
+  var game = new_game()
+  game.ask_all([:ada, :bram])
+  _ = game.play_rounds(5)
+  _ = game.brew()
+  _ = game.apply(:moved(:ada, :vote(sheep)))
+  _ = game.apply(:moved(:bram, :vote(apples)))
+  for villager in [Player.ada, :bram] { _ = game.apply(:left(villager)) }
+  expect game.apply(:time_up).clouds[1] == :round_began(7, 12)
+}
+
+test "in each round, just those who may ask can, and they're reminded as a set ends" {
+  practice = each(6, 12, 18)
+  var game = new_game(), told = Bulletin {}
+  for number in 1..=practice + 6 {
+    expect told.villagers.has(:last_chance_to_ask) == (number is 6 | 12 and number <= practice)
+    expect not told.clouds.has(:last_chance_to_ask)
+    for move in [Move.more, :enough] {
+      expect game.apply(:moved(:cirrus, move)) fails :not_yours_to_ask
+      if number > practice {
+        expect game.apply(:moved(:ada, move)) fails :in_tests
+      } else if number > 12 {
+        expect game.apply(:moved(:ada, move)) fails :in_last_set
+      } else {
+        expect game.apply(:moved(:ada, move)).clouds.is_empty()
+      }
+    }
+
+    if number <= practice - 6 { game.ask_all([:ada, :bram]) }
+    told = game.play_rounds(1)
+  }
+
+  expect game.is_over() and game.rounds.all(round => round.is_test == (round.number > practice))
+}
+
 type Step = any_event(Event) | next_sign(Weather) | whole_round
 
 test "whatever happens, the sky that's shown is the last four signs that were accepted" (

@@ -19,6 +19,8 @@ pub spec fn may_hear(side: Side, news: News, game: Game) -> Bool {
       and shown == signs
     :too_slow(_) => side is :clouds
     :voted(_) | :tied | :no_votes_yet | :vote_timed_out => side is :villagers
+    :asked(_) | :stopped_asking(_) | :asking(_) | :last_chance_to_ask => side is :villagers
+    :set_added => game.rounds.size + 12 == game.deck.cards.size
     :said(player, _) | :left(player) | :returned(player) => player.side == side
     :round_began(number, total) => number == game.rounds.size + 1 and total == game.deck.cards.size
     :sky_shown(seen) => is_overhead(seen, game)
@@ -61,6 +63,8 @@ spec fn village_news(before: Game, event: Event, after: Game) -> [News] {
     :moved(_, :add(_)) => []
     :moved(voter, :vote(message)) => [News.voted(Vote { voter, message })] + sequel
     :moved(player, :say(words)) => [:said(player, words)]
+    :moved(player, :more) => [:asked(player)]
+    :moved(player, :enough) => [:stopped_asking(player)]
     :left(player) => [News.left(player)] + sequel
     :returned(player) => [:returned(player)]
     :time_up if has_ended => [News.vote_timed_out] + sequel

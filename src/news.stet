@@ -18,6 +18,11 @@ pub type News =
   | too_slow(cloud: Player)
   | no_votes_yet
   | vote_timed_out
+  | asked(Player)
+  | stopped_asking(Player)
+  | asking(List<Player>)
+  | last_chance_to_ask
+  | set_added
   | deserted(Side)
   | round_ended(Round)
   | game_over(List<Round>)

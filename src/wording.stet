@@ -17,13 +17,16 @@ pub const help = """
   Each round, the clouds are given a message: an action, a thing and a place. They take turns adding
   signs to a sky of four. The wind may smear one, and then the villagers vote on what it meant.
   No sign means anything until you make it. Six practice rounds are followed by six tests, each a
-  new combination of parts that you've met.
+  new combination of parts that you've met. If more than half of the connected villagers are asking
+  for more as a set of practice ends, another set of six rounds follows, up to three sets in all.
 
     join [clouds|villagers]   take a seat, or change sides before the game
     start                     begin, once three to eight have seats
     rain, fog, thunder,       clouds: add that sign, on your turn
       snow, sun, hail
     vote ACTION THING PLACE   villagers: guess, as in vote hide sheep hill
+    more                      villagers: ask for another set of practice, in the first or second
+    enough                    villagers: take that back
     say WORDS                 talk to your own side
     look                      show this round again
     history                   show every sky so far, and what it meant
@@ -66,6 +69,12 @@ pub fn report(news: News, reader: Player) -> Text {
     :too_slow(cloud) => "{cloud.title} has drifted off, so the turn moves on."
     :no_votes_yet => "The clouds are waiting. Type: vote {choices()}"
     :vote_timed_out => "Time is up, so the leading vote stands."
+    :asked(player) => "{player.title} asks for more practice."
+    :stopped_asking(player) => "{player.title} has had enough practice."
+    :asking(villagers) => "Asking for more practice: {names(villagers)}."
+    :last_chance_to_ask =>
+      "This is the set's last round. To ask for another set of practice, type more."
+    :set_added => "The village wants more practice, so another set has been added."
     :deserted(side) => "The {side} have all gone, so the game ends here."
     :round_ended(round) => outcome(round)
     :game_over(rounds) => ending(rounds)
