@@ -490,6 +490,199 @@ test "a villager gets the same bytes whatever else the clouds get up to" with sc
   })
 }
 
+const trio: List<Text> = ["cirrus", "ada", "bram"]
+
+// Starts a game whose one cloud is Cirrus. Returns what each was told at the start.
+fn begin_trio() -> Map<Text, Text> {
+  for name in trio {
+    _ = send(name, if name == "cirrus" { "join\n" } else { "join villagers\n" })
+  }
+
+  catch_up()
+  Map.of(trio, name => (name, send(name, if name == "cirrus" { "start\n" } else { "" })))
+}
+
+fn catch_up() {
+  for name in trio { _ = receive(name) }
+}
+
+type Language = suns | code
+
+// Cirrus makes this round's sky. Returns the line that votes for its message.
+fn make_sky(language: Language = :code) -> Text {
+  view = send_briefly("cirrus", "look\n")
+  line =
+    view.lines().last_where(line => line.starts_with("Tell the village: ")) else panic("no message")
+  said = message.from_words(line.trim_suffix(".").words().list()[3..]) else panic("not a message")
+  signs = match language {
+    :suns => [4, 4, 4, 4]
+    :code => [Int(said.action), Int(said.thing), Int(said.place), 4]
+  }
+
+  _ = send_briefly("cirrus", signs.map(at => "{Weather.all[at]}\n").join(""))
+  "vote {said.text()}\n"
+}
+
+fn play_trio(rounds: Int, language: Language = :code, voters: [Str] = ["ada", "bram"]) {
+  for _ in 0..rounds {
+    vote = make_sky(language)
+    for name in voters { _ = send_briefly(name, vote) }
+  }
+}
+
+fn both_ask() {
+  for name in ["ada", "bram"] { _ = send(name, "more\n") }
+}
+
+const set_added = "The village wants more practice, so another set has been added.\n"
+
+test "one of two who asks isn't enough, and the clouds hear nothing of it" with scenarios {
+  with_server(() => {
+    _ = begin_trio()
+    for (rounds, name, line, reply) in [
+      (1, "ada", "more\n", "Ada asks for more practice.\n"),
+      (0, "ada", "more\n", "Ada asks for more practice.\n"),
+      (1, "bram", "more\n", "Bram asks for more practice.\n"),
+      (3, "bram", "enough\n", "Bram has had enough practice.\n"),
+      (0, "bram", "enough\n", "Bram has had enough practice.\n"),
+    ] {
+      play_trio(rounds)
+      catch_up()
+      expect send(name, line) == reply
+      expect receive(if name == "ada" { "bram" } else { "ada" }) == reply
+      expect receive("cirrus") == ""
+    }
+
+    play_trio(1)
+    expect receive("cirrus").contains("""
+      bells ring.
+
+      == Round 7 of 12: test, a message that you've never had ==
+      Tell the village: gather the apples at the river.
+      """)
+  })
+}
+
+test "when both ask, a second set comes before the six tests" with scenarios {
+  with_server(() => {
+    _ = begin_trio()
+    since = checkpoint()
+    play_trio(5, :suns)
+    expect receive("ada").ends_with("To ask for another set of practice, type more.\n")
+    vote = make_sky(:suns)
+    _ = send("ada", vote)
+    both_ask()
+    for heard in [send("bram", vote), receive("ada"), receive("cirrus")] {
+      expect heard.contains("bells ring.\n{set_added}\n== Round 7 of 18: practice ==")
+    }
+
+    play_trio(6)
+    for round in 13..=18 {
+      expect receive("cirrus").contains("== Round {round} of 18: test")
+      play_trio(1)
+    }
+
+    wait(4s)
+    printed = since.output()
+    listed = printed.lines().filter_map(line => line.cut_text("]  ").1)
+    expect listed.size == 18 and Set.of(listed.map(meant => "{meant}")).size == 18
+    expect printed.contains("Tests understood: 6 of 6. Parts understood: 18 of 18.")
+  })
+}
+
+test "a third set is the last, and none of it is scored" with scenarios {
+  with_server(() => {
+    _ = begin_trio()
+    for _ in 0..2 {
+      both_ask()
+      play_trio(6)
+    }
+
+    expect receive("ada").contains("{set_added}\n== Round 13 of 24: practice ==")
+    expect send("ada", "more\nenough\n")
+      == "! This is the third set of practice, and a game has three at most.\n".repeat(2)
+    play_trio(2)
+    expect send("bram", "history\n").lines().size == 14
+
+    since = checkpoint()
+    send_sigterm()
+    expect since.output().count("/3\n") == 14
+    expect since.output().contains("The game ended before its first test.")
+  })
+}
+
+test "a villager who has hung up counts neither for another set nor against it" with scenarios {
+  with_server(() => {
+    _ = begin_trio()
+    play_trio(5)
+    vote = make_sky()
+    if each(true, false) {
+      _ = send("ada", "more\n{vote}")
+      close("bram")
+      expect receive("cirrus").contains("{set_added}\n== Round 7 of 18: practice ==")
+    } else {
+      _ = send("bram", "more\n")
+      close("bram")
+      expect receive("ada").ends_with("Bram has left.\n")
+      expect send("ada", vote).contains("== Round 7 of 12: test")
+    }
+  })
+}
+
+test "a request counts again when its villager rejoins, even if time ends the set" with scenarios {
+  with_server(() => {
+    told = begin_trio()
+    unasked = send("cirrus", "look\n")
+    both_ask()
+    expect send("cirrus", "look\n") == unasked
+    play_trio(1)
+    close("bram")
+    play_trio(2, voters: ["ada"])
+    expect send("ada", "look\n").ends_with("Asking for more practice: Ada.\n")
+
+    _ = send("bram", rejoin_line(told["bram"]))
+    catch_up()
+    expect send("bram", "look\n").ends_with("Asking for more practice: Ada, Bram.\n")
+    expect not send("cirrus", "look\n").contains("more")
+    expect send("cirrus", "more\n") == "! Only villagers decide whether there's more practice.\n"
+    expect receive("ada") == "" and receive("bram") == ""
+
+    play_trio(2)
+    _ = send("ada", make_sky())
+    wait(3m)
+    expect receive("cirrus").contains("{set_added}\n== Round 7 of 18: practice ==")
+  })
+}
+
+test "more and enough are refused before the start, without a seat and in the tests"
+    with scenarios {
+  line = each("more\n", "enough\n")
+  with_server(() => {
+    expect send("ada", "join villagers\n{line}").contains("! The game hasn't started.")
+    _ = begin_trio()
+    expect send("stranger", line).ends_with("! You don't have a seat. Type join.\n")
+    play_trio(6)
+    expect send("bram", line) == "! The tests have begun, so practice is over.\n"
+  })
+}
+
+test "a request that races a set's last vote is either counted or refused" with scenarios {
+  with_server(() => {
+    _ = begin_trio()
+    play_trio(5)
+    vote = make_sky()
+    _ = send("ada", vote)
+    _ = send("bram", "more\n")
+    replies = simulate(only: [], () => tasks.map(["ada", "bram"], name => {
+      send(name, if name == "ada" { "more\n" } else { vote })
+    }))
+
+    was_counted = replies[0].contains("Ada asks")
+    expect replies[0].contains("! The tests have begun") == not was_counted
+    expect receive("cirrus").contains(if was_counted { "Round 7 of 18" } else { "Round 7 of 12" })
+  })
+}
+
 // These seeds deal the same first round, and then different messages under the same wind.
 const twin_seeds: [Int; 2] = [103, 138]
 
@@ -506,6 +699,8 @@ type Outsider = ada | bram | stranger
 table Probe      | line: Str {
   look           | "look"
   history        | "history"
+  more           | "more"
+  enough         | "enough"
   help           | "help"
   talk           | "say Any ideas?"
   right_in_one   | "vote gather the lanterns at the river"
@@ -552,7 +747,8 @@ fn watch_twin(twin: Int, stages: [[Step]]) -> List<Text> {
     ["snow", "fog", if twin == 0 { "hail" } else { "thunder" }],
     ["sun"],
   ]
-  noise = "say It's apples!\nvote hide sheep hill\nlook\nhistory\nstart\njoin villagers\nsheep\n"
+  noise =
+    "say It's apples!\nvote hide sheep hill\nmore\nlook\nhistory\nstart\njoin villagers\nsheep\n"
   for stage, steps in stages {
     for sign in signs[stage] {
       _ = send_briefly("cirrus", "")
