@@ -3,6 +3,10 @@ import ./message { Meaning, Message, all_meanings }
 import ./round { Round }
 import ./weather { Sky, Slot, Weather, sky_size }
 
+// Counting no more than these keeps early fumbling from burying the language that a group ends
+// with.
+const recent_rounds = 12
+
 // The ways that a group might use weather as a word.
 pub type Sign = anywhere(Weather) | at(Slot, Weather) | pair(first: Weather, then: Weather)
 
@@ -15,8 +19,19 @@ pub data Link {
   understood: Int,     // in how many supporting rounds the village chose the meaning
 }
 
+// `first` and `last` are the numbers of the first and last rounds that were counted.
+pub data Dictionary { first: Int, last: Int, links: List<Link> }
+
+// Counts a game's finished rounds from the one numbered `from`, or else its recent ones.
+pub fn look_up(finished: [Round], from: Int?) -> Dictionary {
+  require if from is some(number) { 1 <= number <= finished.size }
+
+  first = from else max(1, finished.size - recent_rounds + 1)
+  Dictionary { first, last: finished.size, links: compile(finished[first - 1..]) }
+}
+
 // Links each meaning to the sign that fits it best, if any fits well enough.
-pub fn compile(rounds: [Round]) -> List<Link> {
+fn compile(rounds: [Round]) -> List<Link> {
   claim every link in result { is_exact(link, rounds) }
   claim every link in result { is_well_supported(link) }
 

@@ -587,6 +587,20 @@ test "when both ask, a second set comes before the six tests" with scenarios {
     listed = printed.lines().filter_map(line => line.cut_text("]  ").1)
     expect listed.size == 18 and Set.of(listed.map(meant => "{meant}")).size == 18
     expect printed.contains("Tests understood: 6 of 6. Parts understood: 18 of 18.")
+
+    var entries = ""
+    for at, word in "gather hide guard sheep apples lanterns river hill market".words().list() {
+      rounds = List.filled_by(12, i => i + 7).filter(round => listed[round - 1].contains(word))
+      n = rounds.size
+      entries += """
+        {Weather.all[at % 3]} in {["first", "second", "third"][at / 3]} place = {word.upper_ascii()}
+            in {n} of {n} skies with that sign, and {n} of {n} messages with "{word}"
+            rounds {rounds.map(round => "{round}").join(", ")}; understood in {n}
+
+        """
+    }
+
+    expect printed.ends_with("invented ==\nCounted from round 7 to round 18.\n{entries}")
   })
 }
 
@@ -608,6 +622,7 @@ test "a third set is the last, and none of it is scored" with scenarios {
     send_sigterm()
     expect since.output().count("/3\n") == 14
     expect since.output().contains("The game ended before its first test.")
+    expect since.output().contains("Counted from round 3 to round 14.")
   })
 }
 

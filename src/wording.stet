@@ -1,6 +1,6 @@
 // What players read. No text here ends with a newline.
 import ./deck { is_test_round }
-import ./dictionary { Link, Sign }
+import ./dictionary { Dictionary, Link, Sign }
 import ./message { Action, Meaning, Place, Thing, all_meanings }
 import ./news { News }
 import ./players { Player, Side, on_side }
@@ -158,10 +158,18 @@ pub fn ending(rounds: [Round]) -> Text {
     == The sky clears ==
     {history(rounds)}
     {score(rounds)}
-
-    == The dictionary that you seem to have invented ==
-    {glossary(dictionary.compile(rounds))}
+    {dictionary_page(dictionary.look_up(rounds, none))}
     """
+}
+
+fn dictionary_page(found: Dictionary) -> Text {
+  span = if found.first > 1 {
+    "Counted from round {found.first} to round {found.last}.\n"
+  } else {
+    ""
+  }
+
+  "\n== The dictionary that you seem to have invented ==\n{span}{glossary(found.links)}"
 }
 
 fn glossary(links: [Link]) -> Text {

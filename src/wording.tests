@@ -93,3 +93,14 @@ test "the score counts the tests that were played, and only whole messages as un
   )
   expect ending(rounds[..played]).lines().has(line)
 }
+
+test "the ending's dictionary says which rounds it counted, just when it leaves one out" {
+  (played, line) = each(
+    (0, "No sign has settled"),
+    (12, "rain = HIDE\n    in 12 of 12 skies"),
+    (13, "Counted from round 2 to round 13.\nrain = HIDE\n    in 12 of 12 skies"),
+    (24, "Counted from round 13 to round 24.\nrain = HIDE\n    in 12 of 12 skies"),
+  )
+  expect ending(List.filled_by(played, at => round_of(at + 1, "hide sheep hill")))
+    .contains(".\n\n== The dictionary that you seem to have invented ==\n{line}")
+}
