@@ -11,6 +11,7 @@ pub type Command =
   | move(Move)
   | look
   | history
+  | dictionary(from: Int?)
   | help
   | quit
 
@@ -19,6 +20,7 @@ pub table Mistake | advice: Str {
   unprintable     | "That line has characters that can't be shown."
   bad_vote        | "A vote is one action, one thing and one place, as in: vote hide sheep hill"
   many_signs      | "Add one sign at a time."
+  bad_round       | "Type dictionary, or dictionary from N, where N is a finished round's number."
   unknown         | "That isn't a command. Type help for the list."
 }
 
@@ -44,6 +46,9 @@ pub fn parse(line: [u8]) -> Command fails Mistake {
     ["enough"] => :move(:enough)
     ["look"] => :look
     ["history"] => :history
+    ["dictionary"] => :dictionary(none)
+    ["dictionary", "from", digits] if digits.parse_digits(10) is some(number) => :dictionary(number)
+    ["dictionary", ..] => fail Mistake.bad_round
     ["help"] => :help
     ["quit"] => :quit
     else => fail Mistake.unknown
@@ -61,6 +66,11 @@ expect parse("say hi\rAda votes") fails :unprintable
 expect parse(" More ") == :move(:more)
 expect parse("enough") == :move(:enough)
 expect parse("more rain") fails :unknown
+expect parse("dictionary") == :dictionary(none)
+expect parse("Dictionary  FROM 12") == :dictionary(12)
+expect parse("dictionary 4") fails :bad_round
+expect parse("dictionary from -1") fails :bad_round
+expect parse("dictionary from 4 to 6") fails :bad_round
 expect parse("join sheep") fails :unknown
 expect parse("join\u{1b}[2J") fails :unprintable
 expect parse([0xff]) fails :unprintable

@@ -698,6 +698,75 @@ test "a request that races a set's last vote is either counted or refused" with 
   })
 }
 
+test "the dictionary goes to its asker alone, and leaves out the round in play" with scenarios {
+  with_server(() => {
+    _ = begin_trio()
+    play_trio(3, :suns)
+    play_trio(8)
+    catch_up()
+    (whole, later) = (send("ada", "dictionary\n"), send("ada", "dictionary from 4\n"))
+    expect whole.starts_with("\n== The dictionary that you seem to have invented ==\n")
+    expect not whole.contains("Counted from") and not whole.contains("LANTERNS")
+    expect later.contains("invented ==\nCounted from round 4 to round 11.\n")
+    expect later.contains("""
+      thunder in second place = LANTERNS, perhaps
+          in 2 of 2 skies with that sign, and 2 of 2 messages with "lanterns"
+          rounds 8, 10; understood in 2
+      """)
+
+    for has_sky in [false, true] {
+      if has_sky {
+        _ = make_sky()
+        catch_up()
+      }
+
+      for name in ["cirrus", "ada"] {
+        expect send(name, "dictionary\ndictionary from 4\n") == whole + later
+      }
+
+      expect receive("bram") == ""
+    }
+  })
+}
+
+test "a dictionary from a given round may count more than twelve" with scenarios {
+  with_server(() => {
+    _ = begin_trio()
+    both_ask()
+    play_trio(14)
+    catch_up()
+    expect send("ada", "dictionary\n") == send("ada", "dictionary from 3\n")
+    expect send("ada", "dictionary from 2\n").contains("Counted from round 2 to round 14.")
+    whole = send("ada", "dictionary from 1\n")
+    expect not whole.contains("Counted from")
+    expect whole.count("rounds 1, ") == 3 and whole.count(", 14; ") == 3
+  })
+}
+
+test "the dictionary needs a seat, a game and the number of a finished round" with scenarios {
+  with_server(() => {
+    expect send("ada", "join villagers\ndictionary\n").contains("! The game hasn't started.")
+    _ = begin_trio()
+    expect send("stranger", "dictionary\n").ends_with("! You don't have a seat. Type join.\n")
+    advice = "! Type dictionary, or dictionary from N, where N is a finished round's number.\n"
+    expect send("ada", "dictionary\n") == "No round has been finished.\n"
+    expect send("ada", "dictionary from 1\n") == advice
+
+    play_trio(2)
+    catch_up()
+    expect send("ada", "dictionary from 2\n").lines()[2..] == [
+      "Counted from round 2 to round 2.",
+      "No sign has settled for: gather, hide, guard, sheep, apples, lanterns, river, hill, market.",
+    ]
+    for number in ["3", "0", "two", "99999999999999999999", "9223372036854775807", ""] {
+      expect send("ada", "dictionary from {number}\n") == advice
+    }
+
+    play_trio(1)
+    expect receive("ada").contains("== Round 4 of 12")
+  })
+}
+
 // These seeds deal the same first round, and then different messages under the same wind.
 const twin_seeds: [Int; 2] = [103, 138]
 
@@ -716,6 +785,9 @@ table Probe      | line: Str {
   history        | "history"
   more           | "more"
   enough         | "enough"
+  dictionary     | "dictionary"
+  from_finished  | "dictionary from 1"
+  from_in_play   | "dictionary from 2"
   help           | "help"
   talk           | "say Any ideas?"
   right_in_one   | "vote gather the lanterns at the river"
@@ -762,8 +834,7 @@ fn watch_twin(twin: Int, stages: [[Step]]) -> List<Text> {
     ["snow", "fog", if twin == 0 { "hail" } else { "thunder" }],
     ["sun"],
   ]
-  noise =
-    "say It's apples!\nvote hide sheep hill\nmore\nlook\nhistory\nstart\njoin villagers\nsheep\n"
+  noise = "say It's apples!\nvote hide sheep hill\nmore\nlook\nhistory\ndictionary\nstart\njoin villagers\nsheep\n"
   for stage, steps in stages {
     for sign in signs[stage] {
       _ = send_briefly("cirrus", "")

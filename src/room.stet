@@ -47,6 +47,7 @@ pub table Denial  | advice: Str {
   has_seat        | "You already have a seat."
   not_started     | "The game hasn't started. When everyone is here, type start."
   already_started | "The game has already started."
+  no_such_round   | Mistake.bad_round.advice
 }
 
 // Why a line wasn't obeyed.
@@ -169,6 +170,7 @@ pub fn Room.obey(edit self, edit tx: Tx, client: ClientId, command: Command)
       _ = @require_seat(client)
       @tell(edit tx, client, wording.history(@game().rounds))
     }
+    :dictionary(from) => @show_dictionary(edit tx, client, from)
     :help => @tell(edit tx, client, wording.help)
     :quit => @dismiss(edit tx, client, wording.goodbye)
   }
@@ -310,6 +312,13 @@ fn Room.play(edit self, edit tx: Tx, event: Event) fails Denial | Refusal {
 fn Room.show_round(edit self, edit tx: Tx, client: ClientId) fails Denial {
   player = @require_seat(client)
   @report(edit tx, Seat { player, client }, @game().view(player.side))
+}
+
+fn Room.show_dictionary(edit self, edit tx: Tx, client: ClientId, from: Int?) fails Denial {
+  _ = @require_seat(client)
+  rounds = @game().rounds
+  if from is some(number) and not (1 <= number <= rounds.size) { fail Denial.no_such_round }
+  @tell(edit tx, client, wording.dictionary_so_far(rounds, from))
 }
 
 // This is the only way that one player's move reaches another.

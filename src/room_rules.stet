@@ -13,6 +13,12 @@ spec fn Room.reply_due(self, client: ClientId, command: Command) -> Reply? {
     :help | :quit => :obeyed
     :rejoin(_) => if seat is none { :obeyed } else { :denied(:has_seat) }
     :look | :history => if seat is none { :denied(:no_seat) } else { :obeyed }
+    :dictionary(from) => {
+      if seat is none { return :denied(:no_seat) }
+      :playing(current) = @stage else return :denied(:not_started)
+      is_known = from is none or any round in current.rounds { from == round.number }
+      if is_known { :obeyed } else { :denied(:no_such_round) }
+    }
     :move(move) => {
       player = seat else return :denied(:no_seat)
       :playing(current) = @stage else return :denied(:not_started)
@@ -36,13 +42,19 @@ spec fn is_obeyed(client: ClientId, command: Command, before: Room, after: Room)
       and only_answers(client, queued.with_news(view, player), before, after)
     :history => known_history(was.rounds) is some(history)
       and only_answers(client, queued.with_line(history), before, after)
+    :dictionary(from) => known_dictionary(was.rounds, from) is some(page)
+      and only_answers(client, queued.with_line(page), before, after)
     :help => only_answers(client, queued.with_line(wording.help), before, after)
     :quit => only_answers(client, queued.closed(wording.goodbye), before, after)
   }
 }
 
-// To a proof, this is none if `history` doesn't return.
+// To a proof, these are none if the wording doesn't return.
 fn known_history(rounds: [Round]) -> Text? { wording.history(rounds) }
+
+fn known_dictionary(rounds: [Round], from: Int?) -> Text? {
+  wording.dictionary_so_far(rounds, from)
+}
 
 spec fn only_answers(client: ClientId, due: Queued, before: Room, after: Room) -> Bool {
   after.queued(client) == due

@@ -30,6 +30,8 @@ pub const help = """
     say WORDS                 talk to your own side
     look                      show this round again
     history                   show every sky so far, and what it meant
+    dictionary                show the language so far, from the last twelve finished rounds
+    dictionary from N         the same, from round N through the last finished round
     rejoin KEY                take your seat back after losing your connection
     help, quit
   """
@@ -39,6 +41,7 @@ pub const farewell = "\nThe game is over. Fair weather to you."
 pub const goodbye = "Goodbye."
 pub const wrong_key = "! That key doesn't belong to a seat."
 pub const seat_taken = "! Your seat was taken back from another connection."
+const no_rounds_yet = "No round has been finished."
 
 pub fn seated(player: Player) -> Text {
   "You are {player.title}, one of the {player.side}. When everyone is here, anyone may type start."
@@ -142,7 +145,7 @@ fn outcome(round: Round) -> Text {
 }
 
 pub fn history(rounds: [Round]) -> Text {
-  if rounds.is_empty() { return "No round has been finished." }
+  if rounds.is_empty() { return no_rounds_yet }
   lines = rounds.map(round => {
     number = "{round.number}".pad_start(2)
     meant = round.message.text().pad_end(33)
@@ -160,6 +163,10 @@ pub fn ending(rounds: [Round]) -> Text {
     {score(rounds)}
     {dictionary_page(dictionary.look_up(rounds, none))}
     """
+}
+
+pub fn dictionary_so_far(rounds: [Round], from: Int?) -> Text {
+  if rounds.is_empty() { no_rounds_yet } else { dictionary_page(dictionary.look_up(rounds, from)) }
 }
 
 fn dictionary_page(found: Dictionary) -> Text {
