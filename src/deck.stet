@@ -13,6 +13,7 @@ pub data Card { message: Message, gust: Slot? }
 // One to three sets of practice, and then the tests. `rng` is what another set would be drawn from.
 pub type Deck { pub readonly cards: List<Card>, rng: Rng }
   claim @cards.size is 12 | 18 | 24
+  claim @cards.all_distinct(card => card.message)
   claim every at in @cards.size - 6..@cards.size { is_fair_test(@cards[at].message, @cards[..at]) }
 
 pub fn Deck.practice_rounds(self) -> Int { @cards.size - test_rounds }
@@ -30,20 +31,38 @@ pub spec fn is_fair_test(message: Message, earlier: [Card]) -> Bool {
     and (any card in earlier { card.message.place == message.place })
 }
 
-pub fn deal(seed: i128) -> Deck { deal_after([], random.new(seed)) }
+pub fn deal(seed: i128) -> Deck {
+  claim result.cards.size == 12
+
+  deal_after([], random.new(seed))
+}
 
 // The tests are dealt again, since the new set may use their messages.
 pub fn Deck.with_another_set(self) -> Deck {
   require @can_add_set()
+  claim result.cards.size == @cards.size + 6
+  claim result.cards[..@cards.size - 6] == @cards[..@cards.size - 6]
 
   deal_after(@cards[..@practice_rounds()], @rng)
 }
 
 // Follows the earlier practice with one set, and then the tests.
 fn deal_after(earlier: [Card], take rng: Rng) -> Deck {
-  set = draw_set(edit rng, earlier).map(message => Card { message, gust: draw_gust(edit rng) })
-  var cards = earlier + set
+  proved require earlier.size is 0 | 6 | 12, earlier.all_distinct(card => card.message)
+  claim result.cards.size == earlier.size + 12 and result.cards[..earlier.size] == earlier
+
+  var cards = copy earlier
+  set = draw_set(edit rng, earlier)
+  for dealt, message in set {
+    invariant cards.all_distinct(card => card.message)
+    invariant every card in cards { not set[dealt..].has(card.message) }
+
+    cards.push(Card { message, gust: draw_gust(edit rng) })
+  }
+
   for _ in 0..test_rounds {
+    invariant cards.all_distinct(card => card.message)
+
     message = draw_test(edit rng, cards)
     cards.push(Card { message, gust: draw_gust(edit rng) })
   }
@@ -54,6 +73,9 @@ fn deal_after(earlier: [Card], take rng: Rng) -> Deck {
 // `practice_messages` can give 36 sets. Six of them share no message with a first set, and three
 // of those share none with a second either, so a few tries find one.
 fn draw_set(edit rng: Rng, earlier: [Card]) -> List<Message> {
+  claim result.size == set_size and result.all_distinct(message => message)
+  claim every card in earlier { not result.has(card.message) }
+
   loop {
     messages = practice_messages(edit rng)
     if earlier.all(card => not messages.has(card.message)) { return messages }
@@ -63,7 +85,7 @@ fn draw_set(edit rng: Rng, earlier: [Card]) -> List<Message> {
 // Each part comes up twice, with different partners each time, so that players can tell which part
 // of a sky goes with which part of a message.
 fn practice_messages(edit rng: Rng) -> List<Message> {
-  claim result.size == set_size
+  claim result.size == set_size and result.all_distinct(message => message)
 
   var actions = copy Action.all, things = copy Thing.all, places = copy Place.all
   rng.shuffle(edit actions)
