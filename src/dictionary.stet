@@ -25,6 +25,16 @@ pub data Dictionary { first: Int, last: Int, links: List<Link> }
 // Counts a game's finished rounds from the one numbered `from`, or else its recent ones.
 pub fn look_up(finished: [Round], from: Int?) -> Dictionary {
   require if from is some(number) { 1 <= number <= finished.size }
+  claim result.last == finished.size
+  claim if from is some(number) {
+    result.first == number
+  } else {
+    result.last - result.first + 1 == min(12, finished.size)
+  }
+
+  // The links are those of just the rounds that it says it counted.
+  claim result.links == compile(finished[result.first - 1..result.last])
+  claim every link in result.links { is_exact(link, finished[result.first - 1..result.last]) }
 
   first = from else max(1, finished.size - recent_rounds + 1)
   Dictionary { first, last: finished.size, links: compile(finished[first - 1..]) }
