@@ -49,23 +49,28 @@ pub type Game {
     round.number == at + 1 and round.message == @deck.cards[at].message
   }
   claim every at, round in @rounds { round.gust == @deck.cards[at].gust }
+  claim every at, round in @rounds { round.is_test == (at >= @deck.cards.size - 6) }
+  claim @deck.cards.size <= @rounds.size + 12  // Sets are added one at a time.
   claim every cloud in @clouds { cloud.side == :clouds }
   claim every villager in @villagers { villager.side == :villagers }
+  claim @villagers.all_distinct(villager => villager)
   claim if @phase is :brewing(signs) { signs.size < sky_size }
 
 pub fn start(players: [Player], take deck: Deck) -> (Game, Bulletin) fails Refusal {
+  require deck.cards.size == 12
+  proved require players.all_distinct(player => player)
   claim succeeds
     == (3 <= players.size <= 8
       and (any player in players { player.side == :clouds })
       and (any player in players { player.side == :villagers }))
-  claim if succeeds { result.1.villagers == [:round_began(1, deck.cards.size)] }
+  claim if succeeds { result.1.villagers == [:round_began(1, 12)] }
   claim if succeeds {
     every news in result.1.clouds { may_hear(:clouds, news, result.0) }
   }
 
-  // It begins with an empty sky, and with everyone there.
+  // It begins with an empty sky and no requests, and with everyone there.
   claim if succeeds {
-    result.0.rounds.is_empty() and result.0.phase is :brewing([])
+    result.0.rounds.is_empty() and result.0.phase is :brewing([]) and result.0.requests.is_empty()
   }
 
   claim if succeeds {
@@ -151,8 +156,16 @@ pub fn Game.apply(edit self, event: Event) -> Bulletin fails Refusal {
     succeeds == ((old @phase) is :voting(_, _) and player.side == :villagers)
   }
 
+  // So are `more` and `enough`: from a villager, in the first or second set of practice.
+  claim if event is :moved(player, :more | :enough) {
+    succeeds == (player.side == :villagers and is_open_to_requests(old self))
+  }
+
   // Nothing else is refused while the game lasts, and a refusal changes nothing.
-  claim if event is not :moved(_, :add(_) | :vote(_)) { fails == ((old @phase) is :over) }
+  claim if event is not :moved(_, :add(_) | :vote(_) | :more | :enough) {
+    fails == ((old @phase) is :over)
+  }
+
   claim if fails { identical(self, old self) }
 
   // A round ends just when its vote is settled or timed out, and records what happened in it. Until
@@ -165,7 +178,17 @@ pub fn Game.apply(edit self, event: Event) -> Bulletin fails Refusal {
     }
   }
 
-  claim identical(@deck, old @deck)
+  // A set is added just when it's due, and nothing else changes the deck.
+  claim adds_set_if_due(old self, self)
+  claim if succeeds { result.clouds.has(:set_added) == is_set_due(old self, self) }
+
+  // Once a test has been dealt to the clouds, nobody can turn it into practice or get another.
+  claim if (old @rounds).size >= (old @deck).cards.size - 6 { identical(@deck, old @deck) }
+
+  claim if succeeds { @requests == requests_after(old self, event, self) }
+
+  // A request can't be noticed by what it does to the clock.
+  claim if event is :moved(_, :more | :enough) { @awaited() == (old self).awaited() }
 
   // Only the clock can end a round before a villager who's there has had their say.
   claim if @rounds != old @rounds and event is not :time_up {
@@ -206,16 +229,16 @@ pub fn Game.view(self, side: Side) -> List<News> {
 
   // Until the sky is finished, asking tells a villager nothing of what the clouds are doing.
   claim if side is :villagers and @phase is :brewing(_) {
-    result == [:round_began(@rounds.size + 1, @deck.cards.size)]
+    result == round_opening(:villagers, self) + request_list(self)
   }
 
   // During a vote, it shows them the sky after the wind, and their own side's votes.
   claim if side is :villagers and @phase is :voting(sky, ballot) {
     result
-      == [
-        News.round_began(@rounds.size + 1, @deck.cards.size),
-        :sky_shown(smear(sky, @card().gust)),
-      ] + ballot.votes.map(vote => News.voted(vote))
+      == round_opening(:villagers, self)
+        + [News.sky_shown(smear(sky, @card().gust))]
+        + ballot.votes.map(vote => News.voted(vote))
+        + request_list(self)
   }
 
   match @phase {
@@ -354,30 +377,48 @@ fn Game.check_may_ask(self, player: Player) fails Refusal {
 fn Game.asking(self) -> List<Player> { @villagers.filter(villager => @requests.has(villager)) }
 
 fn Game.list_requests(self) -> Bulletin {
+  claim result.clouds.is_empty() and result.villagers == request_list(self)
+
   asking = @asking()
   if asking.is_empty() { Bulletin {} } else { to_side(:villagers, :asking(asking)) }
 }
 
 fn Game.is_last_chance_to_ask(self) -> Bool {
+  claim @phase is :over or result == is_deciding_round(self)
+
   @rounds.size + 1 == @deck.practice_rounds() and @deck.can_add_set()
 }
 
 fn Game.settle_requests(edit self) -> Bulletin {
+  require @rounds.size == @deck.practice_rounds()
+
   is_wanted = 2 * @asking().size > @villagers.size
   @requests.clear()
   if not is_wanted { return Bulletin {} }
   @deck = @deck.with_another_set()
+  prove every at in 0..@rounds.size { @deck.cards[at] == (old @deck).cards[at] }
   to_everyone(:set_added)
 }
 
 fn Game.end_round(edit self, sky: Sky, guess: Message) -> Bulletin {
+  require @phase is :voting(_, _)
+  spec played = (old @rounds).size
+  claim @rounds.size == played + 1 and @rounds[..played] == old @rounds
+  claim @rounds[played].sky == sky and @rounds[played].guess == guess
+  claim if @rounds.size == @deck.cards.size { @phase is :over } else { @phase is :brewing([]) }
+  claim if is_deciding_round(old self) { @requests.is_empty() } else { @requests == old @requests }
+  claim adds_set_if_due(old self, self)
+  claim result.villagers == round_end_news(:villagers, old self, self)
+  claim result.clouds == round_end_news(:clouds, old self, self)
+
   Card { message, gust } = @card()
   number = @rounds.size + 1
   is_test = is_test_round(number, @deck.cards.size)
   round = Round { number, is_test, message, sky, gust, guess }
-  decision = if @is_last_chance_to_ask() { @settle_requests() } else { Bulletin {} }
+  was_last_chance = @is_last_chance_to_ask()
   @rounds.push(round)
   @phase = if @rounds.size < @deck.cards.size { :brewing([]) } else { :over }
+  decision = if was_last_chance { @settle_requests() } else { Bulletin {} }
   next = if @is_over() { to_everyone(:game_over(@rounds)) } else { @announce_round() }
   to_everyone(:round_ended(round)).then(decision).then(next)
 }

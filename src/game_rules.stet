@@ -83,3 +83,39 @@ spec fn is_voter_after(before: Game, event: Event, player: Player) -> Bool {
   if event == :returned(player) { return player.side == :villagers }
   before.villagers.has(player) and event != :left(player)
 }
+
+// The round in play is practice, and in the first or second set.
+spec fn is_open_to_requests(game: Game) -> Bool {
+  game.phase is not :over and game.rounds.size < 12 and game.rounds.size < game.deck.cards.size - 6
+}
+
+spec fn is_deciding_round(game: Game) -> Bool {
+  is_open_to_requests(game) and game.rounds.size + 1 is 6 | 12
+}
+
+// The first or second set has just ended, and those who are there and asking outnumber those who
+// are there and aren't.
+spec fn is_set_due(before: Game, after: Game) -> Bool {
+  asking = after.villagers.count(villager => before.requests.has(villager))
+  is_deciding_round(before)
+    and after.rounds.size > before.rounds.size
+    and asking > after.villagers.size - asking
+}
+
+spec fn adds_set_if_due(before: Game, after: Game) -> Bool {
+  if is_set_due(before, after) {
+    after.deck.cards.size == before.deck.cards.size + 6
+  } else {
+    identical(after.deck, before.deck)
+  }
+}
+
+// A request outlasts its villager's leaving, but not its set.
+spec fn requests_after(before: Game, event: Event, after: Game) -> [Player] {
+  if is_deciding_round(before) and after.rounds.size > before.rounds.size { return [] }
+  match event {
+    :moved(player, :more) if not before.requests.has(player) => before.requests + [player]
+    :moved(player, :enough) => before.requests.filter(asker => asker != player)
+    else => before.requests
+  }
+}

@@ -45,14 +45,7 @@ spec fn village_news(before: Game, event: Event, after: Game) -> [News] {
   has_ended = after.rounds.size > before.rounds.size
   votes = votes_after(before, event)
   sequel: [News] = if has_ended {
-    [
-      :round_ended(after.rounds[before.rounds.size]),
-      if after.phase is :over {
-        :game_over(after.rounds)
-      } else {
-        :round_began(after.rounds.size + 1, after.deck.cards.size)
-      },
-    ]
+    round_end_news(:villagers, before, after)
   } else if not votes.is_empty() and have_all_voted(after.villagers, votes) {
     [:tied]
   } else {
@@ -76,6 +69,36 @@ spec fn village_news(before: Game, event: Event, after: Game) -> [News] {
   }
 }
 
+spec fn round_end_news(side: Side, before: Game, after: Game) -> [News] {
+  decision: [News] = if is_set_due(before, after) { [:set_added] } else { [] }
+  next: [News] = if after.phase is :over {
+    [:game_over(after.rounds)]
+  } else {
+    round_opening(side, after)
+  }
+
+  [News.round_ended(after.rounds[before.rounds.size])] + decision + next
+}
+
+spec fn round_opening(side: Side, game: Game) -> [News] {
+  heading = News.round_began(game.rounds.size + 1, game.deck.cards.size)
+  if side is :villagers {
+    return if is_deciding_round(game) { [heading, :last_chance_to_ask] } else { [heading] }
+  }
+
+  dealt = News.message_dealt(game.deck.cards[game.rounds.size].message)
+  if game.phase is :brewing(signs) and game.clouds.first() is some(cloud) {
+    [heading, dealt, :turn(cloud, signs)]
+  } else {
+    [heading, dealt]
+  }
+}
+
+spec fn request_list(game: Game) -> [News] {
+  asking = game.villagers.filter(villager => game.requests.has(villager))
+  if asking.is_empty() { [] } else { [:asking(asking)] }
+}
+
 // The sky that the villagers can see, if they're voting on one.
 pub spec fn Game.sky_overhead(self) -> SeenSky? {
   :voting(sky, _) = @phase else return none
@@ -88,6 +111,7 @@ pub spec fn look_alike(one: Game, other: Game) -> Bool {
   one.rounds == other.rounds
     and one.deck.cards.size == other.deck.cards.size
     and one.villagers == other.villagers
+    and one.requests == other.requests
     and match (one.phase, other.phase) {
       (:brewing(_), :brewing(_)) | (:over, :over) => true
       (:voting(sky, ballot), :voting(other_sky, other_ballot)) => {
@@ -150,5 +174,15 @@ pub proof fn event_keeps_secrets(one: Game, other: Game, event: Event) {
     }
   } by {
     cases event
+  }
+
+  if one.outcome(event) is some(:played(next, _))
+      and other.outcome(event) is some(:played(other_next, _)) {
+    prove next.villagers == other_next.villagers
+    prove votes_after(one, event) == votes_after(other, event)
+    prove next.rounds.size == other_next.rounds.size
+    prove is_set_due(one, next) == is_set_due(other, other_next)
+    prove next.deck.cards.size == other_next.deck.cards.size
+    prove next.requests == other_next.requests
   }
 }

@@ -16,8 +16,8 @@ spec fn Room.reply_due(self, client: ClientId, command: Command) -> Reply? {
     :dictionary(from) => {
       if seat is none { return :denied(:no_seat) }
       :playing(current) = @stage else return :denied(:not_started)
-      is_known = from is none or any round in current.rounds { from == round.number }
-      if is_known { :obeyed } else { :denied(:no_such_round) }
+      number = from else return :obeyed
+      if 1 <= number <= current.rounds.size { :obeyed } else { :denied(:no_such_round) }
     }
     :move(move) => {
       player = seat else return :denied(:no_seat)
