@@ -119,6 +119,8 @@ pub fn Game.apply(edit self, event: Event) -> Bulletin fails Refusal {
     result.clouds.is_empty() and not @is_over()
   }
 
+  claim if succeeds { result.clouds == cloud_news(old self, event, self) }
+
   // Nothing that's told to a side is the other's secret.
   claim if succeeds {
     every news in result.villagers { may_hear(:villagers, news, self) }

@@ -119,3 +119,12 @@ spec fn requests_after(before: Game, event: Event, after: Game) -> [Player] {
     else => before.requests
   }
 }
+
+// However long the group practices, it never has a message twice, and it ends with six tests.
+pub proof fn practice_spoils_nothing(game: Game) {
+  claim game.rounds.all_distinct(round => round.message)
+  claim if game.rounds.size == game.deck.cards.size {
+    game.rounds.size is 12 | 18 | 24
+      and every at, round in game.rounds { round.is_test == (game.rounds.size - at <= 6) }
+  }
+}

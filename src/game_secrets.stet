@@ -61,12 +61,32 @@ spec fn village_news(before: Game, event: Event, after: Game) -> [News] {
     :left(player) => [News.left(player)] + sequel
     :returned(player) => [:returned(player)]
     :time_up if has_ended => [News.vote_timed_out] + sequel
-    :time_up if after.phase is :over => [
-      :deserted(if before.phase is :brewing(_) { :clouds } else { :villagers }),
-      :game_over(after.rounds),
-    ]
+    :time_up if after.phase is :over => desertion_news(before)
     :time_up => if before.phase is :voting(_, _) { [:no_votes_yet] } else { [] }
   }
+}
+
+// All that the clouds are told of an event.
+spec fn cloud_news(before: Game, event: Event, after: Game) -> [News] {
+  if after.rounds.size > before.rounds.size { return round_end_news(:clouds, before, after) }
+  if is_by(event, :villagers) { return [] }
+  match event {
+    :moved(_, :add(_)) if after.sky_overhead() is some(seen) => [:sky_shown(seen)]
+    :moved(_, :add(_)) => turn_news(after)
+    :moved(player, :say(words)) => [:said(player, words)]
+    :moved(_, :vote(_) | :more | :enough) => []
+    :left(player) if before.clouds.first() == player => [News.left(player)] + turn_news(after)
+    :left(player) => [:left(player)]
+    :returned(player) => [:returned(player)]
+    :time_up if after.phase is :over => desertion_news(before)
+    :time_up if before.phase is :brewing(_) and before.clouds.first() is some(cloud) =>
+      [News.too_slow(cloud)] + turn_news(after)
+    :time_up => []
+  }
+}
+
+spec fn desertion_news(game: Game) -> [News] {
+  [:deserted(if game.phase is :brewing(_) { :clouds } else { :villagers }), :game_over(game.rounds)]
 }
 
 spec fn round_end_news(side: Side, before: Game, after: Game) -> [News] {
@@ -86,11 +106,14 @@ spec fn round_opening(side: Side, game: Game) -> [News] {
     return if is_deciding_round(game) { [heading, :last_chance_to_ask] } else { [heading] }
   }
 
-  dealt = News.message_dealt(game.deck.cards[game.rounds.size].message)
+  [heading, :message_dealt(game.deck.cards[game.rounds.size].message)] + turn_news(game)
+}
+
+spec fn turn_news(game: Game) -> [News] {
   if game.phase is :brewing(signs) and game.clouds.first() is some(cloud) {
-    [heading, dealt, :turn(cloud, signs)]
+    [:turn(cloud, signs)]
   } else {
-    [heading, dealt]
+    []
   }
 }
 
@@ -184,5 +207,48 @@ pub proof fn event_keeps_secrets(one: Game, other: Game, event: Event) {
     prove is_set_due(one, next) == is_set_due(other, other_next)
     prove next.deck.cards.size == other_next.deck.cards.size
     prove next.requests == other_next.requests
+  }
+}
+
+spec fn differ_in_requests_alone(one: Game, other: Game) -> Bool {
+  identical(one.deck, other.deck)
+    and one.clouds == other.clouds
+    and one.villagers == other.villagers
+    and one.rounds == other.rounds
+    and identical(one.phase, other.phase)
+}
+
+pub proof fn view_hides_requests(one: Game, other: Game) {
+  require differ_in_requests_alone(one, other)
+  claim if one.known_view(:clouds) is some(first) and other.known_view(:clouds) is some(second) {
+    first == second
+  }
+}
+
+// Whoever is asking, an event gets the same refusal or tells the clouds the same news, until a set
+// is added.
+pub proof fn event_hides_requests(one: Game, other: Game, event: Event) {
+  require differ_in_requests_alone(one, other)
+  claim if one.outcome(event) is some(first) and other.outcome(event) is some(second) {
+    match (first, second) {
+      (:refused(refusal), :refused(other_refusal)) => refusal == other_refusal
+      (:played(next, told), :played(other_next, other_told)) => {
+        is_set_due(one, next)
+          or is_set_due(other, other_next)
+          or (told.clouds == other_told.clouds and differ_in_requests_alone(next, other_next))
+      }
+      else => false
+    }
+  } by {
+    cases event
+  }
+
+  if one.outcome(event) is some(:played(next, _))
+      and other.outcome(event) is some(:played(other_next, _)) {
+    prove next.villagers == other_next.villagers
+    prove votes_after(one, event) == votes_after(other, event)
+    prove next.rounds.size == other_next.rounds.size
+    prove next.clouds == other_next.clouds
+    prove next.rounds == other_next.rounds
   }
 }
