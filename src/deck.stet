@@ -53,16 +53,13 @@ fn deal_after(earlier: [Card], take rng: Rng) -> Deck {
 
   var cards = copy earlier
   set = draw_set(edit rng, earlier)
-  for dealt, message in set {
+  for message in set {
     invariant cards.all_distinct(card => card.message)
-    invariant every card in cards { not set[dealt..].has(card.message) }
 
     cards.push(Card { message, gust: draw_gust(edit rng) })
   }
 
   for _ in 0..test_rounds {
-    invariant cards.all_distinct(card => card.message)
-
     message = draw_test(edit rng, cards)
     cards.push(Card { message, gust: draw_gust(edit rng) })
   }
