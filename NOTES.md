@@ -18,7 +18,7 @@ None.
 ## Other rules
 - The server names the players, and there's no talk before the start, so that no word crosses sides. Any seated player may start the game, and nobody can join after that.
 - Each set of practice shows each part twice, with different partners within that set. So a set's last messages can be guessed without the sky, which is the price of even teaching.
-- Tests favor the parts that have come up least, but never so much that one can be guessed more than one time in four, however few messages practice has left.
+- Tests favor the parts that have come up least, but never so much that one can be guessed more than one time in four, however few messages practice has left. So after three sets, about one game in fourteen has a part that no test uses.
 - The same seed with the same number of sets deals the same messages and wind.
 - The villagers are told of every `more` and `enough`, even a repeat. They're reminded of `more` as the last round of the first or second set begins, and by `look` in that round.
 - An absent villager's request isn't counted, or shown by `look`, until they rejoin. No request outlasts its set. If nobody is asking, `look` has no line about who is. With no villager connected as a set ends, the tests follow.

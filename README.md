@@ -11,7 +11,7 @@ It's for players who trust each other. Nothing stops a cloud from signaling by w
 
 Each player connects with a plain line client, such as `nc 127.0.0.1 9000`. To let other machines in, use `--listen :9000`. Nothing is encrypted, and anyone who can reach the port can take a free seat.
 
-One run is one game. At the end, or on Ctrl-C, the server prints the dictionary and exits. `--patience 90s` changes how long a turn or a vote may take, from three minutes. `--seed 7` deals the same messages and wind each time.
+One run is one game. At the end, or on Ctrl-C, the server prints the dictionary and exits. `--patience 90s` changes how long a turn or a vote may take, from three minutes. `--seed 7` deals the same messages and wind each time, given the same number of sets of practice.
 
 ## Playing
 
@@ -21,8 +21,10 @@ One run is one game. At the end, or on Ctrl-C, the server prints the dictionary 
 | `start` | begin, once there are three to eight players and someone on each side |
 | `rain`, `fog`, `thunder`, `snow`, `sun`, `hail` | add that sign, if you're the cloud whose turn it is |
 | `vote hide sheep river` | guess, if you're a villager |
+| `more`, `enough` | ask for another set of practice, or take that back, if you're a villager |
 | `say WORDS` | talk to your own side |
 | `look`, `history` | see this round again, or every sky so far |
+| `dictionary`, `dictionary from 4` | see your language so far, from the last twelve finished rounds, or from that round on |
 | `rejoin KEY` | take your seat back, with the key that you were given at the start |
 | `help`, `quit` | |
 
@@ -30,26 +32,35 @@ A message is an action (gather, hide, guard), a thing (sheep, apples, lanterns) 
 
     [ fog      | fog      | ~~~~     | rain     ]  What does it mean?
 
-After the vote, everyone is shown the message and the whole sky. Six practice rounds are followed by six tests, which are scored. With nine meanings and six kinds of weather, you'll need order or pairs. The dictionary looks for both, and an entry reads:
+After the vote, everyone is shown the message and the whole sky.
+
+Practice comes in sets of six rounds, and is followed by six tests, which are scored. At any moment in the first or second set, a villager may type `more`. If more than half of the connected villagers are asking as that set ends, another is added, and the requests are cleared. So a game has 12, 18 or 24 rounds. `look` shows the villagers who is asking, and the clouds only hear of it if a set is added.
+
+With nine meanings and six kinds of weather, you'll need order or pairs. The dictionary looks for both, and an entry reads:
 
     hail = APPLES
         in 5 of 6 skies with that sign, and 5 of 5 messages with "apples"
         rounds 1, 3, 8, 11, 12; understood in 3
+
+A dictionary counts the last twelve finished rounds, so that early fumbling doesn't bury the language that you end with. `dictionary from N` counts from round N instead, however many rounds that is. Either is sent to you alone. If a dictionary leaves out a finished round, it says which it counted.
 
 ## What's proved
 
 **Secrets.** These hold for each step of a game in play. They reach as far as the bytes that are queued for each connection.
 
 - Nothing that a cloud types, and no cloud's leaving or rejoining, sends a villager anything but the finished sky, after the wind. Nothing that a villager does reaches the clouds until it ends the round. So talk stays on its side.
-- What a villager or a seatless visitor is sent doesn't depend on a message that's still hidden, a half-made sky or a smeared sign. That covers the start, connecting, every command, including `look`, `history` and `rejoin`, every refusal, hanging up and running out of time. Which clouds are connected shows only if the game ends because none is.
+- What a villager or a seatless visitor is sent doesn't depend on a message that's still hidden, a half-made sky or a smeared sign. That covers the start, connecting, every command, including `look`, `history`, `dictionary` and `rejoin`, every refusal, hanging up and running out of time. Which clouds are connected shows only if the game ends because none is.
+- Until a set is added, the clouds' news, their view of the round and the game's refusals are the same whoever is asking for one. Asking restarts no clock.
 - Each player is queued all of their own side's news, and none of the other's, unless they've fallen too far behind or their connection is closing. A key gives the seat that it's recorded for, and a wrong one gives none.
 
-Only tested: the lobby, that keys are random, that no two connections share an outbox, that the clouds are told their keys, each message and each turn, the wording, the farewell, and moving lines between the sockets and the room. One test plays the whole server twice, with different secrets and generated moves, and compares the outsiders' bytes. Nothing checks *when* a sky arrives.
+Only tested: the lobby, that keys are random, that no two connections share an outbox, that the clouds are told their keys and the first message and turn, that their `look` leaves nothing out, the wording, the farewell, and moving lines between the sockets and the room. One test plays the whole server twice, with different secrets and generated moves, and compares the outsiders' bytes. Nothing checks *when* a sky arrives.
 
 **Rounds.**
 
 - A game starts just when it has three to eight players, with someone on each side. Passing it the seated players is only tested.
-- Every test message differs from all earlier messages, and each of its parts was in one of them. That the dealer always finds one is only tested.
+- No message comes up twice, and each part of a test message was in an earlier one. A game that's played out has 12, 18 or 24 rounds, of which just the last six are tests. That the dealer always finds a set or a test is only tested. So is that a set shows each part twice, and what a seed deals.
+- `more` and `enough` are accepted just from villagers, in the first or second set. A request lasts until it's taken back or its set ends, even if its villager leaves.
+- A set is added, and both sides are told, just when more than half of the connected villagers are asking as the first or second set ends. Noticing that a connection has dropped is only tested.
 - Only the cloud whose turn it is can add a sign, and turns go round in order. The wind smears at most one sign, and leaves the others as they were.
 - Only villagers can vote, and each has one vote.
 - A round ends just when a vote or a villager's leaving settles it, so that every connected villager has voted and one message leads, or when time runs out with a vote cast. Once a vote is cast, no move, leaving or rejoining restarts its clock. Measuring that time is only tested, and so is that a shutdown closes no vote.
@@ -57,9 +68,11 @@ Only tested: the lobby, that keys are random, that no two connections share an o
 
 **The dictionary.**
 
-- Each link's counts and round numbers are exact for the recorded rounds. It has at least two supporting rounds, which are at least two thirds of those that had its sign or its meaning.
+- It counts the last twelve finished rounds, or all if there are fewer, or else those from the round that was asked for.
+- During a game, `dictionary` is answered from the finished rounds alone, goes to nobody else, and changes nothing in the game. It's refused just to someone with no seat, or for a number that isn't a finished round's.
+- Each link's counts and round numbers are exact for the rounds that are counted. It has at least two supporting rounds, which are at least two thirds of those that had its sign or its meaning.
 - Every meaning that has such a sign gets just one link: to the sign with the largest share, and the simplest of those that tie.
 
-Printing it, marking a link "perhaps" and the score are only tested.
+Printing it with its "Counted from" line, passing it the round that was asked for, marking a link "perhaps" and the score are only tested.
 
-Reading commands, seating, slow readers and shutdown are only tested, on a simulated network. test/run.stet plays a whole game of eight on real sockets, and test/full.stet rejoins a server that's full of strangers. The proofs are about calls that return, and don't rule out a panic. That's why `stet prove` lists five helpers under "Assumed": each only repeats a call that the server makes.
+Reading commands, seating, slow readers and shutdown are only tested, on a simulated network. test/run.stet plays a whole game of eight on real sockets, and test/full.stet rejoins a server that's full of strangers. The proofs are about calls that return, and don't rule out a panic. That's why `stet prove` lists seven functions under "Assumed": each is a call that the server makes, or only repeats one.
