@@ -31,5 +31,5 @@ None.
 - A dictionary sign is a kind of weather anywhere, one in a given place, or two in a row. Each meaning gets the sign with the largest share of rounds that had both, among those that had either, and the simpler sign wins a tie. It needs two rounds and a share of two thirds, and is marked "perhaps" below three rounds or three quarters. One sign may have several meanings.
 - A dictionary counts the skies as the clouds made them, so a smeared sign counts.
 - A dictionary counts the last twelve finished rounds, unless it's asked for `from` a finished round, whose number is typed in digits alone. Links keep the game's round numbers, and a dictionary that leaves out a finished round says which it counted.
- or SIGTERM, the dictionary of the finished rounds is printed, and the players are only told of the shutdown. A vote that's left open doesn't count.
+- On Ctrl-C or SIGTERM, the dictionary of the finished rounds is printed, and the players are only told of the shutdown. A vote that's left open doesn't count.
 - A line may have 1,024 bytes, and no control characters. A connection is dropped if it falls 64 KB behind, stalls for 10 minutes within a line, or is silent for 30 minutes without a seat. In a full server, five seconds of silence without a seat lets a newcomer take its place.
