@@ -5,11 +5,12 @@ fn deal_sets(seed: i128, sets: Int) -> Deck {
   if sets == 1 { deal(seed) } else { deal_sets(seed, sets - 1).with_another_set() }
 }
 
-// The digest was taken when every game had one set of practice.
-test "with one set, a seed deals the messages and wind that it always has" {
-  cards = List.filled_by(200, seed => deal(seed)).flat_map(deck => deck.cards)
+// Each digest was taken before the dealer was next changed.
+test "with whole sets, a seed deals the messages and wind that it always has" {
+  (sets, digest) = each((1, "3599a589f081bd7e"), (2, "17a29b95415af24c"), (3, "be3120ee1783e825"))
+  cards = List.filled_by(200, seed => deal_sets(seed, sets)).flat_map(deck => deck.cards)
   dealt = cards.map(card => "{card.message.text()} {card.gust else -1}").join("\n")
-  expect codec.hex(sha256.sha256(dealt)[..8]) == "3599a589f081bd7e"
+  expect codec.hex(sha256.sha256(dealt)[..8]) == digest
 }
 
 test "each set shows each part twice, and no two parts together twice" (seed: i128) {
