@@ -1,5 +1,5 @@
 // All of a game's luck: each round's message and wind. It depends on just the seed and the number
-// of sets of practice.
+// of practice rounds.
 import random { Rng }
 import ./message { Action, Message, Place, Thing, all_messages }
 import ./weather { Slot, sky_size }
@@ -10,15 +10,18 @@ const test_rounds = 6
 
 pub data Card { message: Message, gust: Slot? }
 
-// One to three sets of practice, and then the tests. `rng` is what another set would be drawn from.
+// One to three sets of practice, of which the last may be cut short, and then the tests. `rng` is
+// what another set, or earlier tests, would be drawn from.
 pub type Deck { pub readonly cards: List<Card>, rng: Rng }
-  claim @cards.size is 12 | 18 | 24
+  claim 6 < @cards.size <= 24
   claim @cards.all_distinct(card => card.message)
   claim every at in @cards.size - 6..@cards.size { is_fair_test(@cards[at].message, @cards[..at]) }
 
 pub fn Deck.practice_rounds(self) -> Int { @cards.size - test_rounds }
 
-pub fn Deck.can_add_set(self) -> Bool { @practice_rounds() < max_sets * set_size }
+pub fn Deck.can_add_set(self) -> Bool {
+  @practice_rounds() % set_size == 0 and @practice_rounds() < max_sets * set_size
+}
 
 // A game's tests are its last rounds, however many it has.
 pub fn is_test_round(number: Int, total: Int) -> Bool { number > total - test_rounds }
@@ -46,6 +49,20 @@ pub fn Deck.with_another_set(self) -> Deck {
   deal_after(@cards[..@practice_rounds()], @rng)
 }
 
+// The first round or two may have shown too few parts to make six new messages.
+pub fn Deck.can_cut_short(self, played: Size) -> Bool {
+  played < @practice_rounds() and possible_tests(@cards[..played]).size >= test_rounds
+}
+
+// The tests are dealt again, since they may use parts that only the skipped rounds would have
+// shown.
+pub fn Deck.cut_short(self, played: Size) -> Deck {
+  require @can_cut_short(played)
+  claim result.cards.size == played + 6 and result.cards[..played] == @cards[..played]
+
+  deal_tests(@cards[..played], @rng)
+}
+
 // Follows the earlier practice with one set, and then the tests.
 fn deal_after(earlier: [Card], take rng: Rng) -> Deck {
   proved require earlier.size is 0 | 6 | 12, earlier.all_distinct(card => card.message)
@@ -59,6 +76,14 @@ fn deal_after(earlier: [Card], take rng: Rng) -> Deck {
     cards.push(Card { message, gust: draw_gust(edit rng) })
   }
 
+  deal_tests(cards, rng)
+}
+
+fn deal_tests(practice: [Card], take rng: Rng) -> Deck {
+  proved require 1 <= practice.size <= 18, practice.all_distinct(card => card.message)
+  claim result.cards.size == practice.size + 6 and result.cards[..practice.size] == practice
+
+  var cards = copy practice
   for _ in 0..test_rounds {
     message = draw_test(edit rng, cards)
     cards.push(Card { message, gust: draw_gust(edit rng) })
@@ -98,20 +123,24 @@ fn practice_messages(edit rng: Rng) -> List<Message> {
 
 // Takes the freshest of a few at random. That keeps one part from filling all the tests, and leaves
 // villagers at most one chance in four of guessing a test without looking at the sky. For that, the
-// few are never more than a quarter of the messages that are left.
+// few are never more than a quarter of the messages that are left. Two rounds of practice leave
+// fewer than four for the last tests, and then none is favored.
 fn draw_test(edit rng: Rng, earlier: [Card]) -> Message {
   claim is_fair_test(result, earlier)
 
-  candidates = all_messages().filter(message => {
+  candidates = possible_tests(earlier)
+  few = rng.sample(candidates, if candidates.size < 4 { 1 } else { min(4, candidates.size / 4) })
+  few.min_by(message => earlier.sum(card => card.message.parts_shared_with(message)))
+    else panic("practice leaves a message for each test")
+}
+
+fn possible_tests(earlier: [Card]) -> List<Message> {
+  all_messages().filter(message => {
     earlier.all(card => card.message != message)
       and earlier.any(card => card.message.action == message.action)
       and earlier.any(card => card.message.thing == message.thing)
       and earlier.any(card => card.message.place == message.place)
   })
-
-  few = rng.sample(candidates, min(4, candidates.size / 4))
-  few.min_by(message => earlier.sum(card => card.message.parts_shared_with(message)))
-    else panic("practice shows every part, and leaves at least four messages for the last test")
 }
 
 fn draw_gust(edit rng: Rng) -> Slot? {

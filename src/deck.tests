@@ -5,6 +5,11 @@ fn deal_sets(seed: i128, sets: Int) -> Deck {
   if sets == 1 { deal(seed) } else { deal_sets(seed, sets - 1).with_another_set() }
 }
 
+fn deal_practice(seed: i128, rounds: Size) -> Deck {
+  whole = deal_sets(seed, rounds.ceil_div(6))
+  if rounds % 6 == 0 { whole } else { whole.cut_short(rounds) }
+}
+
 // Each digest was taken before the dealer was next changed.
 test "with whole sets, a seed deals the messages and wind that it always has" {
   (sets, digest) = each((1, "3599a589f081bd7e"), (2, "17a29b95415af24c"), (3, "be3120ee1783e825"))
@@ -37,6 +42,30 @@ test "another set leaves the earlier practice as it was" (seed: i128) {
   expect deal_sets(seed, sets + 1).cards[..6 * sets] == deal_sets(seed, sets).cards[..6 * sets]
 }
 
+test "practice can be cut short after three rounds, or after two that share no part" (seed: i128) {
+  sets = each(1..=3)
+  deck = deal_sets(seed, sets)
+  earliest = if deck.cards[0].message.parts_shared_with(deck.cards[1].message) == 0 { 2 } else { 3 }
+  for played in 0..=deck.cards.size {
+    expect deck.can_cut_short(played) == (earliest <= played < 6 * sets)
+  }
+}
+
+test "wherever practice is cut short, six new messages of known parts follow" (seed: i128) {
+  whole = deal_sets(seed, each(1..=3))
+  for played in 0..whole.practice_rounds() {
+    if not whole.can_cut_short(played) { continue }
+    cards = whole.cut_short(played).cards
+    expect cards.size == played + 6 and cards[..played] == whole.cards[..played]
+    expect Set.of(cards.map(card => card.message)).size == cards.size
+    for dealt in cards[played..] {
+      expect cards[..played].any(card => card.message.action == dealt.message.action)
+      expect cards[..played].any(card => card.message.thing == dealt.message.thing)
+      expect cards[..played].any(card => card.message.place == dealt.message.place)
+    }
+  }
+}
+
 // Otherwise `draw_set` would never return.
 test "whichever sets came first, there's another that shares no message with them" {
   var rng = random.new(1)
@@ -55,13 +84,13 @@ test "whichever sets came first, there's another that shares no message with the
   }
 }
 
-test "however long the practice, guessing the freshest message wins about one test in four at most" {
-  sets = each(1..=3)
+test "after three rounds or more, guessing the freshest message wins about one test in four at most" {
+  practice = each(3, 4, 5, 6, 8, 12, 17, 18)
   var wins = [0; 6]
   for seed in 0..400 {
-    cards = deal_sets(seed, sets).cards
-    for at, dealt in cards[6 * sets..] {
-      earlier = cards[..6 * sets + at].map(card => card.message)
+    cards = deal_practice(seed, practice).cards
+    for at, dealt in cards[practice..] {
+      earlier = cards[..practice + at].map(card => card.message)
       unseen = all_messages().filter(message => not earlier.has(message))
       guess = unseen.min_by(message => earlier.sum(other => other.parts_shared_with(message)))
       if guess == dealt.message { wins[at] += 1 }
