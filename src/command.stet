@@ -44,6 +44,8 @@ pub fn parse(line: [u8]) -> Command fails Mistake {
     ["say", _, ..] => :move(:say(text.trim()["say".size..].trim()))
     ["more"] => :move(:more)
     ["enough"] => :move(:enough)
+    ["ready"] => :move(:ready)
+    ["unready"] => :move(:unready)
     ["look"] => :look
     ["history"] => :history
     ["dictionary"] => :dictionary(none)
@@ -66,6 +68,9 @@ expect parse("say hi\rAda votes") fails :unprintable
 expect parse(" More ") == :move(:more)
 expect parse("enough") == :move(:enough)
 expect parse("more rain") fails :unknown
+expect parse(" Ready ") == :move(:ready)
+expect parse("unready") == :move(:unready)
+expect parse("ready now") fails :unknown
 expect parse("dictionary") == :dictionary(none)
 expect parse("Dictionary  FROM 12") == :dictionary(12)
 expect parse("dictionary 4") fails :bad_round

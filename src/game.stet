@@ -9,7 +9,7 @@ import ./players { Player, Side, max_players, min_players, on_side }
 import ./round { Round }
 import ./weather { SeenSky, Sky, Weather, sky_size, smear }
 
-pub type Move = add(Weather) | vote(Message) | say(Text) | more | enough
+pub type Move = add(Weather) | vote(Message) | say(Text) | more | enough | ready | unready
 
 pub type Event = moved(Player, Move) | left(Player) | returned(Player) | time_up
 
@@ -40,6 +40,8 @@ pub type Game {
   villagers: List<Player>,
   // Who has asked for another set during this one, including any who have since left.
   requests: List<Player> = [],
+  // Who has said in this set that they're ready for the tests, again including any who have left.
+  ready: List<Player> = [],
   pub readonly rounds: List<Round> = [],
   phase: Phase = :brewing([]),
 }
@@ -219,6 +221,8 @@ pub fn Game.apply(edit self, event: Event) -> Bulletin fails Refusal {
     :moved(player, :say(words)) => to_side(player.side, :said(player, words))
     :moved(player, :more) => @ask(player)
     :moved(player, :enough) => @stop_asking(player)
+    :moved(player, :ready) => @mark_ready(player)
+    :moved(player, :unready) => @mark_unready(player)
     :left(player) => @remove_player(player)
     :returned(player) => @restore_player(player)
     :time_up => @stop_waiting()
@@ -244,12 +248,13 @@ pub fn Game.view(self, side: Side) -> List<News> {
   }
 
   match @phase {
-    :brewing(_) => @announce_round().then(@list_requests()).for_side(side)
+    :brewing(_) => @announce_round().then(@list_requests()).then(@list_ready()).for_side(side)
     :voting(sky, ballot) => {
       @announce_round()
         .then(to_everyone(:sky_shown(smear(sky, @card().gust))))
         .then(Bulletin { villagers: ballot.votes.map(vote => News.voted(vote)) })
         .then(@list_requests())
+        .then(@list_ready())
         .for_side(side)
     }
     :over => [:game_over(@rounds)]
@@ -359,6 +364,7 @@ fn Game.close_vote_if_settled(edit self) -> Bulletin {
 
 fn Game.ask(edit self, player: Player) -> Bulletin fails Refusal {
   @check_may_ask(player)
+  @ready.retain(villager => villager != player)
   _ = @requests.push_unique(player)
   to_side(:villagers, :asked(player))
 }
@@ -369,9 +375,13 @@ fn Game.stop_asking(edit self, player: Player) -> Bulletin fails Refusal {
   to_side(:villagers, :stopped_asking(player))
 }
 
-fn Game.check_may_ask(self, player: Player) fails Refusal {
+fn Game.check_has_say_in_practice(self, player: Player) fails Refusal {
   if player.side != :villagers { fail Refusal.not_yours_to_ask }
   if @rounds.size >= @deck.practice_rounds() { fail Refusal.in_tests }
+}
+
+fn Game.check_may_ask(self, player: Player) fails Refusal {
+  @check_has_say_in_practice(player)
   if not @deck.can_add_set() { fail Refusal.in_last_set }
 }
 
@@ -402,6 +412,37 @@ fn Game.settle_requests(edit self) -> Bulletin {
   to_everyone(:set_added)
 }
 
+fn Game.mark_ready(edit self, player: Player) -> Bulletin fails Refusal {
+  @check_has_say_in_practice(player)
+  @requests.retain(asker => asker != player)
+  _ = @ready.push_unique(player)
+  to_side(:villagers, :became_ready(player))
+}
+
+fn Game.mark_unready(edit self, player: Player) -> Bulletin fails Refusal {
+  @check_has_say_in_practice(player)
+  @ready.retain(villager => villager != player)
+  to_side(:villagers, :became_unready(player))
+}
+
+fn Game.list_ready(self) -> Bulletin {
+  ready = @villagers.filter(villager => @ready.has(villager))
+  if ready.is_empty() { Bulletin {} } else { to_side(:villagers, :ready(ready)) }
+}
+
+fn Game.is_village_ready(self) -> Bool {
+  not @villagers.is_empty() and @villagers.all(villager => @ready.has(villager))
+}
+
+// Between rounds, skips the rest of the set if the village is ready and the tests can be dealt.
+fn Game.settle_readiness(edit self) -> Bulletin {
+  if not (@is_village_ready() and @deck.can_cut_short(@rounds.size)) { return Bulletin {} }
+  @requests.clear()
+  @ready.clear()
+  @deck = @deck.cut_short(@rounds.size)
+  to_everyone(:practice_cut_short)
+}
+
 fn Game.end_round(edit self, sky: Sky, guess: Message) -> Bulletin {
   require @phase is :voting(_, _)
   spec played = (old @rounds).size
@@ -418,9 +459,10 @@ fn Game.end_round(edit self, sky: Sky, guess: Message) -> Bulletin {
   is_test = is_test_round(number, @deck.cards.size)
   round = Round { number, is_test, message, sky, gust, guess }
   was_last_chance = @is_last_chance_to_ask()
+  if number == @deck.practice_rounds() { @ready.clear() }
   @rounds.push(round)
   @phase = if @rounds.size < @deck.cards.size { :brewing([]) } else { :over }
-  decision = if was_last_chance { @settle_requests() } else { Bulletin {} }
+  decision = if was_last_chance { @settle_requests() } else { @settle_readiness() }
   next = if @is_over() { to_everyone(:game_over(@rounds)) } else { @announce_round() }
   to_everyone(:round_ended(round)).then(decision).then(next)
 }

@@ -215,6 +215,108 @@ test "in each round, just those who may ask can, and they're reminded as a set e
   expect game.is_over() and game.rounds.all(round => round.is_test == (round.number > practice))
 }
 
+fn Game.ready_all(edit self, villagers: [Player]) {
+  for villager in villagers { _ = @apply(:moved(villager, :ready)) }
+}
+
+test "cutting practice short takes every villager" {
+  size = each(1..=6)
+  ready = each(0..=size)
+  villagers = on_side(Player.all, :villagers)
+  var game = new_game([Player.cirrus, :nimbus] + villagers[..size])
+  _ = game.play_rounds(3)
+  game.ready_all(villagers[..ready])
+  told = game.play_rounds(1)
+  sequel: List<News> = if ready == size {
+    [:practice_cut_short, :round_began(5, 10)]
+  } else {
+    [:round_began(5, 12)]
+  }
+
+  expect told.villagers[2..] == sequel and told.clouds[1..1 + sequel.size] == sequel
+}
+
+test "a village that's ready from the start practices until six tests can be dealt" {
+  (seed, practice) = each((0, 2), (1, 3))  // Seed 1's first two messages share a part.
+  var game = new_game(seed: seed)
+  game.ready_all([:ada, :bram])
+  for number in 2..=practice {
+    expect game.play_rounds(1).clouds[1] == :round_began(number, 12)
+  }
+
+  expect game.play_rounds(1).clouds[1..3]
+    == [:practice_cut_short, :round_began(practice + 1, practice + 6)]
+  _ = game.play_rounds(6)
+  expect game.is_over()
+}
+
+test "six tests follow the round in which all are ready, and a set's last round skips nothing" {
+  practice = each(3..=18)
+  var game = new_game()
+  for number in 1..practice {
+    if number is 6 | 12 { game.ask_all([:ada, :bram]) }
+    _ = game.play_rounds(1)
+  }
+
+  game.ready_all([:ada, :bram])
+  expect game.play_rounds(1).clouds.has(:practice_cut_short) == (practice is not 6 | 12 | 18)
+  for number in practice + 1..=practice + 6 {
+    expect game.view(:villagers) == [:round_began(number, practice + 6)]
+    for move in [Move.more, :enough, :ready, :unready] {
+      expect game.apply(:moved(:ada, move)) fails :in_tests
+    }
+
+    _ = game.play_rounds(1)
+  }
+
+  expect game.is_over() and game.rounds.all(round => round.is_test == (round.number > practice))
+}
+
+test "readiness is counted when time ends a round, and an absent villager's request is dropped" {
+  var game = new_game()
+  _ = game.play_rounds(3)
+  game.ask_all([:bram])
+  game.ready_all([:ada])
+  _ = game.brew()
+  _ = game.apply(:moved(:ada, :vote(sheep)))
+  _ = game.apply(:moved(:bram, :vote(apples)))
+  _ = game.apply(:left(:bram))
+  expect game.apply(:time_up).clouds[1] == :practice_cut_short
+  _ = game.apply(:returned(:bram))
+  expect game.view(:villagers) == [:round_began(5, 10)]
+}
+
+test "an absent villager's readiness isn't shown, and doesn't outlast its set" {
+  var game = new_game()
+  game.ready_all([:bram])
+  _ = game.apply(:left(:bram))
+  expect game.view(:villagers) == [:round_began(1, 12)]
+  game.ask_all([:ada])
+  _ = game.play_rounds(6)
+  _ = game.apply(:returned(:bram))
+  game.ready_all([:ada])
+  _ = game.play_rounds(1)
+  expect game.view(:villagers) == [:round_began(8, 18), :ready([:ada])]
+}
+
+test "enough and unready each take back just their own word, and a refused more takes back none" {
+  var game = new_game()
+  game.ask_all([:ada])
+  game.ready_all([:bram])
+  _ = game.apply(:moved(:ada, :unready))
+  _ = game.apply(:moved(:bram, :enough))
+  expect game.view(:villagers)[1..] == [:asking([:ada]), :ready([:bram])]
+
+  for _ in 0..2 {
+    game.ask_all([:ada, :bram])
+    _ = game.play_rounds(6)
+  }
+
+  game.ready_all([:bram])
+  expect game.apply(:moved(:bram, :more)) fails :in_last_set
+  expect game.view(:villagers)[1..] == [:ready([:bram])]
+}
+
 type Step = any_event(Event) | next_sign(Weather) | whole_round
 
 test "whatever happens, the sky that's shown is the last four signs that were accepted" (

@@ -8,7 +8,7 @@ spec fn closes_vote(before: Game, event: Event, voters: [Player]) -> Bool {
     :time_up => not votes.is_empty()
     :moved(_, :vote(_)) => is_settled
     :left(player) => player.side == :villagers and is_settled
-    :moved(_, :add(_) | :say(_) | :more | :enough) | :returned(_) => false
+    :moved(_, :add(_) | :say(_) | :more | :enough | :ready | :unready) | :returned(_) => false
   }
 }
 

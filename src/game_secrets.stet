@@ -20,6 +20,8 @@ pub spec fn may_hear(side: Side, news: News, game: Game) -> Bool {
     :too_slow(_) => side is :clouds
     :voted(_) | :tied | :no_votes_yet | :vote_timed_out => side is :villagers
     :asked(_) | :stopped_asking(_) | :asking(_) | :last_chance_to_ask => side is :villagers
+    :became_ready(_) | :became_unready(_) | :ready(_) => side is :villagers
+    :practice_cut_short => game.rounds.size + 6 == game.deck.cards.size
     :set_added => game.rounds.size + 12 == game.deck.cards.size
     :said(player, _) | :left(player) | :returned(player) => player.side == side
     :round_began(number, total) => number == game.rounds.size + 1 and total == game.deck.cards.size
@@ -58,6 +60,8 @@ spec fn village_news(before: Game, event: Event, after: Game) -> [News] {
     :moved(player, :say(words)) => [:said(player, words)]
     :moved(player, :more) => [:asked(player)]
     :moved(player, :enough) => [:stopped_asking(player)]
+    :moved(player, :ready) => [:became_ready(player)]
+    :moved(player, :unready) => [:became_unready(player)]
     :left(player) => [News.left(player)] + sequel
     :returned(player) => [:returned(player)]
     :time_up if has_ended => [News.vote_timed_out] + sequel
@@ -74,7 +78,7 @@ spec fn cloud_news(before: Game, event: Event, after: Game) -> [News] {
     :moved(_, :add(_)) if after.sky_overhead() is some(seen) => [:sky_shown(seen)]
     :moved(_, :add(_)) => turn_news(after)
     :moved(player, :say(words)) => [:said(player, words)]
-    :moved(_, :vote(_) | :more | :enough) => []
+    :moved(_, :vote(_) | :more | :enough | :ready | :unready) => []
     :left(player) if before.clouds.first() == player => [News.left(player)] + turn_news(after)
     :left(player) => [:left(player)]
     :returned(player) => [:returned(player)]

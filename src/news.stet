@@ -23,6 +23,10 @@ pub type News =
   | asking(List<Player>)
   | last_chance_to_ask
   | set_added
+  | became_ready(Player)
+  | became_unready(Player)
+  | ready(List<Player>)
+  | practice_cut_short
   | deserted(Side)
   | round_ended(Round)
   | game_over(List<Round>)

@@ -19,6 +19,8 @@ pub const help = """
   No sign means anything until you make it. Six practice rounds are followed by six tests, each a
   new combination of parts that you've met. If more than half of the connected villagers are asking
   for more as a set of practice ends, another set of six rounds follows, up to three sets in all.
+  If every connected villager is ready as a round ends, the rest of the set is skipped, once you've
+  met enough parts to make six tests. That takes two or three rounds.
 
     join [clouds|villagers]   take a seat, or change sides before the game
     start                     begin, once three to eight have seats
@@ -27,6 +29,8 @@ pub const help = """
     vote ACTION THING PLACE   villagers: guess, as in vote hide sheep hill
     more                      villagers: ask for another set of practice, in the first or second
     enough                    villagers: take that back
+    ready                     villagers: ask to skip the rest of practice, and go on to the tests
+    unready                   villagers: take that back
     say WORDS                 talk to your own side
     look                      show this round again
     history                   show every sky so far, and what it meant
@@ -78,6 +82,10 @@ pub fn report(news: News, reader: Player) -> Text {
     :last_chance_to_ask =>
       "This is the set's last round. To ask for another set of practice, type more."
     :set_added => "The village wants more practice, so another set has been added."
+    :became_ready(player) => "{player.title} is ready for the tests."
+    :became_unready(player) => "{player.title} isn't ready for the tests."
+    :ready(villagers) => "Ready for the tests: {names(villagers)}."
+    :practice_cut_short => "The village is ready, so practice has been cut short."
     :deserted(side) => "The {side} have all gone, so the game ends here."
     :round_ended(round) => outcome(round)
     :game_over(rounds) => ending(rounds)
