@@ -698,6 +698,178 @@ test "a request that races a set's last vote is either counted or refused" with 
   })
 }
 
+fn both_get_ready() {
+  for name in ["ada", "bram"] { _ = send(name, "ready\n") }
+}
+
+const cut_short = "The village is ready, so practice has been cut short.\n"
+
+test "when both are ready, the round is played out and the six tests follow" with scenarios {
+  with_server(() => {
+    _ = begin_trio()
+    since = checkpoint()
+    play_trio(4)
+    both_get_ready()
+    vote = make_sky()
+    _ = send("ada", vote)
+    for heard in [send("bram", vote), receive("ada"), receive("cirrus")] {
+      expect heard.contains("meant: {card(5).message.text()}.")
+      expect heard.contains("bells ring.\n{cut_short}\n== Round 6 of 11: test")
+    }
+
+    play_trio(6)
+    wait(4s)
+    printed = since.output()
+    expect printed.count("/3\n") == 11 and not printed.contains("Counted from")
+    expect printed.contains("Tests understood: 6 of 6. Parts understood: 18 of 18.")
+  })
+}
+
+test "a second set that's cut short is dealt the same, whenever each got ready" with scenarios {
+  with_server(() => {
+    var endings = List<Text>()
+    for is_ada_early in [false, true] {
+      _ = begin_trio()
+      since = checkpoint()
+      both_ask()
+      play_trio(6)
+      if is_ada_early { _ = send("ada", "ready\n") }
+      play_trio(1)
+      if is_ada_early { _ = send("bram", "ready\n") } else { both_get_ready() }
+      play_trio(1)
+      expect receive("ada").contains("{cut_short}\n== Round 9 of 14: test")
+      expect send("ada", "ready\nunready\nmore\n")
+        == "! The tests have begun, so practice is over.\n".repeat(3)
+      expect send("ada", "history\n").lines().size == 8
+
+      play_trio(6)
+      wait(4s)
+      endings.push(since.output())
+      for name in trio { close(name) }
+      start([])
+    }
+
+    expect endings[0].count("/3\n") == 14
+    expect endings[0].contains("Counted from round 3 to round 14.")
+    expect endings[0] == endings[1]
+  })
+}
+
+test "the clouds hear nothing until the one who isn't ready hangs up" with scenarios {
+  with_server(() => {
+    _ = begin_trio()
+    both_ask()
+    play_trio(6)
+    catch_up()
+    for (name, line, reply) in [
+      ("ada", "ready\n", "Ada is ready for the tests.\n"),
+      ("ada", "ready\n", "Ada is ready for the tests.\n"),
+      ("bram", "ready\n", "Bram is ready for the tests.\n"),
+      ("bram", "unready\n", "Bram isn't ready for the tests.\n"),
+      ("bram", "unready\n", "Bram isn't ready for the tests.\n"),
+    ] {
+      expect send(name, line) == reply
+      expect receive(if name == "ada" { "bram" } else { "ada" }) == reply
+      expect receive("cirrus") == ""
+    }
+
+    play_trio(1)
+    opening = receive("cirrus").cut_text("bells ring.\n").1 else panic("the round didn't end")
+    expect opening.starts_with("\n== Round 8 of 18: practice ==")
+    expect send("bram", "look\n").ends_with("Watch the sky.\nReady for the tests: Ada.\n")
+    expect send("cirrus", "look\n") == opening and not opening.lower_ascii().contains("ready")
+
+    _ = send("ada", make_sky())
+    close("bram")
+    expect receive("cirrus").contains("{cut_short}\n== Round 9 of 14: test")
+  })
+}
+
+test "ready and more take each other back" with scenarios {
+  with_server(() => {
+    _ = begin_trio()
+    play_trio(4)
+    both_ask()
+    _ = send("ada", "ready\n")
+    expect send("bram", "look\n")
+      .ends_with("Asking for more practice: Bram.\nReady for the tests: Ada.\n")
+
+    play_trio(1)
+    expect send("ada", "more\n").contains("== Round 6 of 12: practice ==")
+    expect send("ada", "look\n").ends_with("type more.\nAsking for more practice: Ada, Bram.\n")
+    play_trio(1)
+    expect receive("cirrus").contains("{set_added}\n== Round 7 of 18: practice ==")
+  })
+}
+
+test "in a set's last round, there's nothing to cut short" with scenarios {
+  with_server(() => {
+    _ = begin_trio()
+    play_trio(5)
+    both_get_ready()
+    vote = make_sky()
+    _ = send("ada", vote)
+    for heard in [send("bram", vote), receive("ada"), receive("cirrus")] {
+      expect heard.contains("bells ring.\n\n== Round 7 of 12: test")
+      expect not heard.contains(cut_short)
+    }
+
+    expect make_sky() == "vote gather the apples at the river\n"
+  })
+}
+
+test "an empty village skips nothing, and is ready again when it rejoins" with scenarios {
+  with_server(() => {
+    told = begin_trio()
+    for _ in 0..2 {
+      both_ask()
+      play_trio(6)
+    }
+
+    both_get_ready()
+    _ = send("ada", make_sky())
+    close("ada")
+    expect receive("bram").ends_with("Ada has left.\n")
+    close("bram")
+    expect receive("cirrus").contains("bells ring.\n\n== Round 14 of 24: practice ==")
+
+    for name in ["ada", "bram"] { _ = send(name, rejoin_line(told[name])) }
+    play_trio(1)
+    expect receive("cirrus").contains("{cut_short}\n== Round 15 of 20: test")
+  })
+}
+
+test "ready and unready are refused before the start, without a seat and from a cloud"
+    with scenarios {
+  line = each("ready\n", "unready\n")
+  with_server(() => {
+    expect send("ada", "join villagers\n{line}").contains("! The game hasn't started.")
+    _ = begin_trio()
+    expect send("stranger", line).ends_with("! You don't have a seat. Type join.\n")
+    play_trio(4)
+    catch_up()
+    expect send("cirrus", line) == "! Only villagers decide whether there's more practice.\n"
+    expect receive("ada") == "" and receive("bram") == ""
+  })
+}
+
+test "an unready that races a round's last vote is either counted or refused" with scenarios {
+  with_server(() => {
+    _ = begin_trio()
+    play_trio(3)
+    both_get_ready()
+    vote = make_sky()
+    _ = send("ada", vote)
+    replies = simulate(only: [], () => tasks.map(["ada", "bram"], name => {
+      send(name, if name == "ada" { "unready\n" } else { vote })
+    }))
+
+    was_counted = replies[0].contains("Ada isn't ready")
+    expect replies[0].contains("! The tests have begun") == not was_counted
+    expect receive("cirrus").contains(if was_counted { "Round 5 of 12" } else { "Round 5 of 10" })
+  })
+}
+
 test "the dictionary goes to its asker alone, and leaves out the round in play" with scenarios {
   with_server(() => {
     _ = begin_trio()
@@ -785,6 +957,8 @@ table Probe      | line: Str {
   history        | "history"
   more           | "more"
   enough         | "enough"
+  ready          | "ready"
+  unready        | "unready"
   dictionary     | "dictionary"
   from_finished  | "dictionary from 1"
   from_in_play   | "dictionary from 2"
@@ -834,7 +1008,7 @@ fn watch_twin(twin: Int, stages: [[Step]]) -> List<Text> {
     ["snow", "fog", if twin == 0 { "hail" } else { "thunder" }],
     ["sun"],
   ]
-  noise = "say It's apples!\nvote hide sheep hill\nmore\nlook\nhistory\ndictionary\nstart\njoin villagers\nsheep\n"
+  noise = "say It's apples!\nvote hide sheep hill\nmore\nready\nlook\nhistory\ndictionary\nstart\njoin villagers\nsheep\n"
   for stage, steps in stages {
     for sign in signs[stage] {
       _ = send_briefly("cirrus", "")
