@@ -34,6 +34,10 @@ pub spec fn is_fair_test(message: Message, earlier: [Card]) -> Bool {
     and (any card in earlier { card.message.place == message.place })
 }
 
+pub spec fn leaves_six_tests(practice: [Card]) -> Bool {
+  all_messages().count(message => is_fair_test(message, practice)) >= 6
+}
+
 pub fn deal(seed: i128) -> Deck {
   claim result.cards.size == 12
 
@@ -51,6 +55,8 @@ pub fn Deck.with_another_set(self) -> Deck {
 
 // The first round or two may have shown too few parts to make six new messages.
 pub fn Deck.can_cut_short(self, played: Size) -> Bool {
+  claim result == (played < @cards.size - 6 and leaves_six_tests(@cards[..played]))
+
   played < @practice_rounds() and possible_tests(@cards[..played]).size >= test_rounds
 }
 

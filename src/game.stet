@@ -2,7 +2,7 @@
 part game_rules, game_secrets
 
 import ./ballot { Ballot, Vote, has_clear_winner, leads, with_vote }
-import ./deck { Card, Deck, is_test_round }
+import ./deck { Card, Deck, is_test_round, leaves_six_tests }
 import ./message { Message }
 import ./news { Bulletin, News, to_everyone, to_side }
 import ./players { Player, Side, max_players, min_players, on_side }
@@ -53,6 +53,9 @@ pub type Game {
   claim every at, round in @rounds { round.gust == @deck.cards[at].gust }
   claim every at, round in @rounds { round.is_test == (at >= @deck.cards.size - 6) }
   claim @deck.cards.size <= @rounds.size + 12  // Sets are added one at a time.
+  // A set is whole for as long as practice lasts.
+  claim if @rounds.size < @deck.cards.size - 6 { @deck.cards.size is 12 | 18 | 24 }
+  claim every villager in @ready { not @requests.has(villager) }
   claim every cloud in @clouds { cloud.side == :clouds }
   claim every villager in @villagers { villager.side == :villagers }
   claim @villagers.all_distinct(villager => villager)
@@ -70,9 +73,12 @@ pub fn start(players: [Player], take deck: Deck) -> (Game, Bulletin) fails Refus
     every news in result.1.clouds { may_hear(:clouds, news, result.0) }
   }
 
-  // It begins with an empty sky and no requests, and with everyone there.
+  // It begins with an empty sky, with nobody asking or ready, and with everyone there.
   claim if succeeds {
-    result.0.rounds.is_empty() and result.0.phase is :brewing([]) and result.0.requests.is_empty()
+    result.0.rounds.is_empty()
+      and result.0.phase is :brewing([])
+      and result.0.requests.is_empty()
+      and result.0.ready.is_empty()
   }
 
   claim if succeeds {
@@ -165,8 +171,13 @@ pub fn Game.apply(edit self, event: Event) -> Bulletin fails Refusal {
     succeeds == (player.side == :villagers and is_open_to_requests(old self))
   }
 
+  // So are `ready` and `unready`: from a villager, in any round of practice.
+  claim if event is :moved(player, :ready | :unready) {
+    succeeds == (player.side == :villagers and is_practicing(old self))
+  }
+
   // Nothing else is refused while the game lasts, and a refusal changes nothing.
-  claim if event is not :moved(_, :add(_) | :vote(_) | :more | :enough) {
+  claim if event is not :moved(_, :add(_) | :vote(_) | :more | :enough | :ready | :unready) {
     fails == ((old @phase) is :over)
   }
 
@@ -182,17 +193,32 @@ pub fn Game.apply(edit self, event: Event) -> Bulletin fails Refusal {
     }
   }
 
-  // A set is added just when it's due, and nothing else changes the deck.
-  claim adds_set_if_due(old self, self)
+  // A set is added or cut short just when that's due, and nothing else changes the deck.
+  claim changes_deck_if_due(old self, self)
   claim if succeeds { result.clouds.has(:set_added) == is_set_due(old self, self) }
+  claim if succeeds {
+    result.clouds.has(:practice_cut_short) == is_cut_due(old self, self)
+  }
+
+  // Nobody who's there loses practice without agreeing to, or loses the round in play.
+  claim if @deck.cards.size < (old @deck).cards.size {
+    @rounds.size > (old @rounds).size
+      and not @villagers.is_empty()
+      and every villager in @villagers {
+        (old @ready).has(villager) and not (old @requests).has(villager)
+      }
+  }
 
   // Once a test has been dealt to the clouds, nobody can turn it into practice or get another.
   claim if (old @rounds).size >= (old @deck).cards.size - 6 { identical(@deck, old @deck) }
 
   claim if succeeds { @requests == requests_after(old self, event, self) }
+  claim if succeeds { @ready == ready_after(old self, event, self) }
 
-  // A request can't be noticed by what it does to the clock.
-  claim if event is :moved(_, :more | :enough) { @awaited() == (old self).awaited() }
+  // Neither a request nor readiness can be noticed by what it does to the clock.
+  claim if event is :moved(_, :more | :enough | :ready | :unready) {
+    @awaited() == (old self).awaited()
+  }
 
   // Only the clock can end a round before a villager who's there has had their say.
   claim if @rounds != old @rounds and event is not :time_up {
@@ -235,7 +261,7 @@ pub fn Game.view(self, side: Side) -> List<News> {
 
   // Until the sky is finished, asking tells a villager nothing of what the clouds are doing.
   claim if side is :villagers and @phase is :brewing(_) {
-    result == round_opening(:villagers, self) + request_list(self)
+    result == round_opening(:villagers, self) + request_list(self) + ready_list(self)
   }
 
   // During a vote, it shows them the sky after the wind, and their own side's votes.
@@ -245,6 +271,7 @@ pub fn Game.view(self, side: Side) -> List<News> {
         + [News.sky_shown(smear(sky, @card().gust))]
         + ballot.votes.map(vote => News.voted(vote))
         + request_list(self)
+        + ready_list(self)
   }
 
   match @phase {
@@ -426,6 +453,8 @@ fn Game.mark_unready(edit self, player: Player) -> Bulletin fails Refusal {
 }
 
 fn Game.list_ready(self) -> Bulletin {
+  claim result.clouds.is_empty() and result.villagers == ready_list(self)
+
   ready = @villagers.filter(villager => @ready.has(villager))
   if ready.is_empty() { Bulletin {} } else { to_side(:villagers, :ready(ready)) }
 }
@@ -449,8 +478,14 @@ fn Game.end_round(edit self, sky: Sky, guess: Message) -> Bulletin {
   claim @rounds.size == played + 1 and @rounds[..played] == old @rounds
   claim @rounds[played].sky == sky and @rounds[played].guess == guess
   claim if @rounds.size == @deck.cards.size { @phase is :over } else { @phase is :brewing([]) }
-  claim if is_deciding_round(old self) { @requests.is_empty() } else { @requests == old @requests }
-  claim adds_set_if_due(old self, self)
+  claim if is_deciding_round(old self) or is_cut_due(old self, self) {
+    @requests.is_empty()
+  } else {
+    @requests == old @requests
+  }
+
+  claim if has_set_ended(old self, self) { @ready.is_empty() } else { @ready == old @ready }
+  claim changes_deck_if_due(old self, self)
   claim result.villagers == round_end_news(:villagers, old self, self)
   claim result.clouds == round_end_news(:clouds, old self, self)
 

@@ -84,10 +84,12 @@ spec fn is_voter_after(before: Game, event: Event, player: Player) -> Bool {
   before.villagers.has(player) and event != :left(player)
 }
 
-// The round in play is practice, and in the first or second set.
-spec fn is_open_to_requests(game: Game) -> Bool {
-  game.phase is not :over and game.rounds.size < 12 and game.rounds.size < game.deck.cards.size - 6
+spec fn is_practicing(game: Game) -> Bool {
+  game.phase is not :over and game.rounds.size < game.deck.cards.size - 6
 }
+
+// The round in play is practice, and in the first or second set.
+spec fn is_open_to_requests(game: Game) -> Bool { is_practicing(game) and game.rounds.size < 12 }
 
 spec fn is_deciding_round(game: Game) -> Bool {
   is_open_to_requests(game) and game.rounds.size + 1 is 6 | 12
@@ -102,9 +104,32 @@ spec fn is_set_due(before: Game, after: Game) -> Bool {
     and asking > after.villagers.size - asking
 }
 
-spec fn adds_set_if_due(before: Game, after: Game) -> Bool {
+// A practice round has just ended, and wasn't its set's last. Someone is in the village, all who
+// are there are ready, and the rounds so far leave six tests.
+spec fn is_cut_due(before: Game, after: Game) -> Bool {
+  played = before.rounds.size + 1
+  is_practicing(before)
+    and after.rounds.size == played
+    and played is not 6 | 12 | 18
+    and not after.villagers.is_empty()
+    and (every villager in after.villagers { before.ready.has(villager) })
+    and leaves_six_tests(played_cards(after))
+}
+
+spec fn played_cards(game: Game) -> [Card] { game.deck.cards[..game.rounds.size] }
+
+spec fn has_set_ended(before: Game, after: Game) -> Bool {
+  is_cut_due(before, after)
+    or (is_practicing(before)
+      and after.rounds.size > before.rounds.size
+      and after.rounds.size is 6 | 12 | 18)
+}
+
+spec fn changes_deck_if_due(before: Game, after: Game) -> Bool {
   if is_set_due(before, after) {
     after.deck.cards.size == before.deck.cards.size + 6
+  } else if is_cut_due(before, after) {
+    after.deck.cards.size == after.rounds.size + 6
   } else {
     identical(after.deck, before.deck)
   }
@@ -113,10 +138,21 @@ spec fn adds_set_if_due(before: Game, after: Game) -> Bool {
 // A request outlasts its villager's leaving, but not its set.
 spec fn requests_after(before: Game, event: Event, after: Game) -> [Player] {
   if is_deciding_round(before) and after.rounds.size > before.rounds.size { return [] }
+  if is_cut_due(before, after) { return [] }
   match event {
     :moved(player, :more) if not before.requests.has(player) => before.requests + [player]
-    :moved(player, :enough) => before.requests.filter(asker => asker != player)
+    :moved(player, :enough | :ready) => before.requests.filter(asker => asker != player)
     else => before.requests
+  }
+}
+
+// So does readiness.
+spec fn ready_after(before: Game, event: Event, after: Game) -> [Player] {
+  if has_set_ended(before, after) { return [] }
+  match event {
+    :moved(player, :ready) if not before.ready.has(player) => before.ready + [player]
+    :moved(player, :unready | :more) => before.ready.filter(villager => villager != player)
+    else => before.ready
   }
 }
 
@@ -124,7 +160,7 @@ spec fn requests_after(before: Game, event: Event, after: Game) -> [Player] {
 pub proof fn practice_spoils_nothing(game: Game) {
   claim game.rounds.all_distinct(round => round.message)
   claim if game.rounds.size == game.deck.cards.size {
-    game.rounds.size is 12 | 18 | 24
+    6 < game.rounds.size <= 24
       and every at, round in game.rounds { round.is_test == (game.rounds.size - at <= 6) }
   }
 }

@@ -94,7 +94,14 @@ spec fn desertion_news(game: Game) -> [News] {
 }
 
 spec fn round_end_news(side: Side, before: Game, after: Game) -> [News] {
-  decision: [News] = if is_set_due(before, after) { [:set_added] } else { [] }
+  decision: [News] = if is_set_due(before, after) {
+    [:set_added]
+  } else if is_cut_due(before, after) {
+    [:practice_cut_short]
+  } else {
+    []
+  }
+
   next: [News] = if after.phase is :over {
     [:game_over(after.rounds)]
   } else {
@@ -126,6 +133,11 @@ spec fn request_list(game: Game) -> [News] {
   if asking.is_empty() { [] } else { [:asking(asking)] }
 }
 
+spec fn ready_list(game: Game) -> [News] {
+  ready = game.villagers.filter(villager => game.ready.has(villager))
+  if ready.is_empty() { [] } else { [:ready(ready)] }
+}
+
 // The sky that the villagers can see, if they're voting on one.
 pub spec fn Game.sky_overhead(self) -> SeenSky? {
   :voting(sky, _) = @phase else return none
@@ -139,6 +151,7 @@ pub spec fn look_alike(one: Game, other: Game) -> Bool {
     and one.deck.cards.size == other.deck.cards.size
     and one.villagers == other.villagers
     and one.requests == other.requests
+    and one.ready == other.ready
     and match (one.phase, other.phase) {
       (:brewing(_), :brewing(_)) | (:over, :over) => true
       (:voting(sky, ballot), :voting(other_sky, other_ballot)) => {
@@ -186,6 +199,14 @@ pub proof fn vote_clock_keeps_secrets(one: Game, other: Game) {
   claim one.awaited() == other.awaited()
 }
 
+// So whether six tests are left depends on nothing that's still hidden.
+proof fn played_cards_agree(one: Game, other: Game) {
+  require one.rounds == other.rounds
+  claim played_cards(one) == played_cards(other)
+
+  prove every at in 0..one.rounds.size { one.deck.cards[at] == other.deck.cards[at] }
+}
+
 // A villager's move or the clock gets the same news or the same refusal in games that look alike,
 // and leaves them looking alike.
 pub proof fn event_keeps_secrets(one: Game, other: Game, event: Event) {
@@ -209,11 +230,23 @@ pub proof fn event_keeps_secrets(one: Game, other: Game, event: Event) {
     prove votes_after(one, event) == votes_after(other, event)
     prove next.rounds.size == other_next.rounds.size
     prove is_set_due(one, next) == is_set_due(other, other_next)
-    prove next.deck.cards.size == other_next.deck.cards.size
-    prove next.requests == other_next.requests
+    if next.rounds == other_next.rounds {
+      played_cards_agree(next, other_next)
+      prove is_cut_due(one, next) == is_cut_due(other, other_next)
+      prove next.deck.cards.size == other_next.deck.cards.size
+      prove next.requests == other_next.requests
+      prove next.ready == other_next.ready
+      prove if next.rounds.size > one.rounds.size {
+        round_end_news(:villagers, one, next) == round_end_news(:villagers, other, other_next)
+      }
+
+      prove have_parted(next, other_next)
+        or village_news(one, event, next) == village_news(other, event, other_next)
+    }
   }
 }
 
+// Here, being ready counts as a request too: for less practice.
 spec fn differ_in_requests_alone(one: Game, other: Game) -> Bool {
   identical(one.deck, other.deck)
     and one.clouds == other.clouds
@@ -229,8 +262,8 @@ pub proof fn view_hides_requests(one: Game, other: Game) {
   }
 }
 
-// Whoever is asking, an event gets the same refusal or tells the clouds the same news, until a set
-// is added.
+// Whoever is asking or ready, an event gets the same refusal or tells the clouds the same news,
+// until a set is added or cut short.
 pub proof fn event_hides_requests(one: Game, other: Game, event: Event) {
   require differ_in_requests_alone(one, other)
   claim if one.outcome(event) is some(first) and other.outcome(event) is some(second) {
@@ -239,6 +272,7 @@ pub proof fn event_hides_requests(one: Game, other: Game, event: Event) {
       (:played(next, told), :played(other_next, other_told)) => {
         is_set_due(one, next)
           or is_set_due(other, other_next)
+          or is_cut_due(one, next) != is_cut_due(other, other_next)
           or (told.clouds == other_told.clouds and differ_in_requests_alone(next, other_next))
       }
       else => false
@@ -254,5 +288,11 @@ pub proof fn event_hides_requests(one: Game, other: Game, event: Event) {
     prove next.rounds.size == other_next.rounds.size
     prove next.clouds == other_next.clouds
     prove next.rounds == other_next.rounds
+    if not is_set_due(one, next)
+        and not is_set_due(other, other_next)
+        and is_cut_due(one, next) == is_cut_due(other, other_next) {
+      prove identical(next.deck, other_next.deck)
+      prove identical(next.phase, other_next.phase)
+    }
   }
 }

@@ -19,6 +19,9 @@ pub fn all_meanings() -> List<Meaning> {
 }
 
 pub fn all_messages() -> List<Message> {
+  claim every message: Message { result.has(message) }
+  claim result.all_distinct(message => message)
+
   Action.all.flat_map(action => {
     Thing.all.flat_map(thing => Place.all.map(place => Message { action, thing, place }))
   })
