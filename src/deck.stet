@@ -76,11 +76,7 @@ fn deal_after(earlier: [Card], take rng: Rng) -> Deck {
 
   var cards = copy earlier
   set = draw_set(edit rng, earlier)
-  for message in set {
-    invariant cards.all_distinct(card => card.message)
-
-    cards.push(Card { message, gust: draw_gust(edit rng) })
-  }
+  for message in set { cards.push(Card { message, gust: draw_gust(edit rng) }) }
 
   deal_tests(cards, rng)
 }

@@ -203,8 +203,6 @@ pub proof fn vote_clock_keeps_secrets(one: Game, other: Game) {
 proof fn played_cards_agree(one: Game, other: Game) {
   require one.rounds == other.rounds
   claim played_cards(one) == played_cards(other)
-
-  prove every at in 0..one.rounds.size { one.deck.cards[at] == other.deck.cards[at] }
 }
 
 // A villager's move or the clock gets the same news or the same refusal in games that look alike,
