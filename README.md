@@ -11,7 +11,7 @@ It's for players who trust each other. Nothing stops a cloud from signaling by w
 
 Each player connects with a plain line client, such as `nc 127.0.0.1 9000`. To let other machines in, use `--listen :9000`. Nothing is encrypted, and anyone who can reach the port can take a free seat.
 
-One run is one game. At the end, or on Ctrl-C, the server prints the dictionary and exits. `--patience 90s` changes how long a turn or a vote may take, from three minutes. `--seed 7` deals the same messages and wind each time, given the same number of sets of practice.
+One run is one game. At the end, or on Ctrl-C, the server prints the dictionary and exits. `--patience 90s` changes how long a turn or a vote may take, from three minutes. `--seed 7` deals the same messages and wind each time, given the same number of practice rounds.
 
 ## Playing
 
@@ -22,6 +22,7 @@ One run is one game. At the end, or on Ctrl-C, the server prints the dictionary 
 | `rain`, `fog`, `thunder`, `snow`, `sun`, `hail` | add that sign, if you're the cloud whose turn it is |
 | `vote hide sheep river` | guess, if you're a villager |
 | `more`, `enough` | ask for another set of practice, or take that back, if you're a villager |
+| `ready`, `unready` | ask to skip the rest of practice, or take that back, if you're a villager |
 | `say WORDS` | talk to your own side |
 | `look`, `history` | see this round again, or every sky so far |
 | `dictionary`, `dictionary from 4` | see your language so far, from the last twelve finished rounds, or from that round on |
@@ -34,7 +35,11 @@ A message is an action (gather, hide, guard), a thing (sheep, apples, lanterns) 
 
 After the vote, everyone is shown the message and the whole sky.
 
-Practice comes in sets of six rounds, and is followed by six tests, which are scored. At any moment in the first or second set, a villager may type `more`. If more than half of the connected villagers are asking as that set ends, another is added, and the requests are cleared. So a game has 12, 18 or 24 rounds. `look` shows the villagers who is asking, and the clouds only hear of it if a set is added.
+Practice comes in sets of six rounds, and is followed by six tests, which are scored. At any moment in the first or second set, a villager may type `more`. If more than half of the connected villagers are asking as that set ends, another is added, and the requests are cleared. So a game of whole sets has 12, 18 or 24 rounds. `look` shows the villagers who is asking, and the clouds only hear of it if a set is added.
+
+At any moment in practice, a villager may type `ready`, or `unready` to take that back. If every connected villager is ready as a round ends, the rest of the set is skipped and the six tests follow, numbered straight on, as in "Round 9 of 14". `ready` takes back your `more`, and `more` takes back your `ready`. Otherwise readiness lasts to the end of the set. `look` shows the villagers who is ready, and the clouds only hear of it if practice is cut short.
+
+Tests use only parts that you've met. So a group that's ready from the start still practices until those can make six new messages, which takes two or three rounds.
 
 With nine meanings and six kinds of weather, you'll need order or pairs. The dictionary looks for both, and an entry reads:
 
@@ -50,7 +55,7 @@ A dictionary counts the last twelve finished rounds, so that early fumbling does
 
 - Nothing that a cloud types, and no cloud's leaving or rejoining, sends a villager anything but the finished sky, after the wind. Nothing that a villager does reaches the clouds until it ends the round. So talk stays on its side.
 - What a villager or a seatless visitor is sent doesn't depend on a message that's still hidden, a half-made sky or a smeared sign. That covers the start, connecting, every command, including `look`, `history`, `dictionary` and `rejoin`, every refusal, hanging up and running out of time. Which clouds are connected shows only if the game ends because none is.
-- Until a set is added, the clouds' news, their view of the round and the game's refusals are the same whoever is asking for one. Asking restarts no clock.
+- Until a set is added or cut short, the clouds' news, their view of the round and the game's refusals are the same whoever is asking for one or is ready. Neither asking nor being ready restarts a clock.
 - Each player is queued all of their own side's news, and none of the other's, unless they've fallen too far behind or their connection is closing. A key gives the seat that it's recorded for, and a wrong one gives none.
 
 Only tested: the lobby, that keys are random, that no two connections share an outbox, that the clouds are told their keys and the first message and turn, that their `look` leaves nothing out, the wording, the farewell, and moving lines between the sockets and the room. One test plays the whole server twice, with different secrets and generated moves, and compares the outsiders' bytes. Nothing checks *when* a sky arrives.
@@ -58,9 +63,11 @@ Only tested: the lobby, that keys are random, that no two connections share an o
 **Rounds.**
 
 - A game starts just when it has three to eight players, with someone on each side. Passing it the seated players is only tested.
-- No message comes up twice, and each part of a test message was in an earlier one. A game that's played out has 12, 18 or 24 rounds, of which just the last six are tests. That the dealer always finds a set or a test is only tested. So is that a set shows each part twice, and what a seed deals.
+- No message comes up twice, and each part of a test message was in an earlier one. A game that's played out has at most 24 rounds, of which just the last six are tests. That the dealer always finds a set or a test is only tested. So is that a whole set shows each part twice, and what a seed deals.
 - `more` and `enough` are accepted just from villagers, in the first or second set. A request lasts until it's taken back or its set ends, even if its villager leaves.
 - A set is added, and both sides are told, just when more than half of the connected villagers are asking as the first or second set ends. Noticing that a connection has dropped is only tested.
+- `ready` and `unready` are accepted just from villagers, during practice. Readiness lasts until it's taken back or its set ends, even if its villager leaves. `ready` and `more` take each other back, so nobody is both ready and asking.
+- Practice is cut short, and both sides are told, just when a practice round that isn't its set's last ends with a villager connected, every connected villager ready, and enough parts shown to make six new messages. The tests come next. Nothing else but an added set changes the cards that were dealt. That two or three rounds show enough parts is only tested.
 - Only the cloud whose turn it is can add a sign, and turns go round in order. The wind smears at most one sign, and leaves the others as they were.
 - Only villagers can vote, and each has one vote.
 - A round ends just when a vote or a villager's leaving settles it, so that every connected villager has voted and one message leads, or when time runs out with a vote cast. Once a vote is cast, no move, leaving or rejoining restarts its clock. Measuring that time is only tested, and so is that a shutdown closes no vote.
