@@ -55,23 +55,26 @@ A dictionary counts the last twelve finished rounds, so that early fumbling does
 
 - Nothing that a cloud types, and no cloud's leaving or rejoining, sends a villager anything but the finished sky, after the wind. Nothing that a villager does reaches the clouds until it ends the round. So talk stays on its side.
 - What a villager or a seatless visitor is sent doesn't depend on a message that's still hidden, a half-made sky or a smeared sign. That covers the start, connecting, every command, including `look`, `history`, `dictionary` and `rejoin`, every refusal, hanging up and running out of time. Which clouds are connected shows only if the game ends because none is.
-- Until a set is added or cut short, the clouds' news, their view of the round and the game's refusals are the same whoever is asking for one or is ready. Neither asking nor being ready restarts a clock.
+- Until a set is added or practice is cut short, the clouds can't tell who has typed `more` or `ready`. Their news, their `look` and their refusals stay the same, and no clock restarts.
 - Each player is queued all of their own side's news, and none of the other's, unless they've fallen too far behind or their connection is closing. A key gives the seat that it's recorded for, and a wrong one gives none.
 
 Only tested: the lobby, that keys are random, that no two connections share an outbox, that the clouds are told their keys and the first message and turn, that their `look` leaves nothing out, the wording, the farewell, and moving lines between the sockets and the room. One test plays the whole server twice, with different secrets and generated moves, and compares the outsiders' bytes. Nothing checks *when* a sky arrives.
 
 **Rounds.**
 
-- A game starts just when it has three to eight players, with someone on each side. Passing it the seated players is only tested.
-- No message comes up twice, and each part of a test message was in an earlier one. A game that's played out has at most 24 rounds, of which just the last six are tests. That the dealer always finds a set or a test is only tested. So is that a whole set shows each part twice, and what a seed deals.
+- A game starts just when it has three to eight players, with someone on each side.
+- No message comes up twice, and each part of a test message has appeared in an earlier round. A game that's played out has at most 24 rounds, of which just the last six are tests.
 - `more` and `enough` are accepted just from villagers, in the first or second set. A request lasts until it's taken back or its set ends, even if its villager leaves.
-- A set is added, and both sides are told, just when more than half of the connected villagers are asking as the first or second set ends. Noticing that a connection has dropped is only tested.
+- A set is added, and both sides are told, just when more than half of the connected villagers are asking as the first or second set ends.
 - `ready` and `unready` are accepted just from villagers, during practice. Readiness lasts until it's taken back or its set ends, even if its villager leaves. `ready` and `more` take each other back, so nobody is both ready and asking.
-- Practice is cut short, and both sides are told, just when a practice round that isn't its set's last ends with a villager connected, every connected villager ready, and enough parts shown to make six new messages. The tests come next. Nothing else but an added set changes the cards that were dealt. That two or three rounds show enough parts is only tested.
+- Practice is cut short, and both sides are told, just when three things hold as a practice round ends: its set has rounds left, the parts shown so far can make six new messages, and every connected villager is ready, with at least one connected. The six tests come next.
+- The messages and wind still to come change only when a set is added or practice is cut short.
 - Only the cloud whose turn it is can add a sign, and turns go round in order. The wind smears at most one sign, and leaves the others as they were.
 - Only villagers can vote, and each has one vote.
-- A round ends just when a vote or a villager's leaving settles it, so that every connected villager has voted and one message leads, or when time runs out with a vote cast. Once a vote is cast, no move, leaving or rejoining restarts its clock. Measuring that time is only tested, and so is that a shutdown closes no vote.
+- A round ends just when a vote or a villager's leaving settles it, so that every connected villager has voted and one message leads, or when time runs out with a vote cast. Once a vote is cast, no move, leaving or rejoining restarts its clock.
 - A round's record has the message and wind that were dealt, the four signs that were added, and the message with the most votes, or on a tie the one with the oldest vote. It never changes afterward.
+
+Only tested: that the game starts with the players who are seated, that the server notices a dropped connection, that it measures time correctly, and that a shutdown closes no vote. So is the rest of the deal: that a set or a test can always be found, that a whole set shows each part twice, that three rounds always show enough parts for the tests, and what each seed deals.
 
 **The dictionary.**
 
@@ -80,6 +83,6 @@ Only tested: the lobby, that keys are random, that no two connections share an o
 - Each link's counts and round numbers are exact for the rounds that are counted. It has at least two supporting rounds, which are at least two thirds of those that had its sign or its meaning.
 - Every meaning that has such a sign gets just one link: to the sign with the largest share, and the simplest of those that tie.
 
-Printing it with its "Counted from" line, passing it the round that was asked for, marking a link "perhaps" and the score are only tested.
+Only tested: how a dictionary is printed, including "Counted from" and "perhaps", that the round you type is the one it's asked for, and the score.
 
 Reading commands, seating, slow readers and shutdown are only tested, on a simulated network. test/run.stet plays a whole game of eight on real sockets, and test/full.stet rejoins a server that's full of strangers. The proofs are about calls that return, and don't rule out a panic. That's why `stet prove` lists seven functions under "Assumed": each is a call that the server makes, or only repeats one.
