@@ -4,11 +4,13 @@ import tasks
 import server/scenarios { checkpoint, close, kill, send_sigterm, start, wait, write_bytes }
 import ./deck { Card }
 import ./message { Thing }
-import ./weather { Weather }
+import ./weather { Slot, Weather }
 import ./wording
 
-fn with_server(scenario: fn()) {
-  scenarios.run(main, settings: ["--listen", "127.0.0.1:8090", "--seed", "7"], scenario)
+fn with_server(scenario: fn()) { with_seed(7, scenario) }
+
+fn with_seed(seed: Int, scenario: fn()) {
+  scenarios.run(main, settings: ["--listen", "127.0.0.1:8090", "--seed", "{seed}"], scenario)
 }
 
 // Sends text on the named connection, which stays open, and returns what arrives within a second.
@@ -506,7 +508,7 @@ fn catch_up() {
   for name in trio { _ = receive(name) }
 }
 
-type Language = suns | code
+type Language = suns | code | code_except(Slot, Weather) | going_round(from: Int)
 
 // Cirrus makes this round's sky. Returns the line that votes for its message.
 fn make_sky(language: Language = :code) -> Text {
@@ -514,11 +516,13 @@ fn make_sky(language: Language = :code) -> Text {
   line =
     view.lines().last_where(line => line.starts_with("Tell the village: ")) else panic("no message")
   said = message.from_words(line.trim_suffix(".").words().list()[3..]) else panic("not a message")
-  signs = match language {
+  var signs = match language {
     :suns => [4, 4, 4, 4]
-    :code => [Int(said.action), Int(said.thing), Int(said.place), 4]
+    :code | :code_except(_, _) => [Int(said.action), Int(said.thing), Int(said.place), 4]
+    :going_round(from) => [from % 6, (from + 1) % 6, (from + 2) % 6, (from + 3) % 6]
   }
 
+  if language is :code_except(slot, sign) { signs[slot] = Int(sign) }
   _ = send_briefly("cirrus", signs.map(at => "{Weather.all[at]}\n").join(""))
   "vote {said.text()}\n"
 }
@@ -936,6 +940,49 @@ test "the dictionary needs a seat, a game and the number of a finished round" wi
 
     play_trio(1)
     expect receive("ada").contains("== Round 4 of 12")
+  })
+}
+
+// Runs a game of the trio, which `play` has to finish. Returns what the server prints as it exits.
+fn printed_ending(play: fn()) -> Text {
+  _ = begin_trio()
+  since = checkpoint()
+  play()
+  wait(4s)
+  expect since.exit_codes() == [0]
+  since.output()
+}
+
+// The first line of each of a dictionary's entries.
+fn links_in(page: Str) -> List<Str> { page.lines().filter(line => line.contains(" = ")) }
+
+test "weather that only goes round gets no firm link" with scenarios {
+  with_seed(3, () => {
+    printed = printed_ending(() => {
+      for at in 0..12 { play_trio(1, :going_round(4 * at)) }
+    })
+
+    expect links_in(printed) == ["rain in first place = SHEEP, perhaps"]
+    expect printed.contains(`in 3 of 4 skies with that sign, and 3 of 3 messages with "sheep"`)
+  })
+}
+
+test "two slips leave a share of five in six firm, and the smaller ones in doubt" with scenarios {
+  with_server(() => {
+    printed = printed_ending(() => {
+      play_trio(1)
+      play_trio(1, :code_except(0, :rain))
+      play_trio(2)
+      play_trio(1, :code_except(1, :fog))
+      play_trio(7)
+    })
+
+    expect links_in(printed).map(line => line.cut_text(" = ").1 else line) == [
+      "GATHER", "HIDE, perhaps", "GUARD", "SHEEP, perhaps", "APPLES, perhaps", "LANTERNS", "RIVER",
+      "HILL", "MARKET",
+    ]
+    expect printed.contains(`in 5 of 6 skies with that sign, and 5 of 5 messages with "gather"`)
+    expect printed.contains(`in 4 of 5 skies with that sign, and 4 of 4 messages with "apples"`)
   })
 }
 
