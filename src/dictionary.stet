@@ -35,6 +35,9 @@ pub fn look_up(finished: [Round], from: Int?) -> Dictionary {
   // The links are those of just the rounds that it says it counted.
   claim result.links == compile(finished[result.first - 1..result.last])
   claim every link in result.links { is_exact(link, finished[result.first - 1..result.last]) }
+  claim every link in result.links {
+    link.is_firm() == is_beyond_doubt(link, finished[result.first - 1..result.last])
+  }
 
   first = from else max(1, finished.size - recent_rounds + 1)
   Dictionary { first, last: finished.size, links: compile(finished[first - 1..]) }
@@ -44,6 +47,7 @@ pub fn look_up(finished: [Round], from: Int?) -> Dictionary {
 fn compile(rounds: [Round]) -> List<Link> {
   claim every link in result { is_exact(link, rounds) }
   claim every link in result { is_well_supported(link) }
+  claim every link in result { link.is_firm() == is_beyond_doubt(link, rounds) }
 
   // A meaning that any sign fits well enough has a link, to its best sign, and no meaning has two.
   claim every meaning: Meaning {
@@ -64,6 +68,7 @@ fn compile(rounds: [Round]) -> List<Link> {
 
 fn best_link(meaning: Meaning, rounds: [Round]) -> Link? {
   claim if result is some(link) { is_exact(link, rounds) and is_well_supported(link) }
+  claim if result is some(link) { link.is_firm() == is_beyond_doubt(link, rounds) }
   claim if result is some(link) {
     link.meaning == meaning and is_best(link.sign, meaning, rounds)
   } else {
@@ -190,6 +195,12 @@ pub spec fn is_exact(link: Link, rounds: [Round]) -> Bool {
 pub spec fn is_well_supported(link: Link) -> Bool {
   support = link.support.size
   support >= 2 and 3 * support >= 2 * link.with_sign and 3 * support >= 2 * link.with_meaning
+}
+
+// At least three rounds had both, and they're five sixths of those that had either.
+pub spec fn is_beyond_doubt(link: Link, rounds: [Round]) -> Bool {
+  both = with_both(link.sign, link.meaning, rounds)
+  both >= 3 and 6 * both >= 5 * with_either(link.sign, link.meaning, rounds)
 }
 
 // The sign fits the meaning well enough, and none that does is preferred to it.

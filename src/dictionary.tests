@@ -88,7 +88,7 @@ test "one round is no evidence, and nor is a sky that never changes" {
 
 test "clouds who babble get few firm links" {
   var rng = random.new(1), links = 0
-  for seed in 0..100 {
+  for seed in 0..400 {
     rounds = play(seed, _ => {
       signs = List.filled_by(4, _ => Weather.all[rng.below(6)])
       [signs[0], signs[1], signs[2], signs[3]]
@@ -97,7 +97,7 @@ test "clouds who babble get few firm links" {
     links += compile(rounds).count(link => link.is_firm())
   }
 
-  expect links < 100
+  expect links < 60  // That's one in ten games, and three standard deviations.
 }
 
 // The link for "hide", after one round for each of the skies that meant it and of those that
