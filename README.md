@@ -47,6 +47,8 @@ With nine meanings and six kinds of weather, you'll need order or pairs. The dic
         in 5 of 6 skies with that sign, and 5 of 5 messages with "apples"
         rounds 1, 3, 8, 11, 12; understood in 3
 
+A link's share is the rounds that had both its sign and its meaning, among those that had either. It's marked "perhaps" below three rounds or a share of five sixths. Chance can still make a link: in twelve rounds, random weather gets about two, and in about one game of ten it gets one with no "perhaps".
+
 A dictionary counts the last twelve finished rounds, so that early fumbling doesn't bury the language that you end with. `dictionary from N` counts from round N instead, however many rounds that is. Either is sent to you alone. If a dictionary leaves out a finished round, it says which it counted.
 
 ## What's proved
@@ -82,7 +84,8 @@ Only tested: that the game starts with the players who are seated, that the serv
 - During a game, `dictionary` is answered from the finished rounds alone, goes to nobody else, and changes nothing in the game. It's refused just to someone with no seat, or for a number that isn't a finished round's.
 - Each link's counts and round numbers are exact for the rounds that are counted. It has at least two supporting rounds, which are at least two thirds of those that had its sign or its meaning.
 - Every meaning that has such a sign gets just one link: to the sign with the largest share, and the simplest of those that tie.
+- A link is firm just when it has three rounds or more, and a share of five sixths or more.
 
-Only tested: how a dictionary is printed, including "Counted from" and "perhaps", that the round you type is the one it's asked for, and the score.
+Only tested: how a dictionary is printed, including "Counted from" and the "perhaps" on each link that isn't firm, that the round you type is the one it's asked for, and the score.
 
 Reading commands, seating, slow readers and shutdown are only tested, on a simulated network. test/run.stet plays a whole game of eight on real sockets, and test/full.stet rejoins a server that's full of strangers. The proofs are about calls that return, and don't rule out a panic. That's why `stet prove` lists seven functions under "Assumed": each is a call that the server makes, or only repeats one.

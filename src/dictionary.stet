@@ -178,8 +178,9 @@ fn Link.fits_better_than(self, rival: Link) -> Bool {
   @support.size * rival.occasions() > rival.support.size * @occasions()
 }
 
-// With so many signs to try, random skies give about two links a game. Few of those are firm.
-pub fn Link.is_firm(self) -> Bool { @support.size >= 3 and 4 * @support.size >= 3 * @occasions() }
+// With so many signs to try, random skies give about two links in a game of twelve rounds, and a
+// firm one in about one game of ten.
+pub fn Link.is_firm(self) -> Bool { @support.size >= 3 and 6 * @support.size >= 5 * @occasions() }
 
 // What it is for a link's counts to be exact, without any of the code that counts.
 pub spec fn is_exact(link: Link, rounds: [Round]) -> Bool {

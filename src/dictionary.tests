@@ -133,11 +133,15 @@ fn standing(hits: Size, misses: Size) -> Standing {
 }
 
 test standing {
-  1, 0 => :unlinked
-  2, 0 => :perhaps
-  3, 0 => :firm
-  7, 4 => :unlinked
-  8, 4 => :perhaps
-  8, 3 => :perhaps
-  9, 3 => :firm
+  1, 0  => :unlinked
+  2, 0  => :perhaps
+  3, 0  => :firm
+  7, 4  => :unlinked
+  8, 4  => :perhaps
+  8, 3  => :perhaps
+  9, 3  => :perhaps
+  4, 1  => :perhaps
+  5, 1  => :firm
+  9, 2  => :perhaps
+  10, 2 => :firm
 }
