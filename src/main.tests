@@ -986,6 +986,68 @@ test "two slips leave a share of five in six firm, and the smaller ones in doubt
   })
 }
 
+test "two meanings that always came together are both in doubt, and name each other"
+    with scenarios {
+  with_seed(25, () => {
+    printed = printed_ending(() => {
+      play_trio(2)
+      both_get_ready()
+      play_trio(7)
+    })
+
+    expect links_in(printed).map(line => line.cut_text(" = ").1 else line) == [
+      "GATHER", "HIDE", "GUARD, perhaps", "SHEEP", "APPLES, perhaps", "LANTERNS", "RIVER", "HILL",
+      "MARKET",
+    ]
+    for (word, twin) in [("guard", "apples"), ("apples", "guard")] {
+      expect printed.contains("""
+        thunder in first place = {word.upper_ascii()}, perhaps
+            in 3 of 3 skies with that sign, and 3 of 3 messages with "{word}"
+            rounds 2, 6, 7; understood in 3
+            always came with "{twin}", so the sign may mean either
+
+        """)
+    }
+
+    expect printed.count("always came with") == 2
+  })
+}
+
+test "a meaning that was counted once came up too seldom to tell" with scenarios {
+  (language, unsettled) = each(
+    (Language.code, ""),
+    (
+      Language.suns,
+      "No sign has settled for: gather, hide, guard, sheep, lanterns, river, hill, market.\n",
+    ),
+  )
+  with_seed(13, () => {
+    printed = printed_ending(() => {
+      for _ in 0..2 {
+        both_ask()
+        play_trio(6, language)
+      }
+
+      play_trio(2, language)
+      both_get_ready()
+      play_trio(6, language)
+      expect receive("ada").contains("== Round 21 of 21")
+      whole = send("ada", "dictionary from 1\n")
+      expect not whole.contains("too seldom")
+      expect (language is :code) == whole.contains("""
+        fog in second place = APPLES
+            in 5 of 5 skies with that sign, and 5 of 5 messages with "apples"
+            rounds 1, 6, 8, 9, 14; understood in 5
+        """)
+      play_trio(1, language)
+    })
+
+    expect printed.contains("Counted from round 10 to round 21.")
+    expect printed.ends_with("\n{unsettled}Came up too seldom to tell: apples.\n")
+    expect printed.contains("No sign has settled") == (language is :suns)
+  })
+}
+
 // These seeds deal the same first round, and then different messages under the same wind.
 const twin_seeds: [Int; 2] = [103, 138]
 
