@@ -198,10 +198,19 @@ pub spec fn is_well_supported(link: Link) -> Bool {
   support >= 2 and 3 * support >= 2 * link.with_sign and 3 * support >= 2 * link.with_meaning
 }
 
-// At least three rounds had both, and they're five sixths of those that had either.
+// At least three rounds had both, they're five sixths of those that had either, and the rounds tell
+// the meaning from every other.
 pub spec fn is_beyond_doubt(link: Link, rounds: [Round]) -> Bool {
   both = with_both(link.sign, link.meaning, rounds)
-  both >= 3 and 6 * both >= 5 * with_either(link.sign, link.meaning, rounds)
+  both >= 3
+    and 6 * both >= 5 * with_either(link.sign, link.meaning, rounds)
+    and every other: Meaning { not are_twins(link.meaning, other, rounds) }
+}
+
+// Two meanings came up in exactly the same rounds.
+pub spec fn are_twins(one: Meaning, other: Meaning, rounds: [Round]) -> Bool {
+  one != other
+    and every round in rounds { means(round.message, one) == means(round.message, other) }
 }
 
 // The sign fits the meaning well enough, and none that does is preferred to it.

@@ -1,3 +1,4 @@
+import ./deck { deal }
 import ./message { Message }
 
 const secret: Message = Message { action: :hide, thing: :sheep, place: :hill }
@@ -103,4 +104,64 @@ test "the ending's dictionary says which rounds it counted, just when it leaves 
   )
   expect ending(List.filled_by(played, at => round_of(at + 1, "hide sheep hill")))
     .contains(".\n\n== The dictionary that you seem to have invented ==\n{line}")
+}
+
+type PracticeRounds = Int where 3 <= it <= 18
+
+// A whole game, in which the first three signs always stand for the action, the thing and the
+// place.
+fn perfect_game(seed: Int, practice: PracticeRounds) -> List<Round> {
+  var dealt = deal(seed)
+  while dealt.practice_rounds() < practice { dealt = dealt.with_another_set() }
+  if dealt.practice_rounds() > practice { dealt = dealt.cut_short(practice) }
+
+  List.filled_by(dealt.cards.size, at => {
+    said = dealt.cards[at].message
+    signs = Weather.all
+    Round {
+      number: at + 1,
+      is_test: at >= practice,
+      message: said,
+      sky: [signs[Int(said.action)], signs[Int(said.thing)], signs[Int(said.place)], :sun],
+      gust: dealt.cards[at].gust,
+      guess: said,
+    }
+  })
+}
+
+fn rounds_with(name: Str, rounds: [Round]) -> List<Int> {
+  rounds.filter(round => round.message.text().contains(name)).map(round => round.number)
+}
+
+test "whichever rounds are counted, a perfect language is reported for just what they show" (
+  seed: Int,
+  practice: PracticeRounds,
+) {
+  rounds = perfect_game(seed, practice)
+  words = "gather hide guard sheep apples lanterns river hill market".words().list()
+  for from in 1..=rounds.size {
+    page = dictionary_so_far(rounds, from)
+    lines = page.lines()
+    expect not page.contains("No sign has settled")
+
+    // No sign is firmly given two meanings.
+    firm = lines.filter(line => line.contains(" = ") and not line.ends_with(", perhaps"))
+    expect Set.of(firm.map(line => "{line.cut_text(" = ").0}")).size == firm.size
+
+    counted = rounds[from - 1..]
+    seldom = words.filter(name => rounds_with(name, counted).size < 2)
+    expect page.cut_text("Came up too seldom to tell: ").1.map(rest => "{rest}")
+      == if seldom.is_empty() { none } else { "{seldom.join(", ")}." }
+
+    for name in words.filter(name => not seldom.has(name)) {
+      own = rounds_with(name, counted)
+      twins = words.filter(other => other != name and rounds_with(other, counted) == own)
+      at = lines.find_where(line => line.contains(" = {name.upper_ascii()}")) else panic("no link")
+      expect lines[at].ends_with(", perhaps") == (own.size < 3 or not twins.is_empty())
+      expect lines[at + 3..].first_items(1)
+          .filter(line => line.starts_with(" "))
+          .map(line => "{line}")
+        == twins.map(twin => "    always came with \"{twin}\", so the sign may mean either")
+    }
+  }
 }
