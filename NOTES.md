@@ -16,6 +16,7 @@
 10. A set is added just when more than half of the connected villagers are asking as the first or second set ends. Until then, the clouds learn nothing of it.
 11. Practice is cut short only if a villager is connected, and every connected villager is ready, as a round ends. Until then, the clouds learn nothing of it.
 12. A game in which nobody types `ready` is dealt and played as if there were no such command.
+13. A link lacks "perhaps" just when it has three rounds or more, a share of five sixths or more, and no other meaning came up in exactly its meaning's rounds.
 
 ## Other rules
 - The server names the players, and there's no talk before the start, so that no word crosses sides. Any seated player may start the game, and nobody can join after that.
@@ -35,7 +36,8 @@
 - When `--patience` runs out, a cloud's turn passes on, or the leading vote stands, with a tie going to the oldest vote. Once a vote is cast, nothing extends that time. With no votes, the villagers are reminded. The server never makes a sign or a vote itself.
 - If the game waits that long for a side that has nobody connected, it ends with the dictionary so far. Until then, the other side isn't told who has come or gone.
 - A key takes its seat over from any connection that still has it. A wrong key closes the connection, but a mistyped command doesn't. A line from a connection that's being closed is ignored.
-- A dictionary sign is a kind of weather anywhere, one in a given place, or two in a row. Each meaning gets the sign with the largest share of rounds that had both, among those that had either, and the simpler sign wins a tie. It needs two rounds and a share of two thirds, and is marked "perhaps" below three rounds or a share of five sixths. One sign may have several meanings.
+- A dictionary sign is a kind of weather anywhere, one in a given place, or two in a row. Each meaning gets the sign with the largest share of rounds that had both, among those that had either, and the simpler sign wins a tie. It needs two rounds and a share of two thirds. One sign may have several meanings.
+- A game that ends before any round is finished lists all nine meanings as "Came up too seldom to tell".
 - A dictionary counts the skies as the clouds made them, so a smeared sign counts.
 - A dictionary counts the last twelve finished rounds, unless it's asked for `from` a finished round, whose number is typed in digits alone. Links keep the game's round numbers, and a dictionary that leaves out a finished round says which it counted.
 - On Ctrl-C or SIGTERM, the dictionary of the finished rounds is printed, and the players are only told of the shutdown. A vote that's left open doesn't count.

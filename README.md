@@ -49,6 +49,8 @@ With nine meanings and six kinds of weather, you'll need order or pairs. The dic
 
 A link's share is the rounds that had both its sign and its meaning, among those that had either. It's marked "perhaps" below three rounds or a share of five sixths. Chance can still make a link: in twelve rounds, random weather gets about two, and in about one game of ten it gets one with no "perhaps".
 
+If two meanings came up in exactly the same counted rounds, no sky could tell them apart. So both links are marked "perhaps", and each ends with a line like `always came with "apples", so the sign may mean either`. Meanings with no link come last: under "No sign has settled for", or under "Came up too seldom to tell" if they were in fewer than two counted rounds.
+
 A dictionary counts the last twelve finished rounds, so that early fumbling doesn't bury the language that you end with. `dictionary from N` counts from round N instead, however many rounds that is. Either is sent to you alone. If a dictionary leaves out a finished round, it says which it counted.
 
 ## What's proved
@@ -84,7 +86,8 @@ Only tested: that the game starts with the players who are seated, that the serv
 - During a game, `dictionary` is answered from the finished rounds alone, goes to nobody else, and changes nothing in the game. It's refused just to someone with no seat, or for a number that isn't a finished round's.
 - Each link's counts and round numbers are exact for the rounds that are counted. It has at least two supporting rounds, which are at least two thirds of those that had its sign or its meaning.
 - Every meaning that has such a sign gets just one link: to the sign with the largest share, and the simplest of those that tie.
-- A link is firm just when it has three rounds or more, and a share of five sixths or more.
+- A link is firm just when it has three rounds or more, a share of five sixths or more, and no other meaning came up in exactly its meaning's rounds. It names such a meaning just when there is one.
+- A meaning is listed as too seldom just when it came up in fewer than two counted rounds, and as unsettled just when it came up more often and has no link.
 
 Only tested: how a dictionary is printed, including "Counted from" and the "perhaps" on each link that isn't firm, that the round you type is the one it's asked for, and the score.
 

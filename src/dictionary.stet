@@ -7,20 +7,29 @@ import ./weather { Sky, Slot, Weather, sky_size }
 // with.
 const recent_rounds = 12
 
+// No link rests on fewer rounds than these.
+const min_support = 2
+
 // The ways that a group might use weather as a word.
 pub type Sign = anywhere(Weather) | at(Slot, Weather) | pair(first: Weather, then: Weather)
 
 pub data Link {
   sign: Sign,
   meaning: Meaning,
-  support: List<Int>,  // the numbers of the rounds that had both the sign and the meaning
-  with_sign: Int,      // how many rounds had the sign
-  with_meaning: Int,   // how many rounds had the meaning
-  understood: Int,     // in how many supporting rounds the village chose the meaning
+  support: List<Int>,     // the numbers of the rounds that had both the sign and the meaning
+  with_sign: Int,         // how many rounds had the sign
+  with_meaning: Int,      // how many rounds had the meaning
+  understood: Int,        // in how many supporting rounds the village chose the meaning
+  twin: Meaning? = none,  // another meaning that came up in exactly the same rounds
 }
 
-// `first` and `last` are the numbers of the first and last rounds that were counted.
-pub data Dictionary { first: Int, last: Int, links: List<Link> }
+pub data Dictionary {
+  first: Int,  // the number of the first round that was counted
+  last: Int,   // and of the last
+  links: List<Link>,
+  unsettled: List<Meaning>,  // came up often enough for a link, but no sign fits
+  seldom: List<Meaning>,     // came up too seldom for any sign to fit
+}
 
 // Counts a game's finished rounds from the one numbered `from`, or else its recent ones.
 pub fn look_up(finished: [Round], from: Int?) -> Dictionary {
@@ -39,8 +48,33 @@ pub fn look_up(finished: [Round], from: Int?) -> Dictionary {
     link.is_firm() == is_beyond_doubt(link, finished[result.first - 1..result.last])
   }
 
+  claim every link in result.links { names_twin(link, finished[result.first - 1..result.last]) }
+
+  // Each meaning with no link is listed as one or the other.
+  claim every meaning: Meaning {
+    times = finished[result.first - 1..result.last].count(round => means(round.message, meaning))
+    is_linked = any link in result.links { link.meaning == meaning }
+    result.seldom.has(meaning) == (times < 2)
+      and result.unsettled.has(meaning) == (times >= 2 and not is_linked)
+  }
+
   first = from else max(1, finished.size - recent_rounds + 1)
-  Dictionary { first, last: finished.size, links: compile(finished[first - 1..]) }
+  counted = finished[first - 1..]
+  links = compile(counted)
+  unlinked = all_meanings().filter(meaning => not links.any(link => link.meaning == meaning))
+  Dictionary {
+    first,
+    last: finished.size,
+    links,
+    unsettled: unlinked.filter(meaning => appearances(meaning, counted) >= min_support),
+    seldom: all_meanings().filter(meaning => appearances(meaning, counted) < min_support),
+  }
+}
+
+fn appearances(meaning: Meaning, rounds: [Round]) -> Int {
+  claim result == rounds.count(round => means(round.message, meaning))
+
+  rounds.count(round => round.message.has(meaning))
 }
 
 // Links each meaning to the sign that fits it best, if any fits well enough.
@@ -48,6 +82,7 @@ fn compile(rounds: [Round]) -> List<Link> {
   claim every link in result { is_exact(link, rounds) }
   claim every link in result { is_well_supported(link) }
   claim every link in result { link.is_firm() == is_beyond_doubt(link, rounds) }
+  claim every link in result { names_twin(link, rounds) }
 
   // A meaning that any sign fits well enough has a link, to its best sign, and no meaning has two.
   claim every meaning: Meaning {
@@ -69,6 +104,7 @@ fn compile(rounds: [Round]) -> List<Link> {
 fn best_link(meaning: Meaning, rounds: [Round]) -> Link? {
   claim if result is some(link) { is_exact(link, rounds) and is_well_supported(link) }
   claim if result is some(link) { link.is_firm() == is_beyond_doubt(link, rounds) }
+  claim if result is some(link) { names_twin(link, rounds) }
   claim if result is some(link) {
     link.meaning == meaning and is_best(link.sign, meaning, rounds)
   } else {
@@ -121,7 +157,14 @@ fn best_link(meaning: Meaning, rounds: [Round]) -> Link? {
     best = link
   }
 
-  best
+  Link { ..try best, twin: twin_of(meaning, rounds) }
+}
+
+// A meaning that has come up twice has one twin at most, since no message comes up twice.
+fn twin_of(meaning: Meaning, rounds: [Round]) -> Meaning? {
+  all_meanings().first_where(other => {
+    other != meaning and rounds.all(round => round.message.has(other) == round.message.has(meaning))
+  })
 }
 
 // The simplest come first, so that they win a tie.
@@ -163,7 +206,7 @@ fn count(sign: Sign, meaning: Meaning, rounds: [Round]) -> Link {
     meaning,
     support: supporting.map(round => round.number),
     with_sign: rounds.count(round => sign.is_in(round.sky)),
-    with_meaning: rounds.count(round => round.message.has(meaning)),
+    with_meaning: appearances(meaning, rounds),
     understood: supporting.count(round => round.guess.has(meaning)),
   }
 }
@@ -172,7 +215,9 @@ fn count(sign: Sign, meaning: Meaning, rounds: [Round]) -> Link {
 // both.
 fn Link.occasions(self) -> Int { @with_sign + @with_meaning - @support.size }
 
-fn Link.is_convincing(self) -> Bool { @support.size >= 2 and 3 * @support.size >= 2 * @occasions() }
+fn Link.is_convincing(self) -> Bool {
+  @support.size >= min_support and 3 * @support.size >= 2 * @occasions()
+}
 
 fn Link.fits_better_than(self, rival: Link) -> Bool {
   @support.size * rival.occasions() > rival.support.size * @occasions()
@@ -180,7 +225,9 @@ fn Link.fits_better_than(self, rival: Link) -> Bool {
 
 // With so many signs to try, random skies give about two links in a game of twelve rounds, and a
 // firm one in about one game of ten.
-pub fn Link.is_firm(self) -> Bool { @support.size >= 3 and 6 * @support.size >= 5 * @occasions() }
+pub fn Link.is_firm(self) -> Bool {
+  @support.size >= 3 and 6 * @support.size >= 5 * @occasions() and @twin is none
+}
 
 // What it is for a link's counts to be exact, without any of the code that counts.
 pub spec fn is_exact(link: Link, rounds: [Round]) -> Bool {
@@ -205,6 +252,11 @@ pub spec fn is_beyond_doubt(link: Link, rounds: [Round]) -> Bool {
   both >= 3
     and 6 * both >= 5 * with_either(link.sign, link.meaning, rounds)
     and every other: Meaning { not are_twins(link.meaning, other, rounds) }
+}
+
+pub spec fn names_twin(link: Link, rounds: [Round]) -> Bool {
+  if link.twin is some(twin) { return are_twins(link.meaning, twin, rounds) }
+  every other: Meaning { not are_twins(link.meaning, other, rounds) }
 }
 
 // Two meanings came up in exactly the same rounds.

@@ -104,8 +104,9 @@ test "clouds who babble get few firm links" {
 // didn't.
 fn link_for_hide(hiding: [Sky], others: [Sky]) -> Link? {
   var rounds = List<Round>()
-  for sky in hiding {
-    rounds.push(round_of(rounds.size + 1, sky, "hide sheep hill"))
+  for at, sky in hiding {
+    words = if at % 2 == 0 { "hide sheep hill" } else { "hide apples river" }
+    rounds.push(round_of(rounds.size + 1, sky, words))
   }
 
   for sky in others {
@@ -144,4 +145,17 @@ test standing {
   5, 1  => :firm
   9, 2  => :perhaps
   10, 2 => :firm
+}
+
+test "meanings that always came together have no twin once either comes up alone" {
+  fog: Sky = [:fog, :fog, :fog, :fog]
+  together = [
+    round_of(1, fog, "hide sheep hill"),
+    round_of(2, fog, "hide sheep river"),
+    round_of(3, fog, "hide sheep market"),
+  ]
+  expect compile(together).map(link => link.twin) == [:thing(:sheep), :action(:hide)]
+
+  apart = round_of(4, fog, each("hide apples hill", "guard sheep hill"))
+  expect compile(together + [apart]).map(link => link.twin) == [none, none]
 }

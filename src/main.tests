@@ -457,7 +457,7 @@ test "the game ends three minutes after the last cloud has gone" with scenarios 
     wait(20s)
     expect receive("ada").starts_with("The clouds have all gone")
     expect since.exit_codes() == [0]
-    expect since.output().contains("No sign has settled for: gather")
+    expect since.output().contains("Came up too seldom to tell: gather")
   })
 }
 
@@ -932,7 +932,7 @@ test "the dictionary needs a seat, a game and the number of a finished round" wi
     catch_up()
     expect send("ada", "dictionary from 2\n").lines()[2..] == [
       "Counted from round 2 to round 2.",
-      "No sign has settled for: gather, hide, guard, sheep, apples, lanterns, river, hill, market.",
+      "Came up too seldom to tell: gather, hide, guard, sheep, apples, lanterns, river, hill, market.",
     ]
     for number in ["3", "0", "two", "99999999999999999999", "9223372036854775807", ""] {
       expect send("ada", "dictionary from {number}\n") == advice

@@ -1,7 +1,7 @@
 // What players read. No text here ends with a newline.
 import ./deck { is_test_round }
 import ./dictionary { Dictionary, Link, Sign }
-import ./message { Action, Meaning, Place, Thing, all_meanings }
+import ./message { Action, Meaning, Place, Thing }
 import ./news { News }
 import ./players { Player, Side, on_side }
 import ./round { Round }
@@ -21,6 +21,8 @@ pub const help = """
   for more as a set of practice ends, another set of six rounds follows, up to three sets in all.
   If every connected villager is ready as a round ends, the rest of the set is skipped, once you've
   met enough parts to make six tests. That takes two or three rounds.
+  The dictionary marks a link "perhaps" if it rests on fewer than three rounds, holds less than five
+  times in six, or has a meaning that always came with another. Chance can still make a link.
 
     join [clouds|villagers]   take a seat, or change sides before the game
     start                     begin, once three to eight have seats
@@ -184,28 +186,39 @@ fn dictionary_page(found: Dictionary) -> Text {
     ""
   }
 
-  "\n== The dictionary that you seem to have invented ==\n{span}{glossary(found.links)}"
+  "\n== The dictionary that you seem to have invented ==\n{span}{glossary(found)}"
 }
 
-fn glossary(links: [Link]) -> Text {
-  var lines = links.map(link => entry(link))
-  unnamed = all_meanings().filter(meaning => not links.any(link => link.meaning == meaning))
-  if not unnamed.is_empty() {
-    lines.push("No sign has settled for: {unnamed.map(meaning => word(meaning)).join(", ")}.")
+fn glossary(found: Dictionary) -> Text {
+  var lines = found.links.map(link => entry(link))
+  if not found.unsettled.is_empty() {
+    lines.push("No sign has settled for: {word_list(found.unsettled)}.")
+  }
+
+  if not found.seldom.is_empty() {
+    lines.push("Came up too seldom to tell: {word_list(found.seldom)}.")
   }
 
   lines.join("\n")
 }
+
+fn word_list(meanings: [Meaning]) -> Text { meanings.map(meaning => word(meaning)).join(", ") }
 
 fn entry(link: Link) -> Text {
   sign = sign_name(link.sign)
   meaning = word(link.meaning)
   count = link.support.size
   numbers = link.support.map(number => "{number}").join(", ")
+  doubt = if link.twin is some(twin) {
+    "\n    always came with \"{word(twin)}\", so the sign may mean either"
+  } else {
+    ""
+  }
+
   """
     {sign} = {meaning.upper_ascii()}{if link.is_firm() { "" } else { ", perhaps" }}
         in {count} of {link.with_sign} skies with that sign, and {count} of {link.with_meaning} messages with "{meaning}"
-        rounds {numbers}; understood in {link.understood}
+        rounds {numbers}; understood in {link.understood}{doubt}
     """
 }
 

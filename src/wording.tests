@@ -25,12 +25,14 @@ test "an entry gives each of its counts in its own place" {
     understood: 3,
   }
 
-  expect glossary([link]).lines() == [
-    "rain then fog = SHEEP, perhaps",
-    `    in 4 of 5 skies with that sign, and 4 of 6 messages with "sheep"`,
-    "    rounds 1, 4, 7, 9; understood in 3",
-    "No sign has settled for: gather, hide, guard, apples, lanterns, river, hill, market.",
-  ]
+  unsettled = message.all_meanings().filter(meaning => meaning != link.meaning)
+  expect glossary(Dictionary { first: 1, last: 12, links: [link], unsettled, seldom: [] }).lines()
+    == [
+      "rain then fog = SHEEP, perhaps",
+      `    in 4 of 5 skies with that sign, and 4 of 6 messages with "sheep"`,
+      "    rounds 1, 4, 7, 9; understood in 3",
+      "No sign has settled for: gather, hide, guard, apples, lanterns, river, hill, market.",
+    ]
 }
 
 test "villagers aren't shown the sign that was smeared" {
@@ -97,10 +99,10 @@ test "the score counts the tests that were played, and only whole messages as un
 
 test "the ending's dictionary says which rounds it counted, just when it leaves one out" {
   (played, line) = each(
-    (0, "No sign has settled"),
-    (12, "rain = HIDE\n    in 12 of 12 skies"),
-    (13, "Counted from round 2 to round 13.\nrain = HIDE\n    in 12 of 12 skies"),
-    (24, "Counted from round 13 to round 24.\nrain = HIDE\n    in 12 of 12 skies"),
+    (0, "Came up too seldom to tell"),
+    (12, "rain = HIDE, perhaps\n    in 12 of 12 skies"),
+    (13, "Counted from round 2 to round 13.\nrain = HIDE, perhaps\n    in 12 of 12 skies"),
+    (24, "Counted from round 13 to round 24.\nrain = HIDE, perhaps\n    in 12 of 12 skies"),
   )
   expect ending(List.filled_by(played, at => round_of(at + 1, "hide sheep hill")))
     .contains(".\n\n== The dictionary that you seem to have invented ==\n{line}")
