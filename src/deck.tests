@@ -10,12 +10,24 @@ fn deal_practice(seed: i128, rounds: Size) -> Deck {
   if rounds % 6 == 0 { whole } else { whole.cut_short(rounds) }
 }
 
+fn digest_of(cards: [Card]) -> Text {
+  dealt = cards.map(card => "{card.message.text()} {card.gust else -1}").join("\n")
+  codec.hex(sha256.sha256(dealt)[..8])
+}
+
 // Each digest was taken before the dealer was next changed.
 test "with whole sets, a seed deals the messages and wind that it always has" {
   (sets, digest) = each((1, "3599a589f081bd7e"), (2, "17a29b95415af24c"), (3, "be3120ee1783e825"))
   cards = List.filled_by(200, seed => deal_sets(seed, sets)).flat_map(deck => deck.cards)
-  dealt = cards.map(card => "{card.message.text()} {card.gust else -1}").join("\n")
-  expect codec.hex(sha256.sha256(dealt)[..8]) == digest
+  expect digest_of(cards) == digest
+}
+
+test "with part of a set, a seed deals the messages and wind that it always has" {
+  cards = [3, 4, 5, 7, 8, 9, 10, 11, 13, 14, 15, 16, 17].flat_map(rounds => {
+    List.filled_by(100, seed => deal_practice(seed, rounds)).flat_map(deck => deck.cards)
+  })
+
+  expect digest_of(cards) == "ca3a4a684e4419ce"
 }
 
 test "each set shows each part twice, and no two parts together twice" (seed: i128) {
