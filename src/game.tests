@@ -236,16 +236,14 @@ test "cutting practice short takes every villager" {
   expect told.villagers[2..] == sequel and told.clouds[1..1 + sequel.size] == sequel
 }
 
-test "a village that's ready from the start practices until six tests can be dealt" {
-  (seed, practice) = each((0, 2), (1, 3))  // Seed 1's first two messages share a part.
-  var game = new_game(seed: seed)
+test "a village that's ready from the start practices for three rounds" {
+  var game = new_game(seed: each(0, 1))  // Seed 0's first two messages would leave six tests.
   game.ready_all([:ada, :bram])
-  for number in 2..=practice {
+  for number in 2..=3 {
     expect game.play_rounds(1).clouds[1] == :round_began(number, 12)
   }
 
-  expect game.play_rounds(1).clouds[1..3]
-    == [:practice_cut_short, :round_began(practice + 1, practice + 6)]
+  expect game.play_rounds(1).clouds[1..3] == [:practice_cut_short, :round_began(4, 9)]
   _ = game.play_rounds(6)
   expect game.is_over()
 }

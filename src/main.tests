@@ -1048,6 +1048,40 @@ test "a meaning that was counted once came up too seldom to tell" with scenarios
   })
 }
 
+test "a village that's ready at once still practices for three rounds" with scenarios {
+  reminder = "Practice lasts at least three rounds.\n"
+  with_seed(4, () => {
+    printed = printed_ending(() => {
+      for (name, other, title) in [("ada", "bram", "Ada"), ("bram", "ada", "Bram")] {
+        for heard in [send(name, "ready\n"), receive(other)] {
+          expect heard == "{title} is ready for the tests.\n{reminder}"
+        }
+      }
+
+      expect receive("cirrus") == ""
+      expect send("ada", "look\n").ends_with("Watch the sky.\nReady for the tests: Ada, Bram.\n")
+      play_trio(1)
+      catch_up()
+      expect send("ada", "unready\nready\n")
+        == "Ada isn't ready for the tests.\nAda is ready for the tests.\n{reminder}"
+
+      play_trio(1)
+      expect receive("ada").contains("bells ring.\n\n== Round 3 of 12: practice ==")
+      expect send("ada", "ready\n") == "Ada is ready for the tests.\n"
+
+      play_trio(1)
+      expect receive("cirrus").contains("""
+        {cut_short}
+        == Round 4 of 9: test, a message that you've never had ==
+        Tell the village: gather the sheep at the market.
+        """)
+      play_trio(6)
+    })
+
+    expect printed.ends_with("\nCame up too seldom to tell: guard, river.\n")
+  })
+}
+
 // These seeds deal the same first round, and then different messages under the same wind.
 const twin_seeds: [Int; 2] = [103, 138]
 
