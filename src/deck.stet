@@ -13,7 +13,7 @@ pub data Card { message: Message, gust: Slot? }
 // One to three sets of practice, of which the last may be cut short, and then the tests. `rng` is
 // what another set, or earlier tests, would be drawn from.
 pub type Deck { pub readonly cards: List<Card>, rng: Rng }
-  claim 6 < @cards.size <= 24
+  claim 9 <= @cards.size <= 24  // So no test comes before round 4.
   claim @cards.all_distinct(card => card.message)
   claim every at in @cards.size - 6..@cards.size { is_fair_test(@cards[at].message, @cards[..at]) }
 
@@ -82,7 +82,7 @@ fn deal_after(earlier: [Card], take rng: Rng) -> Deck {
 }
 
 fn deal_tests(practice: [Card], take rng: Rng) -> Deck {
-  proved require 1 <= practice.size <= 18, practice.all_distinct(card => card.message)
+  proved require 3 <= practice.size <= 18, practice.all_distinct(card => card.message)
   claim result.cards.size == practice.size + 6 and result.cards[..practice.size] == practice
 
   var cards = copy practice

@@ -78,6 +78,24 @@ test "wherever practice is cut short, six new messages of known parts follow" (s
   }
 }
 
+test "however practice ends, each test could be any of four messages or more" (seed: i128) {
+  whole = deal_sets(seed, each(1..=3))
+  var decks: List<Deck> = [whole]
+  for played in 0..whole.practice_rounds() {
+    if whole.can_cut_short(played) { decks.push(whole.cut_short(played)) }
+  }
+
+  for deck in decks {
+    for at in deck.practice_rounds()..deck.cards.size {
+      shown = deck.cards[..at].map(card => card.message)
+      combinations = Set.of(shown.map(message => message.action)).size
+        * Set.of(shown.map(message => message.thing)).size
+        * Set.of(shown.map(message => message.place)).size
+      expect combinations - shown.size >= 4
+    }
+  }
+}
+
 // Otherwise `draw_set` would never return.
 test "whichever sets came first, there's another that shares no message with them" {
   var rng = random.new(1)

@@ -159,6 +159,7 @@ spec fn ready_after(before: Game, event: Event, after: Game) -> [Player] {
 // However long the group practices, it never has a message twice, and it ends with six tests.
 pub proof fn practice_spoils_nothing(game: Game) {
   claim game.rounds.all_distinct(round => round.message)
+  claim every round in game.rounds { not round.is_test or round.number >= 4 }
   claim if game.rounds.size == game.deck.cards.size {
     6 < game.rounds.size <= 24
       and every at, round in game.rounds { round.is_test == (game.rounds.size - at <= 6) }
