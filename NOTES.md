@@ -1,7 +1,7 @@
 # Notes
 
 ## Open questions
-- Should a group that's ready from the start always practice for three rounds? The ticket says that the tests come "as soon as they can", which is taken to mean as soon as rules 3 and 9 allow six of them. That's never after round 1, after round 2 if its message shares no part with round 1's (two games in five), and always from round 3 on. But two rounds leave just six messages, so the last three tests can be guessed without the sky one time in three, one in two and always. Waiting for round 3 would keep that to one in four, and waiting for round 5 would also be sure to show all nine parts.
+None.
 
 ## Rules that must always hold
 1. Villagers get nothing from the clouds except weather, and aren't told the message or a smeared sign until their vote has closed. They never see a half-made sky.
@@ -17,18 +17,19 @@
 11. Practice is cut short only if a villager is connected, and every connected villager is ready, as a round ends. Until then, the clouds learn nothing of it.
 12. A game in which nobody types `ready` is dealt and played as if there were no such command.
 13. A link lacks "perhaps" just when it has three rounds or more, a share of five sixths or more, and no other meaning came up in exactly its meaning's rounds.
+14. No test comes before round 4.
 
 ## Other rules
 - The server names the players, and there's no talk before the start, so that no word crosses sides. Any seated player may start the game, and nobody can join after that.
 - Each whole set of practice shows each part twice, with different partners within that set. So a set's last messages can be guessed without the sky, which is the price of even teaching.
-- Tests favor the parts that have come up least, but never so much that one can be guessed more than one time in four. So after three sets, about one game in fourteen has a part that no test uses. With fewer than four messages left, as only happens after two rounds of practice, the draw is even.
+- Tests favor the parts that have come up least, but never so much that one can be guessed more than one time in four. So after three sets, about one game in fourteen has a part that no test uses.
 - The same seed with the same number of practice rounds deals the same messages and wind.
 - The villagers are told of every `more` and `enough`, even a repeat. They're reminded of `more` as the last round of the first or second set begins, and by `look` in that round.
 - An absent villager's request isn't counted, or shown by `look`, until they rejoin. No request outlasts its set. If nobody is asking, `look` has no line about who is. With no villager connected as a set ends, the tests follow.
 - `ready` and `unready` are accepted from villagers in any round of practice. The villagers are told of each, even a repeat.
 - `ready` takes back that villager's `more`, and `more` takes back their `ready`, unless it's refused, as in the third set. `enough` leaves readiness alone, and `unready` leaves a request alone.
 - An absent villager's readiness isn't counted, or shown by `look`, until they rejoin. No readiness outlasts its set. If nobody is ready, `look` has no line about who is.
-- If everyone is ready but the parts so far can't make six new messages, practice goes on with no notice, and readiness is counted again as the next round ends. In a set's last round, nothing is cut short.
+- If everyone is ready as round 1 or 2 ends, practice goes on with no further notice, and readiness is counted again as the next round ends. In a set's last round, nothing is cut short.
 - After practice is cut short, the tests use only parts from the rounds that were played. A skipped round's message was never shown, so it may be a test.
 - When a set is added or practice is cut short, both sides are told, without names or counts.
 - Turns go round the clouds in the order that they joined, and carry on from round to round. One who drops out and rejoins goes last.

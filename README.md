@@ -39,7 +39,7 @@ Practice comes in sets of six rounds, and is followed by six tests, which are sc
 
 At any moment in practice, a villager may type `ready`, or `unready` to take that back. If every connected villager is ready as a round ends, the rest of the set is skipped and the six tests follow, numbered straight on, as in "Round 9 of 14". `ready` takes back your `more`, and `more` takes back your `ready`. Otherwise readiness lasts to the end of the set. `look` shows the villagers who is ready, and the clouds only hear of it if practice is cut short.
 
-Tests use only parts that you've met. So a group that's ready from the start still practices until those can make six new messages, which takes two or three rounds.
+Tests use only parts that you've met, and two rounds would leave so few that the last test could be known without its sky. So practice lasts at least three rounds, and the villagers are told so whenever one types `ready` in round 1 or 2.
 
 With nine meanings and six kinds of weather, you'll need order or pairs. The dictionary looks for both, and an entry reads:
 
@@ -67,18 +67,18 @@ Only tested: the lobby, that keys are random, that no two connections share an o
 **Rounds.**
 
 - A game starts just when it has three to eight players, with someone on each side.
-- No message comes up twice, and each part of a test message has appeared in an earlier round. A game that's played out has at most 24 rounds, of which just the last six are tests.
+- No message comes up twice, and each part of a test message has appeared in an earlier round. A game that's played out has at most 24 rounds, of which just the last six are tests. No test comes before round 4.
 - `more` and `enough` are accepted just from villagers, in the first or second set. A request lasts until it's taken back or its set ends, even if its villager leaves.
 - A set is added, and both sides are told, just when more than half of the connected villagers are asking as the first or second set ends.
 - `ready` and `unready` are accepted just from villagers, during practice. Readiness lasts until it's taken back or its set ends, even if its villager leaves. `ready` and `more` take each other back, so nobody is both ready and asking.
-- Practice is cut short, and both sides are told, just when three things hold as a practice round ends: its set has rounds left, the parts shown so far can make six new messages, and every connected villager is ready, with at least one connected. The six tests come next.
+- Practice is cut short, and both sides are told, just when three things hold as a practice round ends: its set has rounds left, it's round 3 or later, and every connected villager is ready, with at least one connected. The six tests come next.
 - The messages and wind still to come change only when a set is added or practice is cut short.
 - Only the cloud whose turn it is can add a sign, and turns go round in order. The wind smears at most one sign, and leaves the others as they were.
 - Only villagers can vote, and each has one vote.
 - A round ends just when a vote or a villager's leaving settles it, so that every connected villager has voted and one message leads, or when time runs out with a vote cast. Once a vote is cast, no move, leaving or rejoining restarts its clock.
 - A round's record has the message and wind that were dealt, the four signs that were added, and the message with the most votes, or on a tie the one with the oldest vote. It never changes afterward.
 
-Only tested: that the game starts with the players who are seated, that the server notices a dropped connection, that it measures time correctly, and that a shutdown closes no vote. So is the rest of the deal: that a set or a test can always be found, that a whole set shows each part twice, that three rounds always show enough parts for the tests, and what each seed deals.
+Only tested: that the game starts with the players who are seated, that the server notices a dropped connection, that it measures time correctly, and that a shutdown closes no vote. So is the rest of the deal: that a set or a test can always be found, that a whole set shows each part twice, that each test could be any of four messages or more, and what each seed deals.
 
 **The dictionary.**
 

@@ -8,6 +8,10 @@ const set_size = 6
 const max_sets = 3
 const test_rounds = 6
 
+// Three rounds show at least seven parts, which leave four messages or more for every test. With
+// fewer, the last tests could be guessed without their skies.
+pub const min_practice_rounds = 3
+
 pub data Card { message: Message, gust: Slot? }
 
 // One to three sets of practice, of which the last may be cut short, and then the tests. `rng` is
@@ -34,10 +38,6 @@ pub spec fn is_fair_test(message: Message, earlier: [Card]) -> Bool {
     and (any card in earlier { card.message.place == message.place })
 }
 
-pub spec fn leaves_six_tests(practice: [Card]) -> Bool {
-  all_messages().count(message => is_fair_test(message, practice)) >= 6
-}
-
 pub fn deal(seed: i128) -> Deck {
   claim result.cards.size == 12
 
@@ -53,11 +53,10 @@ pub fn Deck.with_another_set(self) -> Deck {
   deal_after(@cards[..@practice_rounds()], @rng)
 }
 
-// The first round or two may have shown too few parts to make six new messages.
 pub fn Deck.can_cut_short(self, played: Size) -> Bool {
-  claim result == (played < @cards.size - 6 and leaves_six_tests(@cards[..played]))
+  claim result == (3 <= played < @cards.size - 6)
 
-  played < @practice_rounds() and possible_tests(@cards[..played]).size >= test_rounds
+  min_practice_rounds <= played < @practice_rounds()
 }
 
 // The tests are dealt again, since they may use parts that only the skipped rounds would have
@@ -125,15 +124,14 @@ fn practice_messages(edit rng: Rng) -> List<Message> {
 
 // Takes the freshest of a few at random. That keeps one part from filling all the tests, and leaves
 // villagers at most one chance in four of guessing a test without looking at the sky. For that, the
-// few are never more than a quarter of the messages that are left. Two rounds of practice leave
-// fewer than four for the last tests, and then none is favored.
+// few are never more than a quarter of the messages that are left.
 fn draw_test(edit rng: Rng, earlier: [Card]) -> Message {
   claim is_fair_test(result, earlier)
 
   candidates = possible_tests(earlier)
-  few = rng.sample(candidates, if candidates.size < 4 { 1 } else { min(4, candidates.size / 4) })
+  few = rng.sample(candidates, min(4, candidates.size / 4))
   few.min_by(message => earlier.sum(card => card.message.parts_shared_with(message)))
-    else panic("practice leaves a message for each test")
+    else panic("practice leaves four messages or more for each test")
 }
 
 fn possible_tests(earlier: [Card]) -> List<Message> {

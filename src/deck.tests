@@ -54,12 +54,11 @@ test "another set leaves the earlier practice as it was" (seed: i128) {
   expect deal_sets(seed, sets + 1).cards[..6 * sets] == deal_sets(seed, sets).cards[..6 * sets]
 }
 
-test "practice can be cut short after three rounds, or after two that share no part" (seed: i128) {
+test "practice can be cut short from its third round on" (seed: i128) {
   sets = each(1..=3)
   deck = deal_sets(seed, sets)
-  earliest = if deck.cards[0].message.parts_shared_with(deck.cards[1].message) == 0 { 2 } else { 3 }
   for played in 0..=deck.cards.size {
-    expect deck.can_cut_short(played) == (earliest <= played < 6 * sets)
+    expect deck.can_cut_short(played) == (3 <= played < 6 * sets)
   }
 }
 

@@ -2,7 +2,7 @@
 part game_rules, game_secrets
 
 import ./ballot { Ballot, Vote, has_clear_winner, leads, with_vote }
-import ./deck { Card, Deck, is_test_round, leaves_six_tests }
+import ./deck { Card, Deck, is_test_round, min_practice_rounds }
 import ./message { Message }
 import ./news { Bulletin, News, to_everyone, to_side }
 import ./players { Player, Side, max_players, min_players, on_side }
@@ -443,7 +443,9 @@ fn Game.mark_ready(edit self, player: Player) -> Bulletin fails Refusal {
   @check_has_say_in_practice(player)
   @requests.retain(asker => asker != player)
   _ = @ready.push_unique(player)
-  to_side(:villagers, :became_ready(player))
+  notice = to_side(:villagers, :became_ready(player))
+  if @rounds.size + 1 >= min_practice_rounds { return notice }
+  notice.then(to_side(:villagers, :too_early_for_tests))
 }
 
 fn Game.mark_unready(edit self, player: Player) -> Bulletin fails Refusal {
@@ -463,7 +465,7 @@ fn Game.is_village_ready(self) -> Bool {
   not @villagers.is_empty() and @villagers.all(villager => @ready.has(villager))
 }
 
-// Between rounds, skips the rest of the set if the village is ready and the tests can be dealt.
+// Between rounds, skips the rest of the set if the village is ready and has practiced enough.
 fn Game.settle_readiness(edit self) -> Bulletin {
   if not (@is_village_ready() and @deck.can_cut_short(@rounds.size)) { return Bulletin {} }
   @requests.clear()

@@ -104,19 +104,17 @@ spec fn is_set_due(before: Game, after: Game) -> Bool {
     and asking > after.villagers.size - asking
 }
 
-// A practice round has just ended, and wasn't its set's last. Someone is in the village, all who
-// are there are ready, and the rounds so far leave six tests.
+// A practice round has just ended, which was the third or later, and wasn't its set's last. Someone
+// is in the village, and all who are there are ready.
 spec fn is_cut_due(before: Game, after: Game) -> Bool {
   played = before.rounds.size + 1
   is_practicing(before)
     and after.rounds.size == played
+    and played >= 3
     and played is not 6 | 12 | 18
     and not after.villagers.is_empty()
     and (every villager in after.villagers { before.ready.has(villager) })
-    and leaves_six_tests(played_cards(after))
 }
-
-spec fn played_cards(game: Game) -> [Card] { game.deck.cards[..game.rounds.size] }
 
 spec fn has_set_ended(before: Game, after: Game) -> Bool {
   is_cut_due(before, after)

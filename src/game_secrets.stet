@@ -20,7 +20,7 @@ pub spec fn may_hear(side: Side, news: News, game: Game) -> Bool {
     :too_slow(_) => side is :clouds
     :voted(_) | :tied | :no_votes_yet | :vote_timed_out => side is :villagers
     :asked(_) | :stopped_asking(_) | :asking(_) | :last_chance_to_ask => side is :villagers
-    :became_ready(_) | :became_unready(_) | :ready(_) => side is :villagers
+    :became_ready(_) | :too_early_for_tests | :became_unready(_) | :ready(_) => side is :villagers
     :practice_cut_short => game.rounds.size + 6 == game.deck.cards.size
     :set_added => game.rounds.size + 12 == game.deck.cards.size
     :said(player, _) | :left(player) | :returned(player) => player.side == side
@@ -60,6 +60,10 @@ spec fn village_news(before: Game, event: Event, after: Game) -> [News] {
     :moved(player, :say(words)) => [:said(player, words)]
     :moved(player, :more) => [:asked(player)]
     :moved(player, :enough) => [:stopped_asking(player)]
+    :moved(player, :ready) if before.rounds.size is 0 | 1 => [
+      :became_ready(player),
+      :too_early_for_tests,
+    ]
     :moved(player, :ready) => [:became_ready(player)]
     :moved(player, :unready) => [:became_unready(player)]
     :left(player) => [News.left(player)] + sequel
@@ -199,12 +203,6 @@ pub proof fn vote_clock_keeps_secrets(one: Game, other: Game) {
   claim one.awaited() == other.awaited()
 }
 
-// So whether six tests are left depends on nothing that's still hidden.
-proof fn played_cards_agree(one: Game, other: Game) {
-  require one.rounds == other.rounds
-  claim played_cards(one) == played_cards(other)
-}
-
 // A villager's move or the clock gets the same news or the same refusal in games that look alike,
 // and leaves them looking alike.
 pub proof fn event_keeps_secrets(one: Game, other: Game, event: Event) {
@@ -229,7 +227,6 @@ pub proof fn event_keeps_secrets(one: Game, other: Game, event: Event) {
     prove next.rounds.size == other_next.rounds.size
     prove is_set_due(one, next) == is_set_due(other, other_next)
     if next.rounds == other_next.rounds {
-      played_cards_agree(next, other_next)
       prove is_cut_due(one, next) == is_cut_due(other, other_next)
       prove next.deck.cards.size == other_next.deck.cards.size
       prove next.requests == other_next.requests

@@ -24,6 +24,7 @@ pub type News =
   | last_chance_to_ask
   | set_added
   | became_ready(Player)
+  | too_early_for_tests
   | became_unready(Player)
   | ready(List<Player>)
   | practice_cut_short

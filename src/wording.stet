@@ -19,8 +19,8 @@ pub const help = """
   No sign means anything until you make it. Six practice rounds are followed by six tests, each a
   new combination of parts that you've met. If more than half of the connected villagers are asking
   for more as a set of practice ends, another set of six rounds follows, up to three sets in all.
-  If every connected villager is ready as a round ends, the rest of the set is skipped, once you've
-  met enough parts to make six tests. That takes two or three rounds.
+  If every connected villager is ready as a round ends, the rest of the set is skipped, but no test
+  comes before round 4.
   The dictionary marks a link "perhaps" if it rests on fewer than three rounds, holds less than five
   times in six, or has a meaning that always came with another. Chance can still make a link.
 
@@ -85,6 +85,7 @@ pub fn report(news: News, reader: Player) -> Text {
       "This is the set's last round. To ask for another set of practice, type more."
     :set_added => "The village wants more practice, so another set has been added."
     :became_ready(player) => "{player.title} is ready for the tests."
+    :too_early_for_tests => "Practice lasts at least three rounds."
     :became_unready(player) => "{player.title} isn't ready for the tests."
     :ready(villagers) => "Ready for the tests: {names(villagers)}."
     :practice_cut_short => "The village is ready, so practice has been cut short."
