@@ -1082,6 +1082,104 @@ test "a village that's ready at once still practices for three rounds" with scen
   })
 }
 
+fn let_time_run_out(times: Int) {
+  for _ in 0..times { wait(181s) }
+}
+
+// Lets time run out once more, and checks that all are told of the silence and get the ending,
+// which the server prints as it exits. Returns that ending.
+fn await_silent_ending(side: Str) -> Text {
+  since = checkpoint()
+  let_time_run_out(1)
+  expect since.exit_codes() == [0]
+  printed = since.output()
+  for name in trio {
+    expect receive(name)
+      == "The {side} have fallen silent, so the game ends here.\n{printed}{wording.farewell}\n"
+  }
+
+  printed
+}
+
+test "silent clouds end the game the tenth time, however much the villagers talk" with scenarios {
+  with_server(() => {
+    _ = begin_trio()
+    for _ in 0..9 {
+      let_time_run_out(1)
+      for heard in [send("ada", "say Hello?\n"), receive("bram")] {
+        expect heard == "<Ada> Hello?\n"
+      }
+    }
+
+    expect receive("cirrus").count("Cirrus has drifted off") == 9
+    expect await_silent_ending("clouds").contains("No round has been finished.")
+  })
+}
+
+test "a cloud's talk or rejoining restarts the count, but nothing else that's typed does"
+    with scenarios {
+  with_server(() => {
+    told = begin_trio()
+    let_time_run_out(9)
+    if each(true, false) {
+      _ = send("cirrus", "say thinking\n")
+    } else {
+      close("cirrus")
+      _ = send("cirrus", rejoin_line(told["cirrus"]))
+    }
+
+    let_time_run_out(3)
+    _ = send("cirrus", "look\nhistory\ndictionary\nhelp\nsay\nmore\n{rejoin_line(told["cirrus"])}")
+    _ = send("stranger", "rejoin 00\n")
+    let_time_run_out(6)
+    expect receive("ada") == "" and receive("bram") == ""
+    _ = receive("cirrus")
+    _ = await_silent_ending("clouds")
+  })
+}
+
+test "one cloud of seven who answers keeps a game going to its last test" with scenarios {
+  scenarios.run(
+    main,
+    settings: ["--listen", "127.0.0.1:8090", "--seed", "7", "--patience", "2s"],
+    () => {
+      for at in 0..7 { _ = send_briefly("cloud-{at}", "join clouds\n") }
+      _ = send_briefly("ada", "join villagers\nstart\n")
+      since = checkpoint()
+      for round in 1..=12 {
+        for slot in 0..4 {
+          if (round, slot) != (1, 0) { wait(13s) }
+          _ = send_briefly("cloud-0", "sun\n")
+        }
+
+        _ = send_briefly("ada", "vote {card(round).message.text()}\n")
+      }
+
+      wait(8s)
+      expect since.output().contains("Tests understood: 6 of 6.")
+    },
+  )
+}
+
+test "silent villagers get ten times of their own, whatever the clouds used up" with scenarios {
+  with_server(() => {
+    _ = begin_trio()
+    play_trio(1)
+    _ = send("cirrus", "sun\n".repeat(3))
+    let_time_run_out(9)
+    _ = send("cirrus", "sun\n")
+    catch_up()
+
+    let_time_run_out(9)
+    for name in ["ada", "bram"] {
+      expect receive(name) == "{wording.report(:no_votes_yet, :ada)}\n".repeat(9)
+    }
+
+    expect receive("cirrus") == ""
+    expect await_silent_ending("villagers").count("/3\n") == 1
+  })
+}
+
 // These seeds deal the same first round, and then different messages under the same wind.
 const twin_seeds: [Int; 2] = [103, 138]
 
