@@ -317,22 +317,24 @@ test "enough and unready each take back just their own word, and a refused more 
 
 type Step = any_event(Event) | next_sign(Weather) | whole_round
 
+fn Game.events_for(self, step: Step) -> List<Event> {
+  match step {
+    :any_event(event) => [event]
+    :next_sign(sign) => @clouds.map(cloud => Event.moved(cloud, :add(sign)))
+    :whole_round => {
+      (@clouds + @clouds).map(cloud => Event.moved(cloud, :add(:hail)))
+        + @villagers.map(villager => Event.moved(villager, :vote(sheep)))
+    }
+  }
+}
+
 test "whatever happens, the sky that's shown is the last four signs that were accepted" (
   seed: Int,
   steps: List<Step>,
 ) {
   var game = new_game(seed: seed), signs = List<Weather>()
   for step in steps {
-    events: List<Event> = match step {
-      :any_event(event) => [event]
-      :next_sign(sign) => game.clouds.map(cloud => Event.moved(cloud, :add(sign)))
-      :whole_round => {
-        (game.clouds + game.clouds).map(cloud => Event.moved(cloud, :add(:hail)))
-          + game.villagers.map(villager => Event.moved(villager, :vote(sheep)))
-      }
-    }
-
-    for event in events {
+    for event in game.events_for(step) {
       told = game.apply(event) catch _ { continue }
       if event is :moved(_, :add(sign)) { signs.push(sign) }
       for news in told.villagers {
@@ -346,6 +348,44 @@ test "whatever happens, the sky that's shown is the last four signs that were ac
           signs.clear()
         }
       }
+    }
+  }
+}
+
+// How many times in a row time runs out before a step.
+type Lull = Int where 0 <= it <= 9
+
+test "whatever happens, a game ends the tenth time in a row that its awaited side is silent" (
+  seed: Int,
+  has_sky: Bool,
+  steps: List<(Lull, Step)>,
+) {
+  var game = new_game(seed: seed), missed = 0
+  if has_sky { _ = game.brew() }
+  for (lull, step) in steps + [(9, :any_event(:time_up))] {
+    for event in List.filled(lull, Event.time_up) + game.events_for(step) {
+      (awaited, other, present) = if game.phase is :brewing(_) {
+        (Side.clouds, Side.villagers, game.clouds.size)
+      } else {
+        (Side.villagers, Side.clouds, game.villagers.size)
+      }
+
+      played = game.rounds.size
+      told = game.apply(event) catch _ { continue }
+      if game.rounds.size > played {
+        missed = 0
+        continue
+      }
+
+      match event {
+        :time_up => missed += 1
+        :moved(_, :add(_)) => missed = 0
+        :moved(player, :say(_)) | :returned(player) if player.side == awaited => missed = 0
+        else => {}
+      }
+
+      expect game.is_over() == (event is :time_up and (missed == 10 or present == 0))
+      if event is :time_up { expect told.for_side(other).is_empty() == not game.is_over() }
     }
   }
 }

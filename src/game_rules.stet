@@ -163,3 +163,13 @@ pub proof fn practice_spoils_nothing(game: Game) {
       and every at, round in game.rounds { round.is_test == (game.rounds.size - at <= 6) }
   }
 }
+
+// Whoever is connected, a round in which nobody does anything can't last for ever. Nothing calls
+// this: it's here to be proved.
+pub fn no_wait_is_endless(edit game: Game) fails nothing {
+  claim game.is_over() or game.rounds.size > (old game).rounds.size
+
+  for _ in 0..10 {
+    _ = game.apply(:time_up) catch _ {}
+  }
+}
