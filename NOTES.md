@@ -1,7 +1,7 @@
 # Notes
 
 ## Open questions
-None.
+- If the villagers let time run out nine times, and then one of them votes, should the tenth time end the game? The ticket doesn't list a vote among what restarts the count, but it leaves the clocks unchanged, and a village that has voted isn't silent. So the leading vote stands, as it always does when time runs out, and the new round restarts the count.
 
 ## Rules that must always hold
 1. Villagers get nothing from the clouds except weather, and aren't told the message or a smeared sign until their vote has closed. They never see a half-made sky.
@@ -18,6 +18,7 @@ None.
 12. A game in which nobody types `ready` is dealt and played as if there were no such command.
 13. A link lacks "perhaps" just when it has three rounds or more, a share of five sixths or more, and no other meaning came up in exactly its meaning's rounds.
 14. No test comes before round 4.
+15. A game ends for silence just when the awaited side has let time run out ten times in a row. Until then, the other side learns nothing of it.
 
 ## Other rules
 - The server names the players, and there's no talk before the start, so that no word crosses sides. Any seated player may start the game, and nobody can join after that.
@@ -35,7 +36,7 @@ None.
 - Turns go round the clouds in the order that they joined, and carry on from round to round. One who drops out and rejoins goes last.
 - A vote is for a whole message, and can be changed. It closes once every connected villager has voted and one message leads. Only villagers see who voted for what, and a vote stands if its voter leaves.
 - When `--patience` runs out, a cloud's turn passes on, or the leading vote stands, with a tie going to the oldest vote. Once a vote is cast, nothing extends that time. With no votes, the villagers are reminded. The server never makes a sign or a vote itself.
-- If the game waits that long for a side that has nobody connected, it ends with the dictionary so far. Until then, the other side isn't told who has come or gone.
+- If the game waits that long for a side that has nobody connected, it ends with the dictionary so far. Until then, the other side isn't told who has come or gone. That side is said to have gone, even if it's the tenth time in a row.
 - A key takes its seat over from any connection that still has it. A wrong key closes the connection, but a mistyped command doesn't. A line from a connection that's being closed is ignored.
 - A dictionary sign is a kind of weather anywhere, one in a given place, or two in a row. Each meaning gets the sign with the largest share of rounds that had both, among those that had either, and the simpler sign wins a tie. It needs two rounds and a share of two thirds. One sign may have several meanings.
 - A game that ends before any round is finished lists all nine meanings as "Came up too seldom to tell".

@@ -41,6 +41,8 @@ At any moment in practice, a villager may type `ready`, or `unready` to take tha
 
 Tests use only parts that you've met, and two rounds would leave so few that the last test could be known without its sky. So practice lasts at least three rounds, and the villagers are told so whenever one types `ready` in round 1 or 2.
 
+If time runs out ten times in a row on the side that's awaited, everyone is told that it has fallen silent, and the game ends with the dictionary so far. Only an added sign, a new round, or that side's `say` or successful `rejoin` restarts the count. If the awaited side has nobody connected, once is enough. Either way, a vote that has been cast stands instead, and the game goes on.
+
 With nine meanings and six kinds of weather, you'll need order or pairs. The dictionary looks for both, and an entry reads:
 
     hail = APPLES
@@ -58,8 +60,9 @@ A dictionary counts the last twelve finished rounds, so that early fumbling does
 **Secrets.** These hold for each step of a game in play. They reach as far as the bytes that are queued for each connection.
 
 - Nothing that a cloud types, and no cloud's leaving or rejoining, sends a villager anything but the finished sky, after the wind. Nothing that a villager does reaches the clouds until it ends the round. So talk stays on its side.
-- What a villager or a seatless visitor is sent doesn't depend on a message that's still hidden, a half-made sky or a smeared sign. That covers the start, connecting, every command, including `look`, `history`, `dictionary` and `rejoin`, every refusal, hanging up and running out of time. Which clouds are connected shows only if the game ends because none is.
+- What a villager or a seatless visitor is sent doesn't depend on a message that's still hidden, a half-made sky or a smeared sign. That covers the start, connecting, every command, including `look`, `history`, `dictionary` and `rejoin`, every refusal, hanging up and running out of time. Which clouds are connected shows only if the game ends because none is, and how long they've been silent only if it ends for that.
 - Until a set is added or practice is cut short, the clouds can't tell who has typed `more` or `ready`. Their news, their `look` and their refusals stay the same, and no clock restarts.
+- Until a game ends for silence, the clouds' news, `look` and refusals don't depend on how often time has run out on the villagers.
 - Each player is queued all of their own side's news, and none of the other's, unless they've fallen too far behind or their connection is closing. A key gives the seat that it's recorded for, and a wrong one gives none.
 
 Only tested: the lobby, that keys are random, that no two connections share an outbox, that the clouds are told their keys and the first message and turn, that their `look` leaves nothing out, the wording, the farewell, and moving lines between the sockets and the room. One test plays the whole server twice, with different secrets and generated moves, and compares the outsiders' bytes. Nothing checks *when* a sky arrives.
@@ -76,6 +79,7 @@ Only tested: the lobby, that keys are random, that no two connections share an o
 - Only the cloud whose turn it is can add a sign, and turns go round in order. The wind smears at most one sign, and leaves the others as they were.
 - Only villagers can vote, and each has one vote.
 - A round ends just when a vote or a villager's leaving settles it, so that every connected villager has voted and one message leads, or when time runs out with a vote cast. Once a vote is cast, no move, leaving or rejoining restarts its clock.
+- A game ends for silence just when time runs out for the tenth time in a row on the awaited side, with one of them connected and no vote cast. Just an added sign, a new round, or that side's `say` or `rejoin` restarts the count. So if nobody does anything, the round or the game is over once time has run out ten times.
 - A round's record has the message and wind that were dealt, the four signs that were added, and the message with the most votes, or on a tie the one with the oldest vote. It never changes afterward.
 
 Only tested: that the game starts with the players who are seated, that the server notices a dropped connection, that it measures time correctly, and that a shutdown closes no vote. So is the rest of the deal: that a set or a test can always be found, that a whole set shows each part twice, that each test could be any of four messages or more, and what each seed deals.

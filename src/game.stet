@@ -9,6 +9,9 @@ import ./players { Player, Side, max_players, min_players, on_side }
 import ./round { Round }
 import ./weather { SeenSky, Sky, Weather, sky_size, smear }
 
+// The game ends when time runs out on a side this many times in a row.
+const max_timeouts = 10
+
 pub type Move = add(Weather) | vote(Message) | say(Text) | more | enough | ready | unready
 
 pub type Event = moved(Player, Move) | left(Player) | returned(Player) | time_up
@@ -44,6 +47,8 @@ pub type Game {
   ready: List<Player> = [],
   pub readonly rounds: List<Round> = [],
   phase: Phase = :brewing([]),
+  // How many times in a row time has run out on the awaited side, without ending the game.
+  timeouts: Int = 0,
 }
   // The rounds follow the deck, so what's proved of its tests holds for the ones that are played.
   claim @rounds.size <= @deck.cards.size and (@phase is :over or @rounds.size < @deck.cards.size)
@@ -60,6 +65,7 @@ pub type Game {
   claim every villager in @villagers { villager.side == :villagers }
   claim @villagers.all_distinct(villager => villager)
   claim if @phase is :brewing(signs) { signs.size < sky_size }
+  claim 0 <= @timeouts < 10
 
 pub fn start(players: [Player], take deck: Deck) -> (Game, Bulletin) fails Refusal {
   require deck.cards.size == 12
@@ -79,6 +85,7 @@ pub fn start(players: [Player], take deck: Deck) -> (Game, Bulletin) fails Refus
       and result.0.phase is :brewing([])
       and result.0.requests.is_empty()
       and result.0.ready.is_empty()
+      and result.0.timeouts == 0
   }
 
   claim if succeeds {
@@ -215,6 +222,20 @@ pub fn Game.apply(edit self, event: Event) -> Bulletin fails Refusal {
   claim if succeeds { @requests == requests_after(old self, event, self) }
   claim if succeeds { @ready == ready_after(old self, event, self) }
 
+  // A game ends for silence just when time runs out for the tenth time in a row.
+  claim if succeeds { @timeouts == timeouts_after(old self, event, self) }
+  claim if succeeds {
+    every side: Side {
+      result.clouds.has(:fell_silent(side))
+        == (falls_silent(old self, event) and side == awaited_side(old self))
+    }
+  }
+
+  // Nothing that a player does ends a game early, and no vote that was cast is thrown away.
+  claim if succeeds and @is_over() and @rounds == old @rounds {
+    event is :time_up and votes_after(old self, event).is_empty()
+  }
+
   // Neither a request nor readiness can be noticed by what it does to the clock.
   claim if event is :moved(_, :more | :enough | :ready | :unready) {
     @awaited() == (old self).awaited()
@@ -244,7 +265,7 @@ pub fn Game.apply(edit self, event: Event) -> Bulletin fails Refusal {
   match event {
     :moved(player, :add(sign)) => @add_sign(player, sign)
     :moved(player, :vote(message)) => @vote(Vote { voter: player, message })
-    :moved(player, :say(words)) => to_side(player.side, :said(player, words))
+    :moved(player, :say(words)) => @say(player, words)
     :moved(player, :more) => @ask(player)
     :moved(player, :enough) => @stop_asking(player)
     :moved(player, :ready) => @mark_ready(player)
@@ -307,6 +328,16 @@ fn Game.announce_turn(self) -> Bulletin {
 
 fn Game.pass_turn(edit self) { @clouds.push(@clouds.remove(0)) }
 
+// A side that's only waiting can't keep the game going for one that's away.
+fn Game.hear_from(edit self, side: Side) {
+  if (side, @phase) is (:clouds, :brewing(_)) | (:villagers, :voting(_, _)) { @timeouts = 0 }
+}
+
+fn Game.say(edit self, player: Player, words: Str) -> Bulletin {
+  @hear_from(player.side)
+  to_side(player.side, :said(player, words))
+}
+
 // Only the player's own side is told, or a cloud could signal by coming and going.
 fn Game.remove_player(edit self, player: Player) -> Bulletin {
   notice = to_side(player.side, :left(player))
@@ -329,14 +360,22 @@ fn Game.restore_player(edit self, player: Player) -> Bulletin {
     :villagers => _ = @villagers.push_unique(player)
   }
 
+  @hear_from(player.side)
   to_side(player.side, :returned(player))
 }
 
 // The server never makes a sign or a vote for anyone, since it would end up in the dictionary.
 fn Game.stop_waiting(edit self) -> Bulletin {
+  require not @is_over()
+  claim result.villagers == village_news(old self, :time_up, self)
+  claim result.clouds == cloud_news(old self, :time_up, self)
+
+  is_last_timeout = @timeouts + 1 == max_timeouts
   match @phase {
     :brewing(_) => {
-      cloud = @clouds.first() else return @end_early(:clouds)
+      cloud = @clouds.first() else return @end_early(:deserted(:clouds))
+      if is_last_timeout { return @end_early(:fell_silent(:clouds)) }
+      @timeouts += 1
       @pass_turn()
       to_side(:clouds, :too_slow(cloud)).then(@announce_turn())
     }
@@ -344,8 +383,11 @@ fn Game.stop_waiting(edit self) -> Bulletin {
       if ballot.leader() is some(guess) {
         to_side(:villagers, :vote_timed_out).then(@end_round(sky, guess))
       } else if @villagers.is_empty() {
-        @end_early(:villagers)
+        @end_early(:deserted(:villagers))
+      } else if is_last_timeout {
+        @end_early(:fell_silent(:villagers))
       } else {
+        @timeouts += 1
         to_side(:villagers, :no_votes_yet)
       }
     }
@@ -360,6 +402,7 @@ fn Game.add_sign(edit self, player: Player, sign: Weather) -> Bulletin fails Ref
 
   var signs = copy earlier
   signs.push(sign)
+  @timeouts = 0
   @pass_turn()
   if signs.size < sky_size {
     @phase = :brewing(signs)
@@ -479,6 +522,7 @@ fn Game.end_round(edit self, sky: Sky, guess: Message) -> Bulletin {
   spec played = (old @rounds).size
   claim @rounds.size == played + 1 and @rounds[..played] == old @rounds
   claim @rounds[played].sky == sky and @rounds[played].guess == guess
+  claim @timeouts == 0
   claim if @rounds.size == @deck.cards.size { @phase is :over } else { @phase is :brewing([]) }
   claim if is_deciding_round(old self) or is_cut_due(old self, self) {
     @requests.is_empty()
@@ -498,13 +542,14 @@ fn Game.end_round(edit self, sky: Sky, guess: Message) -> Bulletin {
   was_last_chance = @is_last_chance_to_ask()
   if number == @deck.practice_rounds() { @ready.clear() }
   @rounds.push(round)
+  @timeouts = 0
   @phase = if @rounds.size < @deck.cards.size { :brewing([]) } else { :over }
   decision = if was_last_chance { @settle_requests() } else { @settle_readiness() }
   next = if @is_over() { to_everyone(:game_over(@rounds)) } else { @announce_round() }
   to_everyone(:round_ended(round)).then(decision).then(next)
 }
 
-fn Game.end_early(edit self, gone: Side) -> Bulletin {
+fn Game.end_early(edit self, reason: News) -> Bulletin {
   @phase = :over
-  to_everyone(:deserted(gone)).then(to_everyone(:game_over(@rounds)))
+  to_everyone(reason).then(to_everyone(:game_over(@rounds)))
 }

@@ -149,6 +149,48 @@ test "a game ends if the village stays empty" {
   expect game.apply(:time_up).clouds == [:deserted(:villagers), :game_over([])]
 }
 
+fn Game.let_time_run_out(edit self, times: Int) -> Bulletin {
+  var told = Bulletin {}
+  for _ in 0..times { told = @apply(:time_up) }
+  told
+}
+
+test "during a vote, just a villager's talk or return restarts the count of silences" {
+  (event, restarts) = each(
+    (Event.moved(:ada, :say("hmm")), true),
+    (Event.returned(:ada), true),
+    (Event.moved(:cirrus, :say("hmm")), false),
+    (Event.returned(:cirrus), false),
+    (Event.moved(:ada, :more), false),
+    (Event.moved(:ada, :ready), false),
+    (Event.left(:ada), false),
+  )
+  var game = new_game()
+  _ = game.brew()
+  _ = game.let_time_run_out(9)
+  _ = game.apply(event)
+  expect game.let_time_run_out(if restarts { 10 } else { 1 })
+    == to_everyone(:fell_silent(:villagers)).then(to_everyone(:game_over([])))
+}
+
+test "a vote that's cast after nine silences stands, and the next round counts afresh" {
+  var game = new_game()
+  _ = game.brew()
+  _ = game.let_time_run_out(9)
+  _ = game.apply(:moved(:ada, :vote(sheep)))
+  expect game.apply(:time_up).villagers.last() == :round_began(2, 12)
+  expect game.let_time_run_out(10).villagers == [:fell_silent(:clouds), :game_over(game.rounds)]
+}
+
+test "a side that leaves after nine silences is said to have gone" {
+  side = each(Side.all)
+  var game = new_game()
+  if side is :villagers { _ = game.brew() }
+  _ = game.let_time_run_out(9)
+  for player in on_side(game.clouds + game.villagers, side) { _ = game.apply(:left(player)) }
+  expect game.apply(:time_up) == to_everyone(:deserted(side)).then(to_everyone(:game_over([])))
+}
+
 fn Game.play_rounds(edit self, count: Int) -> Bulletin {
   var told = Bulletin {}
   for _ in 0..count {

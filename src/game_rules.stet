@@ -36,7 +36,7 @@ spec fn records_round(before: Game, event: Event, after: Game) -> Bool {
 spec fn continues_round(before: Game, event: Event, after: Game) -> Bool {
   signs = signs_after(before, event)
   after.rounds == before.rounds
-    and if is_deserted(before, event) {
+    and if is_deserted(before, event) or falls_silent(before, event) {
       after.phase is :over
     } else if signs.size < sky_size {
       after.phase is :brewing(made) and made == signs
@@ -51,6 +51,28 @@ spec fn continues_round(before: Game, event: Event, after: Game) -> Bool {
 spec fn is_deserted(before: Game, event: Event) -> Bool {
   awaited = if before.phase is :brewing(_) { before.clouds } else { before.villagers }
   event is :time_up and awaited.is_empty()
+}
+
+spec fn awaited_side(game: Game) -> Side {
+  if game.phase is :brewing(_) { :clouds } else { :villagers }
+}
+
+// Time has run out for the tenth time in a row, on a side that's there and has cast no vote.
+spec fn falls_silent(before: Game, event: Event) -> Bool {
+  event is :time_up
+    and before.timeouts == 9
+    and not is_deserted(before, event)
+    and votes_after(before, event).is_empty()
+}
+
+spec fn timeouts_after(before: Game, event: Event, after: Game) -> Int {
+  if after.rounds.size > before.rounds.size { return 0 }
+  match event {
+    :time_up if after.phase is not :over => before.timeouts + 1
+    :moved(_, :add(_)) => 0
+    :moved(player, :say(_)) | :returned(player) if player.side == awaited_side(before) => 0
+    else => before.timeouts
+  }
 }
 
 spec fn signs_after(before: Game, event: Event) -> [Weather] {
@@ -70,6 +92,7 @@ spec fn votes_after(before: Game, event: Event) -> [Vote] {
 // A cloud goes last on adding a sign, running out of time or coming back.
 spec fn turns_after(before: Game, event: Event) -> [Player] {
   clouds = before.clouds
+  if falls_silent(before, event) { return clouds }
   match event {
     :moved(_, :add(_)) | :time_up if before.phase is :brewing(_) and not clouds.is_empty() =>
       clouds[1..] + [clouds[0]]
@@ -169,7 +192,10 @@ pub proof fn practice_spoils_nothing(game: Game) {
 pub fn no_wait_is_endless(edit game: Game) fails nothing {
   claim game.is_over() or game.rounds.size > (old game).rounds.size
 
-  for _ in 0..10 {
+  for done in 0..10 {
+    invariant game.rounds.size >= (old game).rounds.size
+    invariant game.is_over() or game.rounds.size > (old game).rounds.size or game.timeouts >= done
+
     _ = game.apply(:time_up) catch _ {}
   }
 }

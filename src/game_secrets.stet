@@ -29,6 +29,7 @@ pub spec fn may_hear(side: Side, news: News, game: Game) -> Bool {
     :round_ended(round) => game.rounds.has(round)
     :deserted(:clouds) => game.phase is :over and game.clouds.is_empty()
     :deserted(:villagers) => game.phase is :over and game.villagers.is_empty()
+    :fell_silent(_) => game.phase is :over and game.timeouts == 9
     :game_over(rounds) => game.phase is :over and rounds == game.rounds
   }
 }
@@ -69,7 +70,7 @@ spec fn village_news(before: Game, event: Event, after: Game) -> [News] {
     :left(player) => [News.left(player)] + sequel
     :returned(player) => [:returned(player)]
     :time_up if has_ended => [News.vote_timed_out] + sequel
-    :time_up if after.phase is :over => desertion_news(before)
+    :time_up if after.phase is :over => early_end_news(before)
     :time_up => if before.phase is :voting(_, _) { [:no_votes_yet] } else { [] }
   }
 }
@@ -86,15 +87,17 @@ spec fn cloud_news(before: Game, event: Event, after: Game) -> [News] {
     :left(player) if before.clouds.first() == player => [News.left(player)] + turn_news(after)
     :left(player) => [:left(player)]
     :returned(player) => [:returned(player)]
-    :time_up if after.phase is :over => desertion_news(before)
+    :time_up if after.phase is :over => early_end_news(before)
     :time_up if before.phase is :brewing(_) and before.clouds.first() is some(cloud) =>
       [News.too_slow(cloud)] + turn_news(after)
     :time_up => []
   }
 }
 
-spec fn desertion_news(game: Game) -> [News] {
-  [:deserted(if game.phase is :brewing(_) { :clouds } else { :villagers }), :game_over(game.rounds)]
+spec fn early_end_news(game: Game) -> [News] {
+  side = awaited_side(game)
+  reason: News = if is_deserted(game, :time_up) { :deserted(side) } else { :fell_silent(side) }
+  [reason, :game_over(game.rounds)]
 }
 
 spec fn round_end_news(side: Side, before: Game, after: Game) -> [News] {
@@ -149,7 +152,8 @@ pub spec fn Game.sky_overhead(self) -> SeenSky? {
 }
 
 // The villagers can't tell these two games apart. They may differ in every message and gust still
-// to come, in a sky that's being made, in a smeared sign, and in which clouds are there.
+// to come, in a sky that's being made, in a smeared sign, in which clouds are there, and in how
+// long those have been silent.
 pub spec fn look_alike(one: Game, other: Game) -> Bool {
   one.rounds == other.rounds
     and one.deck.cards.size == other.deck.cards.size
@@ -161,6 +165,7 @@ pub spec fn look_alike(one: Game, other: Game) -> Bool {
       (:voting(sky, ballot), :voting(other_sky, other_ballot)) => {
         gust = one.deck.cards[one.rounds.size].gust
         ballot.votes == other_ballot.votes
+          and one.timeouts == other.timeouts
           and gust == other.deck.cards[other.rounds.size].gust
           and every slot in 0..sky_size { gust == slot or sky[slot] == other_sky[slot] }
       }
@@ -169,12 +174,19 @@ pub spec fn look_alike(one: Game, other: Game) -> Bool {
 }
 
 // The two ways that games which looked alike are meant to come apart: a round has ended in both,
-// and revealed different secrets, or one has ended because its clouds have all gone.
+// and revealed different secrets, or one has ended because its clouds are gone or silent.
 pub spec fn have_parted(one: Game, other: Game) -> Bool {
   one.rounds.size == other.rounds.size
-    and (one.rounds != other.rounds
-      or (one.phase is :over and one.clouds.is_empty() and other.phase is :brewing(_))
-      or (other.phase is :over and other.clouds.is_empty() and one.phase is :brewing(_)))
+    and (one.rounds != other.rounds or has_lost_clouds(one, other) or has_lost_clouds(other, one))
+}
+
+// The other game is still waiting for its clouds, or has lost them to silence instead.
+spec fn has_lost_clouds(ended: Game, other: Game) -> Bool {
+  ended.phase is :over and match other.phase {
+    :brewing(_) => ended.clouds.is_empty() or ended.timeouts == 9
+    :voting(_, _) => false
+    :over => ended.clouds.is_empty() and not other.clouds.is_empty() and other.timeouts == 9
+  }
 }
 
 pub type Outcome = played(next: Game, told: Bulletin) | refused(Refusal)
@@ -203,6 +215,11 @@ pub proof fn vote_clock_keeps_secrets(one: Game, other: Game) {
   claim one.awaited() == other.awaited()
 }
 
+// During a vote, games can only come apart by what the round's end reveals.
+spec fn may_differ(before: Game, one: Game, other: Game) -> Bool {
+  have_parted(one, other) and (before.phase is :brewing(_) or one.rounds != other.rounds)
+}
+
 // A villager's move or the clock gets the same news or the same refusal in games that look alike,
 // and leaves them looking alike.
 pub proof fn event_keeps_secrets(one: Game, other: Game, event: Event) {
@@ -211,7 +228,7 @@ pub proof fn event_keeps_secrets(one: Game, other: Game, event: Event) {
     match (first, second) {
       (:refused(refusal), :refused(other_refusal)) => refusal == other_refusal
       (:played(next, told), :played(other_next, other_told)) => {
-        have_parted(next, other_next)
+        may_differ(one, next, other_next)
           or (told.villagers == other_told.villagers and look_alike(next, other_next))
       }
       else => false
@@ -235,14 +252,17 @@ pub proof fn event_keeps_secrets(one: Game, other: Game, event: Event) {
         round_end_news(:villagers, one, next) == round_end_news(:villagers, other, other_next)
       }
 
-      prove have_parted(next, other_next)
+      prove may_differ(one, next, other_next)
+        or (next.phase is :over) == (other_next.phase is :over)
+      prove may_differ(one, next, other_next)
         or village_news(one, event, next) == village_news(other, event, other_next)
     }
   }
 }
 
-// Here, being ready counts as a request too: for less practice.
-spec fn differ_in_requests_alone(one: Game, other: Game) -> Bool {
+// The clouds can't tell these two games apart. They may differ in who is asking or ready, and in
+// how many times in a row time has run out.
+spec fn look_alike_to_clouds(one: Game, other: Game) -> Bool {
   identical(one.deck, other.deck)
     and one.clouds == other.clouds
     and one.villagers == other.villagers
@@ -250,17 +270,18 @@ spec fn differ_in_requests_alone(one: Game, other: Game) -> Bool {
     and identical(one.phase, other.phase)
 }
 
-pub proof fn view_hides_requests(one: Game, other: Game) {
-  require differ_in_requests_alone(one, other)
+pub proof fn view_keeps_village_secrets(one: Game, other: Game) {
+  require look_alike_to_clouds(one, other)
   claim if one.known_view(:clouds) is some(first) and other.known_view(:clouds) is some(second) {
     first == second
   }
 }
 
-// Whoever is asking or ready, an event gets the same refusal or tells the clouds the same news,
-// until a set is added or cut short.
-pub proof fn event_hides_requests(one: Game, other: Game, event: Event) {
-  require differ_in_requests_alone(one, other)
+// Whoever is asking or ready, and however long the village has been silent, an event gets the same
+// refusal or tells the clouds the same news, until a set is added or cut short, or silence ends one
+// of the games.
+pub proof fn event_keeps_village_secrets(one: Game, other: Game, event: Event) {
+  require look_alike_to_clouds(one, other)
   claim if one.outcome(event) is some(first) and other.outcome(event) is some(second) {
     match (first, second) {
       (:refused(refusal), :refused(other_refusal)) => refusal == other_refusal
@@ -268,7 +289,8 @@ pub proof fn event_hides_requests(one: Game, other: Game, event: Event) {
         is_set_due(one, next)
           or is_set_due(other, other_next)
           or is_cut_due(one, next) != is_cut_due(other, other_next)
-          or (told.clouds == other_told.clouds and differ_in_requests_alone(next, other_next))
+          or falls_silent(one, event) != falls_silent(other, event)
+          or (told.clouds == other_told.clouds and look_alike_to_clouds(next, other_next))
       }
       else => false
     }
@@ -277,7 +299,8 @@ pub proof fn event_hides_requests(one: Game, other: Game, event: Event) {
   }
 
   if one.outcome(event) is some(:played(next, _))
-      and other.outcome(event) is some(:played(other_next, _)) {
+      and other.outcome(event) is some(:played(other_next, _))
+      and falls_silent(one, event) == falls_silent(other, event) {
     prove next.villagers == other_next.villagers
     prove votes_after(one, event) == votes_after(other, event)
     prove next.rounds.size == other_next.rounds.size

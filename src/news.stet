@@ -29,6 +29,7 @@ pub type News =
   | ready(List<Player>)
   | practice_cut_short
   | deserted(Side)
+  | fell_silent(Side)
   | round_ended(Round)
   | game_over(List<Round>)
 

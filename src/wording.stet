@@ -21,6 +21,8 @@ pub const help = """
   for more as a set of practice ends, another set of six rounds follows, up to three sets in all.
   If every connected villager is ready as a round ends, the rest of the set is skipped, but no test
   comes before round 4.
+  If time runs out ten times in a row on the side that's awaited, the game ends. A sign, a new round,
+  or that side's say or rejoin starts the count again.
   The dictionary marks a link "perhaps" if it rests on fewer than three rounds, holds less than five
   times in six, or has a meaning that always came with another. Chance can still make a link.
 
@@ -90,6 +92,7 @@ pub fn report(news: News, reader: Player) -> Text {
     :ready(villagers) => "Ready for the tests: {names(villagers)}."
     :practice_cut_short => "The village is ready, so practice has been cut short."
     :deserted(side) => "The {side} have all gone, so the game ends here."
+    :fell_silent(side) => "The {side} have fallen silent, so the game ends here."
     :round_ended(round) => outcome(round)
     :game_over(rounds) => ending(rounds)
   }
