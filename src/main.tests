@@ -1180,6 +1180,37 @@ test "silent villagers get ten times of their own, whatever the clouds used up" 
   })
 }
 
+const rejoin_advice = "! The game has already started. If you had a seat, type rejoin KEY.\n"
+const key_advice = "! Type rejoin KEY, with the key that you were given at the start.\n"
+const say_advice = "! Type say WORDS to talk to your own side.\n"
+
+test "a player who lost their connection is led back to their seat" with scenarios {
+  with_server(() => {
+    _ = receive("visitor")
+    expect send("visitor", "look\n") == "! You don't have a seat. Type join.\n"
+
+    told = begin_trio()
+    close("cirrus")
+    _ = receive("cirrus")
+    expect send("cirrus", "look\nrain\njoin\nstart\n") == rejoin_advice.repeat(4)
+    expect send("cirrus", "rejoin\nrejoin a b\n") == key_advice.repeat(2)
+    expect send("cirrus", rejoin_line(told["cirrus"])).starts_with("Cirrus is back.\n")
+    expect send("cirrus", "say\n") == say_advice
+    expect send("cirrus", "join\nstart\n") == "! The game has already started.\n".repeat(2)
+    expect receive("ada") == "" and receive("bram") == ""
+  })
+}
+
+test "a bare rejoin or say gets its advice, with or without a seat or a game" with scenarios {
+  with_server(() => {
+    if each(true, false) { _ = begin_trio() } else { _ = send("ada", "join\n") }
+    for name in ["ada", "visitor"] {
+      _ = receive(name)
+      expect send(name, "rejoin\n SAY  \nrejoin a b\n") == key_advice + say_advice + key_advice
+    }
+  })
+}
+
 // These seeds deal the same first round, and then different messages under the same wind.
 const twin_seeds: [Int; 2] = [103, 138]
 
