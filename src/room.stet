@@ -149,6 +149,10 @@ pub fn Room.obey(edit self, edit tx: Tx, client: ClientId, command: Command)
     stays_on_side(side, old self, self)
   }
 
+  // Nobody is told to join once it's too late, or turned away without hearing of `rejoin`.
+  claim if fails Denial(:no_seat) { (old @stage) is :lobby(_) }
+  claim if fails Denial(:already_started) { (old self).has_seat(client) }
+
   // During a game, each command is refused or carried out just as room_rules.stet says.
   claim if (old self).is_in_play() {
     (old self).reply_due(client, command) is some(reply) and match reply {

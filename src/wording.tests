@@ -1,3 +1,4 @@
+import ./command
 import ./deck { deal }
 import ./message { Message }
 
@@ -48,6 +49,16 @@ test "just the last six rounds are announced as tests" {
   kind = if number <= practice { "practice" } else { "test, a message that you've never had" }
   expect report(:round_began(number, total), each(Player.cirrus, :ada)).lines()[1]
     == "== Round {number} of {total}: {kind} =="
+}
+
+test "no command that help lists is called unknown when it's typed alone" {
+  rows = help.lines().filter(line => line.starts_with("  "))
+  usages = rows.flat_map(row => row.trim().cut_text("  ").0.split(',').list())
+  names = usages.filter_map(usage => usage.words().first())
+  expect names.has("join") and names.has("hail") and names.has("quit")
+  for name in names {
+    _ = command.parse(name) catch mistake { expect (name, mistake) != (name, :unknown) }
+  }
 }
 
 test sign_name {
