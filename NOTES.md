@@ -2,6 +2,7 @@
 
 ## Open questions
 - If the villagers let time run out nine times, and then one of them votes, should the tenth time end the game? The ticket doesn't list a vote among what restarts the count, but it leaves the clocks unchanged, and a village that has voted isn't silent. So the leading vote stands, as it always does when time runs out, and the new round restarts the count.
+- Should the welcome mention `rejoin` during a game? It still says "Type join", since the ticket doesn't name it. Typing that now gets the advice to rejoin.
 
 ## Rules that must always hold
 1. Villagers get nothing from the clouds except weather, and aren't told the message or a smeared sign until their vote has closed. They never see a half-made sky.
@@ -37,7 +38,7 @@
 - A vote is for a whole message, and can be changed. It closes once every connected villager has voted and one message leads. Only villagers see who voted for what, and a vote stands if its voter leaves.
 - When `--patience` runs out, a cloud's turn passes on, or the leading vote stands, with a tie going to the oldest vote. Once a vote is cast, nothing extends that time. With no votes, the villagers are reminded. The server never makes a sign or a vote itself.
 - If the game waits that long for a side that has nobody connected, it ends with the dictionary so far. Until then, the other side isn't told who has come or gone. That side is said to have gone, even if it's the tenth time in a row.
-- A key takes its seat over from any connection that still has it. A wrong key closes the connection, but a mistyped command doesn't. A line from a connection that's being closed is ignored.
+- A key takes its seat over from any connection that still has it. A wrong key closes the connection, but a mistyped command doesn't. A mistyped command gets its own advice, even if its sender has no seat. A line from a connection that's being closed is ignored.
 - A dictionary sign is a kind of weather anywhere, one in a given place, or two in a row. Each meaning gets the sign with the largest share of rounds that had both, among those that had either, and the simpler sign wins a tie. It needs two rounds and a share of two thirds. One sign may have several meanings.
 - A game that ends before any round is finished lists all nine meanings as "Came up too seldom to tell".
 - A dictionary counts the skies as the clouds made them, so a smeared sign counts.

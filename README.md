@@ -29,6 +29,8 @@ One run is one game. At the end, or on Ctrl-C, the server prints the dictionary 
 | `rejoin KEY` | take your seat back, with the key that you were given at the start |
 | `help`, `quit` | |
 
+If you lose your connection during a game, connect again and type `rejoin KEY`. Until you do, `join`, `start` and any command that needs a seat remind you of that.
+
 A message is an action (gather, hide, guard), a thing (sheep, apples, lanterns) and a place (river, hill, market). The clouds take turns filling a sky of four signs, and in about one round of three the wind smears one:
 
     [ fog      | fog      | ~~~~     | rain     ]  What does it mean?
@@ -70,6 +72,7 @@ Only tested: the lobby, that keys are random, that no two connections share an o
 **Rounds.**
 
 - A game starts just when it has three to eight players, with someone on each side.
+- During a game, someone with no seat who types `join`, `start` or a command that needs a seat gets the refusal that points to `rejoin`.
 - No message comes up twice, and each part of a test message has appeared in an earlier round. A game that's played out has at most 24 rounds, of which just the last six are tests. No test comes before round 4.
 - `more` and `enough` are accepted just from villagers, in the first or second set. A request lasts until it's taken back or its set ends, even if its villager leaves.
 - A set is added, and both sides are told, just when more than half of the connected villagers are asking as the first or second set ends.

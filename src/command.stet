@@ -21,6 +21,8 @@ pub table Mistake | advice: Str {
   bad_vote        | "A vote is one action, one thing and one place, as in: vote hide sheep hill"
   many_signs      | "Add one sign at a time."
   bad_round       | "Type dictionary, or dictionary from N, where N is a finished round's number."
+  bad_rejoin      | "Type rejoin KEY, with the key that you were given at the start."
+  nothing_said    | "Type say WORDS to talk to your own side."
   unknown         | "That isn't a command. Type help for the list."
 }
 
@@ -35,12 +37,14 @@ pub fn parse(line: [u8]) -> Command fails Mistake {
     ["join", "clouds" | "cloud"] => :join(:clouds)
     ["join", "villagers" | "villager" | "village"] => :join(:villagers)
     ["rejoin", key] => :rejoin(key)
+    ["rejoin", ..] => fail Mistake.bad_rejoin
     ["start"] => :start
     ["vote", ..] => :move(:vote(message.from_words(words[1..]) else fail Mistake.bad_vote))
     [word, ..] if Weather.from_name(word) is some(sign) => {
       if words.size > 1 { fail Mistake.many_signs }
       :move(:add(sign))
     }
+    ["say"] => fail Mistake.nothing_said
     ["say", _, ..] => :move(:say(text.trim()["say".size..].trim()))
     ["more"] => :move(:more)
     ["enough"] => :move(:enough)

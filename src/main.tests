@@ -107,7 +107,7 @@ test "a game can't start short of players, or be joined once it has" with scenar
     expect send("cirrus", "rain\n").starts_with("! The game hasn't started.")
     _ = begin()
     expect send("cirrus", "join villagers\n") == "! The game has already started.\n"
-    expect send("late", "join\n").ends_with("! The game has already started.\n")
+    expect send("late", "join\n").ends_with(rejoin_advice)
     brew(["rain", "fog", "sun", "sun"])
     expect receive("late") == ""
   })
@@ -173,8 +173,7 @@ test "talk reaches the speaker's side, and nobody else" with scenarios {
     expect receive("nimbus") == "<Cirrus> Fog is sheep\n"
     expect receive("bram") == "<Ada> Any ideas?\n"
     expect receive("cirrus") == ""
-    expect send("stranger", "say hi\nlook\nhistory\n")
-      == "! You don't have a seat. Type join.\n".repeat(3)
+    expect send("stranger", "say hi\nlook\nhistory\n") == rejoin_advice.repeat(3)
   })
 }
 
@@ -679,7 +678,7 @@ test "more and enough are refused before the start, without a seat and in the te
   with_server(() => {
     expect send("ada", "join villagers\n{line}").contains("! The game hasn't started.")
     _ = begin_trio()
-    expect send("stranger", line).ends_with("! You don't have a seat. Type join.\n")
+    expect send("stranger", line).ends_with(rejoin_advice)
     play_trio(6)
     expect send("bram", line) == "! The tests have begun, so practice is over.\n"
   })
@@ -849,7 +848,7 @@ test "ready and unready are refused before the start, without a seat and from a 
   with_server(() => {
     expect send("ada", "join villagers\n{line}").contains("! The game hasn't started.")
     _ = begin_trio()
-    expect send("stranger", line).ends_with("! You don't have a seat. Type join.\n")
+    expect send("stranger", line).ends_with(rejoin_advice)
     play_trio(4)
     catch_up()
     expect send("cirrus", line) == "! Only villagers decide whether there's more practice.\n"
@@ -923,7 +922,7 @@ test "the dictionary needs a seat, a game and the number of a finished round" wi
   with_server(() => {
     expect send("ada", "join villagers\ndictionary\n").contains("! The game hasn't started.")
     _ = begin_trio()
-    expect send("stranger", "dictionary\n").ends_with("! You don't have a seat. Type join.\n")
+    expect send("stranger", "dictionary\n").ends_with(rejoin_advice)
     advice = "! Type dictionary, or dictionary from N, where N is a finished round's number.\n"
     expect send("ada", "dictionary\n") == "No round has been finished.\n"
     expect send("ada", "dictionary from 1\n") == advice

@@ -47,6 +47,7 @@ pub table Denial  | advice: Str {
   has_seat        | "You already have a seat."
   not_started     | "The game hasn't started. When everyone is here, type start."
   already_started | "The game has already started."
+  shut_out        | "The game has already started. If you had a seat, type rejoin KEY."
   no_such_round   | Mistake.bad_round.advice
 }
 
@@ -188,7 +189,7 @@ fn Room.player_at(self, client: ClientId) -> Player? {
 }
 
 fn Room.require_seat(self, client: ClientId) -> Player fails Denial {
-  @player_at(client) else fail Denial.no_seat
+  @player_at(client) else fail if @stage is :lobby(_) { Denial.no_seat } else { Denial.shut_out }
 }
 
 fn Room.game(self) -> read Game fails Denial {
@@ -199,7 +200,11 @@ fn Room.game(self) -> read Game fails Denial {
 fn Room.seated(self) -> List<Player> { @seats.map(seat => seat.player) }
 
 fn Room.join(edit self, edit tx: Tx, client: ClientId, wish: Side?) fails Denial {
-  if @stage is :playing(_) { fail Denial.already_started }
+  if @stage is :playing(_) {
+    _ = @require_seat(client)
+    fail Denial.already_started
+  }
+
   @seats.retain(seat => seat.client != client)
   player = players.free_seat(@seated(), wish) else fail Denial.no_room
   @seats.push(Seat { player, client })
@@ -218,8 +223,8 @@ fn Room.start(edit self, edit tx: Tx, client: ClientId) fails Denial | Refusal {
     every id: ClientId { is_started(id, old self, self) }
   }
 
-  :lobby(deck) = @stage else fail Denial.already_started
   _ = @require_seat(client)
+  :lobby(deck) = @stage else fail Denial.already_started
   (started, opening) = game.start(@seated(), deck)
   @stage = :playing(started)
   for done, seat in copy @seats {

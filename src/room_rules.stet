@@ -9,18 +9,18 @@ spec fn Room.reply_due(self, client: ClientId, command: Command) -> Reply? {
   opaque
   seat = @player_at(client)
   match command {
-    :join(_) | :start => :denied(:already_started)
+    :join(_) | :start => :denied(if seat is none { :shut_out } else { :already_started })
     :help | :quit => :obeyed
     :rejoin(_) => if seat is none { :obeyed } else { :denied(:has_seat) }
-    :look | :history => if seat is none { :denied(:no_seat) } else { :obeyed }
+    :look | :history => if seat is none { :denied(:shut_out) } else { :obeyed }
     :dictionary(from) => {
-      if seat is none { return :denied(:no_seat) }
+      if seat is none { return :denied(:shut_out) }
       :playing(current) = @stage else return :denied(:not_started)
       number = from else return :obeyed
       if 1 <= number <= current.rounds.size { :obeyed } else { :denied(:no_such_round) }
     }
     :move(move) => {
-      player = seat else return :denied(:no_seat)
+      player = seat else return :denied(:shut_out)
       :playing(current) = @stage else return :denied(:not_started)
       outcome = current.outcome(:moved(player, move)) else return none
       if outcome is :refused(refusal) { :refused(refusal) } else { :obeyed }

@@ -40,7 +40,7 @@ pub const help = """
     history                   show every sky so far, and what it meant
     dictionary                show the language so far, from the last twelve finished rounds
     dictionary from N         the same, from round N through the last finished round
-    rejoin KEY                take your seat back after losing your connection
+    rejoin KEY                take your seat back, with the key that you were given at the start
     help, quit
   """
 
