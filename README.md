@@ -2,7 +2,7 @@
 
 A cooperative game for three to eight players, served over TCP. The clouds are given a message, such as "hide the sheep at the river", and have only weather to say it with. The villagers see the sky and vote on what it meant. No sign means anything until the group makes it.
 
-It's for players who trust each other. Nothing stops a cloud from signaling by when a sky arrives, a player from opening a second connection, or a client from flooding the others with lines.
+It's for players who trust each other, on a trusted network. Nothing stops a cloud from signaling by when a sky arrives, a player from opening a second connection, strangers from taking seats or filling the server, or a client from flooding the others with lines.
 
 ## Running it
 
@@ -96,6 +96,6 @@ Only tested: that the game starts with the players who are seated, that the serv
 - A link is firm just when it has three rounds or more, a share of five sixths or more, and no other meaning came up in exactly its meaning's rounds. It names such a meaning just when there is one.
 - A meaning is listed as too seldom just when it came up in fewer than two counted rounds, and as unsettled just when it came up more often and has no link.
 
-Only tested: how a dictionary is printed, including "Counted from" and the "perhaps" on each link that isn't firm, that the round you type is the one it's asked for, and the score.
+Only tested: how a dictionary is printed, including "Counted from", the "perhaps" on each link that isn't firm and the order of its lists, how often chance makes a link, that the round you type is the one it's asked for, and the score.
 
-Reading commands, seating, slow readers and shutdown are only tested, on a simulated network. test/run.stet plays a whole game of eight on real sockets, and test/full.stet rejoins a server that's full of strangers. The proofs are about calls that return, and don't rule out a panic. That's why `stet prove` lists seven functions under "Assumed": each is a call that the server makes, or only repeats one.
+Reading commands, seating, slow readers and shutdown are only tested, on a simulated network. test/run.stet plays a whole game of eight on real sockets, and test/full.stet rejoins a server that's full of strangers. The proofs are about calls that return, and don't rule out a panic. That's why `stet prove` lists eight functions under "Assumed": each is a call that the server makes, or only repeats one.
