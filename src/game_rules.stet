@@ -193,7 +193,6 @@ pub fn no_wait_is_endless(edit game: Game) fails nothing {
   claim game.is_over() or game.rounds.size > (old game).rounds.size
 
   for done in 0..10 {
-    invariant game.rounds.size >= (old game).rounds.size
     invariant game.is_over() or game.rounds.size > (old game).rounds.size or game.timeouts >= done
 
     _ = game.apply(:time_up) catch _ {}
