@@ -5,7 +5,7 @@ fn deal_sets(seed: i128, sets: Int) -> Deck {
   if sets == 1 { deal(seed) } else { deal_sets(seed, sets - 1).with_another_set() }
 }
 
-fn deal_practice(seed: i128, rounds: Size) -> Deck {
+pub fn deal_practice(seed: i128, rounds: Size) -> Deck {
   whole = deal_sets(seed, rounds.ceil_div(6))
   if rounds % 6 == 0 { whole } else { whole.cut_short(rounds) }
 }

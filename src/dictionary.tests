@@ -1,23 +1,6 @@
 import random
 import ./deck { deal }
-
-// A whole game, in which the clouds say each message by `speak` and the villagers are always right.
-fn play(seed: Int, speak: fn(Message) -> Sky) -> List<Round> {
-  var rounds = List<Round>()
-  for at, card in deal(seed).cards {
-    message = card.message
-    rounds.push(Round {
-      number: at + 1,
-      is_test: at >= 6,
-      message,
-      sky: speak(message),
-      gust: card.gust,
-      guess: message,
-    })
-  }
-
-  rounds
-}
+import ./samples { perfect_sky, read_message, whole_game }
 
 fn round_of(number: Int, sky: Sky, words: Str, guess: Str = "guard lanterns market") -> Round {
   Round {
@@ -30,21 +13,8 @@ fn round_of(number: Int, sky: Sky, words: Str, guess: Str = "guard lanterns mark
   }
 }
 
-fn read_message(words: Str) -> Message {
-  message.from_words(words.words().list()) else panic("not a message")
-}
-
 test "a language of three signs in order is found whole" (seed: Int) {
-  rounds = play(seed, said => {
-    [
-      Weather.all[Int(said.action)],
-      Weather.all[Int(said.thing)],
-      Weather.all[Int(said.place)],
-      :sun,
-    ]
-  })
-
-  links = compile(rounds)
+  links = compile(whole_game(deal(seed), perfect_sky))
   expect links.map(link => link.meaning) == all_meanings()
   for at, link in links {
     expect link.sign == :at(at / 3, Weather.all[at % 3])
@@ -83,13 +53,13 @@ test "a pair is told from its reverse" {
 test "one round is no evidence, and nor is a sky that never changes" {
   expect compile([]).is_empty()
   expect compile([round_of(1, [:fog, :fog, :fog, :fog], "hide sheep hill")]).is_empty()
-  expect compile(play(1, _ => [:rain, :fog, :sun, :sun])).is_empty()
+  expect compile(whole_game(deal(1), _ => [:rain, :fog, :sun, :sun])).is_empty()
 }
 
 test "clouds who babble get few firm links" {
   var rng = random.new(1), links = 0
   for seed in 0..400 {
-    rounds = play(seed, _ => {
+    rounds = whole_game(deal(seed), _ => {
       signs = List.filled_by(4, _ => Weather.all[rng.below(6)])
       [signs[0], signs[1], signs[2], signs[3]]
     })

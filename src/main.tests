@@ -1,10 +1,12 @@
 // These tests run the real main on a simulated network and clock.
+import arrays
 import codec
 import tasks
 import server/scenarios { checkpoint, close, kill, send_sigterm, start, wait, write_bytes }
 import ./deck { Card }
-import ./message { Thing }
-import ./weather { Slot, Weather }
+import ./message { Message, Thing }
+import ./samples { meaning_words, perfect_sky, read_message }
+import ./weather { Sky, Slot, Weather }
 import ./wording
 
 fn with_server(scenario: fn()) { with_seed(7, scenario) }
@@ -45,7 +47,7 @@ fn brew(signs: [Str]) {
 // The clouds put the action, the thing and the place in that order, and the villagers understand.
 fn play_round(round: Int) {
   said = card(round).message
-  brew([Int(said.action), Int(said.thing), Int(said.place), 4].map(at => Weather.all[at].name))
+  brew(perfect_sky(said).map(sign => sign.name))
   for name in ["ada", "bram"] { _ = send(name, "vote {said.text()}\n") }
 }
 
@@ -507,26 +509,32 @@ fn catch_up() {
   for name in trio { _ = receive(name) }
 }
 
-type Language = suns | code | code_except(Slot, Weather) | going_round(from: Int)
+type Language = suns | perfect | perfect_except(Slot, Weather) | going_round(from: Int)
+
+fn Language.sky_for(self, said: Message) -> Sky {
+  match self {
+    :suns => [:sun, :sun, :sun, :sun]
+    :perfect => perfect_sky(said)
+    :perfect_except(slot, sign) => {
+      var sky = perfect_sky(said)
+      sky[slot] = sign
+      sky
+    }
+    :going_round(from) => arrays.map([0, 1, 2, 3], slot => Weather.all[(from + slot) % 6])
+  }
+}
 
 // Cirrus makes this round's sky. Returns the line that votes for its message.
-fn make_sky(language: Language = :code) -> Text {
+fn make_sky(language: Language = :perfect) -> Text {
   view = send_briefly("cirrus", "look\n")
   line =
     view.lines().last_where(line => line.starts_with("Tell the village: ")) else panic("no message")
-  said = message.from_words(line.trim_suffix(".").words().list()[3..]) else panic("not a message")
-  var signs = match language {
-    :suns => [4, 4, 4, 4]
-    :code | :code_except(_, _) => [Int(said.action), Int(said.thing), Int(said.place), 4]
-    :going_round(from) => [from % 6, (from + 1) % 6, (from + 2) % 6, (from + 3) % 6]
-  }
-
-  if language is :code_except(slot, sign) { signs[slot] = Int(sign) }
-  _ = send_briefly("cirrus", signs.map(at => "{Weather.all[at]}\n").join(""))
+  said = read_message(line.trim_prefix("Tell the village: ").trim_suffix("."))
+  _ = send_briefly("cirrus", language.sky_for(said).map(sign => "{sign}\n").join(""))
   "vote {said.text()}\n"
 }
 
-fn play_trio(rounds: Int, language: Language = :code, voters: [Str] = ["ada", "bram"]) {
+fn play_trio(rounds: Int, language: Language = :perfect, voters: [Str] = ["ada", "bram"]) {
   for _ in 0..rounds {
     vote = make_sky(language)
     for name in voters { _ = send_briefly(name, vote) }
@@ -592,7 +600,7 @@ test "when both ask, a second set comes before the six tests" with scenarios {
     expect printed.contains("Tests understood: 6 of 6. Parts understood: 18 of 18.")
 
     var entries = ""
-    for at, word in "gather hide guard sheep apples lanterns river hill market".words().list() {
+    for at, word in meaning_words {
       rounds = List.filled_by(12, i => i + 7).filter(round => listed[round - 1].contains(word))
       n = rounds.size
       entries += """
@@ -970,9 +978,9 @@ test "two slips leave a share of five in six firm, and the smaller ones in doubt
   with_server(() => {
     printed = printed_ending(() => {
       play_trio(1)
-      play_trio(1, :code_except(0, :rain))
+      play_trio(1, :perfect_except(0, :rain))
       play_trio(2)
-      play_trio(1, :code_except(1, :fog))
+      play_trio(1, :perfect_except(1, :fog))
       play_trio(7)
     })
 
@@ -1014,7 +1022,7 @@ test "two meanings that always came together are both in doubt, and name each ot
 
 test "a meaning that was counted once came up too seldom to tell" with scenarios {
   (language, unsettled) = each(
-    (Language.code, ""),
+    (Language.perfect, ""),
     (
       Language.suns,
       "No sign has settled for: gather, hide, guard, sheep, lanterns, river, hill, market.\n",
@@ -1033,7 +1041,7 @@ test "a meaning that was counted once came up too seldom to tell" with scenarios
       expect receive("ada").contains("== Round 21 of 21")
       whole = send("ada", "dictionary from 1\n")
       expect not whole.contains("too seldom")
-      expect (language is :code) == whole.contains("""
+      expect (language is :perfect) == whole.contains("""
         fog in second place = APPLES
             in 5 of 5 skies with that sign, and 5 of 5 messages with "apples"
             rounds 1, 6, 8, 9, 14; understood in 5

@@ -1,18 +1,18 @@
 import ./command
-import ./deck { deal }
+import ./deck { deal_practice }
 import ./message { Message }
+import ./samples { meaning_words, perfect_sky, read_message, whole_game }
 
 const secret: Message = Message { action: :hide, thing: :sheep, place: :hill }
 
 fn round_of(number: Int, guessed: Str) -> Round {
-  guess = message.from_words(guessed.words().list()) else panic("not a message")
   Round {
     number,
     is_test: number > 6,
     message: secret,
     sky: [:rain, :fog, :sun, :hail],
     gust: 1,
-    guess,
+    guess: read_message(guessed),
   }
 }
 
@@ -121,27 +121,6 @@ test "the ending's dictionary says which rounds it counted, just when it leaves 
 
 type PracticeRounds = Int where 3 <= it <= 18
 
-// A whole game, in which the first three signs always stand for the action, the thing and the
-// place.
-fn perfect_game(seed: Int, practice: PracticeRounds) -> List<Round> {
-  var dealt = deal(seed)
-  while dealt.practice_rounds() < practice { dealt = dealt.with_another_set() }
-  if dealt.practice_rounds() > practice { dealt = dealt.cut_short(practice) }
-
-  List.filled_by(dealt.cards.size, at => {
-    said = dealt.cards[at].message
-    signs = Weather.all
-    Round {
-      number: at + 1,
-      is_test: at >= practice,
-      message: said,
-      sky: [signs[Int(said.action)], signs[Int(said.thing)], signs[Int(said.place)], :sun],
-      gust: dealt.cards[at].gust,
-      guess: said,
-    }
-  })
-}
-
 fn rounds_with(name: Str, rounds: [Round]) -> List<Int> {
   rounds.filter(round => round.message.text().contains(name)).map(round => round.number)
 }
@@ -150,8 +129,7 @@ test "whichever rounds are counted, a perfect language is reported for just what
   seed: Int,
   practice: PracticeRounds,
 ) {
-  rounds = perfect_game(seed, practice)
-  words = "gather hide guard sheep apples lanterns river hill market".words().list()
+  rounds = whole_game(deal_practice(seed, practice), perfect_sky)
   for from in 1..=rounds.size {
     page = dictionary_so_far(rounds, from)
     lines = page.lines()
@@ -162,13 +140,13 @@ test "whichever rounds are counted, a perfect language is reported for just what
     expect Set.of(firm.map(line => "{line.cut_text(" = ").0}")).size == firm.size
 
     counted = rounds[from - 1..]
-    seldom = words.filter(name => rounds_with(name, counted).size < 2)
+    seldom = meaning_words.filter(name => rounds_with(name, counted).size < 2)
     expect page.cut_text("Came up too seldom to tell: ").1.map(rest => "{rest}")
       == if seldom.is_empty() { none } else { "{seldom.join(", ")}." }
 
-    for name in words.filter(name => not seldom.has(name)) {
+    for name in meaning_words.filter(name => not seldom.has(name)) {
       own = rounds_with(name, counted)
-      twins = words.filter(other => other != name and rounds_with(other, counted) == own)
+      twins = meaning_words.filter(other => other != name and rounds_with(other, counted) == own)
       at = lines.find_where(line => line.contains(" = {name.upper_ascii()}")) else panic("no link")
       expect lines[at].ends_with(", perhaps") == (own.size < 3 or not twins.is_empty())
       expect lines[at + 3..].first_items(1)
