@@ -1,54 +1,21 @@
 // These tests run the real main on a simulated network and clock.
-import arrays
 import codec
 import tasks
 import server/scenarios { checkpoint, close, kill, send_sigterm, start, wait, write_bytes }
-import ./deck { Card }
-import ./message { Message, Thing }
-import ./samples { meaning_words, perfect_sky, read_message }
-import ./weather { Sky, Slot, Weather }
+import ./deck
+import ./message { Thing }
+import ./samples { meaning_words }
+import ./scenes/kit {
+  Language, begin, brew, card, catch_up, make_sky, play_rounds, quartet, receive, rejoin_advice,
+  rejoin_line, send, send_briefly, trio,
+}
+import ./weather { Weather }
 import ./wording
 
 fn with_server(scenario: fn()) { with_seed(7, scenario) }
 
 fn with_seed(seed: Int, scenario: fn()) {
   scenarios.run(main, settings: ["--listen", "127.0.0.1:8090", "--seed", "{seed}"], scenario)
-}
-
-// Sends text on the named connection, which stays open, and returns what arrives within a second.
-fn send(connection: Str, text: Str) -> Text {
-  write_bytes(connection, text, 1s).bytes().utf8_lossy()
-}
-
-fn receive(connection: Str) -> Text { send(connection, "") }
-
-fn card(round: Int) -> Card { deck.deal(7).cards[round - 1] }
-
-const cast: List<Text> = ["cirrus", "ada", "nimbus", "bram"]
-
-// Starts a game of the cast, each on a connection of that name. Returns what each was told at the
-// start.
-fn begin() -> Map<Text, Text> {
-  for name in cast { _ = send(name, "join\n") }
-  for name in cast { _ = receive(name) }
-  Map.of(cast, name => (name, send(name, if name == "cirrus" { "start\n" } else { "" })))
-}
-
-fn rejoin_line(told_at_start: Str) -> Text {
-  "{told_at_start.lines()[0].cut_text("with: ").1 else panic("no key was given")}\n"
-}
-
-fn brew(signs: [Str]) {
-  for slot, sign in signs {
-    _ = send(if slot % 2 == 0 { "cirrus" } else { "nimbus" }, "{sign}\n")
-  }
-}
-
-// The clouds put the action, the thing and the place in that order, and the villagers understand.
-fn play_round(round: Int) {
-  said = card(round).message
-  brew(perfect_sky(said).map(sign => sign.name))
-  for name in ["ada", "bram"] { _ = send(name, "vote {said.text()}\n") }
 }
 
 test "players take seats, change sides and leave" with scenarios {
@@ -67,6 +34,14 @@ test "players take seats, change sides and leave" with scenarios {
       "Clouds: Cirrus. Villagers: nobody.",
     ]
     expect write_bytes("a", "quit\n", 1s).is_closed()
+  })
+}
+
+test "a plain join goes to the smaller side, or else to the clouds" with scenarios {
+  with_server(() => {
+    for player in quartet {
+      expect send(player.name, "join\n").contains("You are {player.title},")
+    }
   })
 }
 
@@ -107,10 +82,10 @@ test "a game can't start short of players, or be joined once it has" with scenar
     expect send("cirrus", "start\n").ends_with("! You don't have a seat. Type join.\n")
     expect send("cirrus", "join\nstart\n").contains("! A game needs three to eight players")
     expect send("cirrus", "rain\n").starts_with("! The game hasn't started.")
-    _ = begin()
+    _ = begin(quartet)
     expect send("cirrus", "join villagers\n") == "! The game has already started.\n"
     expect send("late", "join\n").ends_with(rejoin_advice)
-    brew(["rain", "fog", "sun", "sun"])
+    brew([:rain, :fog, :sun, :sun], quartet)
     expect receive("late") == ""
   })
 }
@@ -118,14 +93,14 @@ test "a game can't start short of players, or be joined once it has" with scenar
 test "a round is played from the message to the verdict" with scenarios {
   with_server(() => {
     secret = card(1).message.text()
-    told = begin()
+    told = begin(quartet)
     expect told["cirrus"].contains("Tell the village: {secret}.")
     expect told["cirrus"].contains("Your turn") and told["nimbus"].contains("Cirrus is next.")
     expect told["ada"].ends_with(
       "== Round 1 of 12: practice ==\nThe clouds are gathering. Watch the sky.\n"
     )
 
-    brew(["rain", "fog", "sun"])
+    brew([:rain, :fog, :sun], quartet)
     expect receive("ada") == ""
     _ = send("nimbus", "hail\n")
     expect receive("ada").lines() == [
@@ -141,7 +116,7 @@ test "a round is played from the message to the verdict" with scenarios {
 
 test "clouds who all type at once still go in turn" with scenarios {
   with_server(() => {
-    _ = begin()
+    _ = begin(quartet)
     replies = simulate(only: [], () => tasks.map(["cirrus", "nimbus"], name => {
       send(name, if name == "cirrus" { "rain\nrain\n" } else { "fog\nfog\n" })
     }))
@@ -154,8 +129,8 @@ test "clouds who all type at once still go in turn" with scenarios {
 
 test "villagers who vote at once end the round once" with scenarios {
   with_server(() => {
-    _ = begin()
-    brew(["rain", "fog", "sun", "sun"])
+    _ = begin(quartet)
+    brew([:rain, :fog, :sun, :sun], quartet)
     _ = simulate(
       only: [],
       () => tasks.map(["ada", "bram"], name => send(name, "vote hide sheep hill\n")),
@@ -168,7 +143,7 @@ test "villagers who vote at once end the round once" with scenarios {
 test "talk reaches the speaker's side, and nobody else" with scenarios {
   with_server(() => {
     expect send("cirrus", "join\nsay psst\n").contains("! The game hasn't started.")
-    _ = begin()
+    _ = begin(quartet)
     _ = receive("stranger")
     expect send("cirrus", "say Fog is sheep\n") == "<Cirrus> Fog is sheep\n"
     expect send("ada", "say Any ideas?\n") == "<Ada> Any ideas?\n"
@@ -182,8 +157,8 @@ test "talk reaches the speaker's side, and nobody else" with scenarios {
 test "look and history show the message to villagers only after their vote" with scenarios {
   with_server(() => {
     secret = card(1).message.text()
-    _ = begin()
-    brew(["rain", "fog", "sun", "sun"])
+    _ = begin(quartet)
+    brew([:rain, :fog, :sun, :sun], quartet)
     expect send("cirrus", "look\n").contains(secret)
     asked = send("ada", "look\nhistory\n")
     expect asked.contains("What does it mean?") and not asked.contains(secret)
@@ -197,14 +172,14 @@ test "look and history show the message to villagers only after their vote" with
 
 test "neither look, history nor rejoining shows a villager the smeared sign" with scenarios {
   with_server(() => {
-    told = begin()
+    told = begin(quartet)
     calm_rounds =
       deck.deal(7).cards.find_where(dealt => dealt.gust is not none) else panic("no wind")
-    for round in 1..=calm_rounds { play_round(round) }
+    play_rounds(calm_rounds, cast: quartet)
     _ = receive("ada")
 
     gust = card(calm_rounds + 1).gust
-    brew([0, 1, 2, 3].map(slot => if gust == slot { Weather.hail.name } else { Weather.snow.name }))
+    brew([0, 1, 2, 3].map(slot => if gust == slot { Weather.hail } else { Weather.snow }), quartet)
     heard = send("ada", "look\nhistory\n") + send("again", rejoin_line(told["ada"]))
     expect heard.count("~~~~") == 3 and heard.count("snow") == 9 and not heard.contains("hail")
 
@@ -215,9 +190,9 @@ test "neither look, history nor rejoining shows a villager the smeared sign" wit
 
 test "a villager who's partway through too long a line still sees the sky" with scenarios {
   with_server(() => {
-    _ = begin()
+    _ = begin(quartet)
     _ = send("ada", "say {"x".repeat(2000)}")
-    brew(["rain", "fog", "sun", "sun"])
+    brew([:rain, :fog, :sun, :sun], quartet)
     expect receive("ada").contains("What does it mean?")
   })
 }
@@ -228,7 +203,7 @@ test "news arrives wherever a line pauses, and the line still gets its one answe
   pause_at = each(1, size / 2, size - 1, line.size - 1)
   answer = if size <= 1024 { "No round has been finished." } else { "! That line is too long." }
   with_server(() => {
-    _ = begin()
+    _ = begin(quartet)
     expect send("ada", line[..pause_at]) == ""
     _ = send("bram", "say hello\n")
     expect receive("ada") == "<Bram> hello\n"
@@ -238,7 +213,7 @@ test "news arrives wherever a line pauses, and the line still gets its one answe
 
 test "a player who stops reading is dropped, and the others play on" with scenarios {
   with_server(() => {
-    _ = begin()
+    _ = begin(quartet)
     for _ in 0..10 { _ = send("ada", "say {"x".repeat(1000)}\n".repeat(20)) }
     expect receive("bram").ends_with("! You fell too far behind.\n")
     expect send("ada", "say hi\n") == "Bram has left.\n<Ada> hi\n"
@@ -247,9 +222,9 @@ test "a player who stops reading is dropped, and the others play on" with scenar
 
 test "the server ends by printing the dictionary that the players were sent" with scenarios {
   with_server(() => {
-    _ = begin()
+    _ = begin(quartet)
     since = checkpoint()
-    for round in 1..=12 { play_round(round) }
+    play_rounds(12, cast: quartet)
     last = write_bytes("cirrus", "", 1s)
     expect last.is_closed()
     expect receive("late").ends_with("{wording.farewell}\n")
@@ -260,6 +235,10 @@ test "the server ends by printing the dictionary that the players were sent" wit
     expect last.bytes().utf8_lossy().ends_with("{printed}{wording.farewell}\n")
     expect printed.contains("Tests understood: 6 of 6. Parts understood: 18 of 18.")
     expect printed.count(" = ") == 9
+    listed = printed.lines().filter_map(line => line.cut_text("]  ").1)
+    for round in 1..=12 {
+      expect listed[round - 1].starts_with(card(round).message.text())
+    }
 
     numbers =
       List.filled_by(12, at => at + 1).filter(round => card(round).message.action == :gather)
@@ -274,8 +253,8 @@ test "the server ends by printing the dictionary that the players were sent" wit
 
 test "a game that's cut short prints the dictionary so far" with scenarios {
   with_server(() => {
-    _ = begin()
-    for round in 1..=6 { play_round(round) }
+    _ = begin(quartet)
+    play_rounds(6, cast: quartet)
     since = checkpoint()
     send_sigterm()
     expect since.exit_codes() == [0]
@@ -286,8 +265,8 @@ test "a game that's cut short prints the dictionary so far" with scenarios {
 
 test "a shutdown during a vote doesn't settle it" with scenarios {
   with_server(() => {
-    _ = begin()
-    brew(["rain", "fog", "sun", "sun"])
+    _ = begin(quartet)
+    brew([:rain, :fog, :sun, :sun], quartet)
     _ = send("ada", "vote hide sheep hill\n")
     since = checkpoint()
     send_sigterm()
@@ -305,7 +284,7 @@ test "whenever the server is stopped, it counts just the rounds that were seen t
   still_typing: Villager?,
 ) with scenarios {
   scenarios.run(main, settings: ["--listen", "127.0.0.1:8090", "--patience", "3s"], () => {
-    _ = begin()
+    _ = begin(quartet)
     close("nimbus")
     since = checkpoint()
     var seen = ""
@@ -328,7 +307,7 @@ test "whenever the server is stopped, it counts just the rounds that were seen t
 
 test "a player who drops out comes back with their key, unseen by the other side" with scenarios {
   with_server(() => {
-    told = begin()
+    told = begin(quartet)
     close("cirrus")
     expect receive("nimbus").starts_with("Cirrus has left.\n")
     expect send("nimbus", "fog\n").contains("Your turn")
@@ -344,7 +323,7 @@ test "a player who drops out comes back with their key, unseen by the other side
 
 test "a key takes over from a stale connection, but a wrong key gets nothing" with scenarios {
   with_server(() => {
-    told = begin()
+    told = begin(quartet)
     expect send("ada", rejoin_line(told["cirrus"])) == "! You already have a seat.\n"
     guess = write_bytes("thief", "rejoin {"0".repeat(32)}\nlook\n", 1s)
     expect guess.bytes() == "{wording.welcome}\n! That key doesn't belong to a seat.\n"
@@ -359,7 +338,7 @@ test "a key takes over from a stale connection, but a wrong key gets nothing" wi
 
 test "each player is given one key, which is for their own seat" with scenarios {
   with_server(() => {
-    for name, told in begin() {
+    for name, told in begin(quartet) {
       expect told.count("rejoin") == 1
       expect send("new-{name}", rejoin_line(told)).lower_ascii().contains("\n{name} is back.\n")
     }
@@ -370,8 +349,8 @@ test "a key is 32 hex digits, and the same deal never gives the same one" with s
   with_server(() => {
     var keys = Set<Text>()
     for _ in 0..2 {
-      for _, told in begin() { keys.add(rejoin_line(told).trim().trim_prefix("rejoin ")) }
-      for name in cast { close(name) }
+      for _, told in begin(quartet) { keys.add(rejoin_line(told).trim().trim_prefix("rejoin ")) }
+      for player in quartet { close(player.name) }
       start([])
     }
 
@@ -383,8 +362,10 @@ test "without a seed, games don't all begin with the same message" with scenario
   scenarios.run(main, settings: ["--listen", "127.0.0.1:8090"], () => {
     var messages = Set<Text>()
     for _ in 0..6 {
-      messages.add(begin()["cirrus"].cut_text("Tell the village: ").1 else panic("no message"))
-      for name in cast { close(name) }
+      messages.add(
+        begin(quartet)["cirrus"].cut_text("Tell the village: ").1 else panic("no message")
+      )
+      for player in quartet { close(player.name) }
       start([])
     }
 
@@ -394,7 +375,7 @@ test "without a seed, games don't all begin with the same message" with scenario
 
 test "of several who use one key at once, one keeps the seat" with scenarios {
   with_server(() => {
-    line = rejoin_line(begin()["ada"])
+    line = rejoin_line(begin(quartet)["ada"])
     _ = simulate(only: [], () => tasks.map_index(3, i => send("copy-{i}", line)))
     _ = send("bram", "say hello\n")
     expect ["ada", "copy-0", "copy-1", "copy-2"].count(name => receive(name).contains("hello")) == 1
@@ -403,7 +384,7 @@ test "of several who use one key at once, one keeps the seat" with scenarios {
 
 test "a connection that has just lost its seat can't take it back as it closes" with scenarios {
   with_server(() => {
-    line = rejoin_line(begin()["ada"])
+    line = rejoin_line(begin(quartet)["ada"])
     _ = receive("again")
     _ = simulate(only: [], () => tasks.map(["again", "ada"], name => send(name, line)))
     _ = send("bram", "say hello\n")
@@ -413,7 +394,7 @@ test "a connection that has just lost its seat can't take it back as it closes" 
 
 test "each turn and each vote gets three minutes, which talk doesn't extend" with scenarios {
   with_server(() => {
-    _ = begin()
+    _ = begin(quartet)
     wait(170s)
     expect send("cirrus", "rain\n").contains("Nimbus is next.")
     wait(170s)
@@ -422,7 +403,7 @@ test "each turn and each vote gets three minutes, which talk doesn't extend" wit
     expect receive("cirrus").contains("Nimbus has drifted off")
     expect receive("ada") == ""
 
-    brew(["fog", "fog", "fog"])
+    brew([:fog, :fog, :fog], quartet)
     _ = send("ada", "vote hide sheep hill\n")
     wait(170s)
     close("nimbus")
@@ -434,8 +415,8 @@ test "each turn and each vote gets three minutes, which talk doesn't extend" wit
 
 test "a tied vote ends on time, though the village empties and fills again" with scenarios {
   with_server(() => {
-    told = begin()
-    brew(["rain", "fog", "sun", "sun"])
+    told = begin(quartet)
+    brew([:rain, :fog, :sun, :sun], quartet)
     _ = send("ada", "vote hide sheep hill\n")
     _ = send("bram", "vote hide apples hill\n")
     wait(170s)
@@ -448,7 +429,7 @@ test "a tied vote ends on time, though the village empties and fills again" with
 
 test "the game ends three minutes after the last cloud has gone" with scenarios {
   with_server(() => {
-    _ = begin()
+    _ = begin(quartet)
     since = checkpoint()
     close("nimbus")
     wait(170s)
@@ -474,14 +455,14 @@ test "a silent player keeps their seat, but a silent stranger is dropped" with s
 
 test "a villager gets the same bytes whatever else the clouds get up to" with scenarios {
   with_server(() => {
-    _ = begin()
-    brew(["rain", "fog", "sun", "hail"])
+    _ = begin(quartet)
+    brew([:rain, :fog, :sun, :hail], quartet)
     quiet = send("ada", "look\n")
 
     kill()
-    for name in cast { close(name) }
+    for player in quartet { close(player.name) }
     start([])
-    told = begin()
+    told = begin(quartet)
     _ = send("cirrus", "say It's sheep!\nrain\nrain\nvote hide sheep hill\nstart\njoin villagers\n")
     _ = send("cirrus", "sheep\nlook\nhistory\nhelp\nquit\n")
     _ = send("nimbus", "fog\n")
@@ -493,54 +474,6 @@ test "a villager gets the same bytes whatever else the clouds get up to" with sc
   })
 }
 
-const trio: List<Text> = ["cirrus", "ada", "bram"]
-
-// Starts a game whose one cloud is Cirrus. Returns what each was told at the start.
-fn begin_trio() -> Map<Text, Text> {
-  for name in trio {
-    _ = send(name, if name == "cirrus" { "join\n" } else { "join villagers\n" })
-  }
-
-  catch_up()
-  Map.of(trio, name => (name, send(name, if name == "cirrus" { "start\n" } else { "" })))
-}
-
-fn catch_up() {
-  for name in trio { _ = receive(name) }
-}
-
-type Language = suns | perfect | perfect_except(Slot, Weather) | going_round(from: Int)
-
-fn Language.sky_for(self, said: Message) -> Sky {
-  match self {
-    :suns => [:sun, :sun, :sun, :sun]
-    :perfect => perfect_sky(said)
-    :perfect_except(slot, sign) => {
-      var sky = perfect_sky(said)
-      sky[slot] = sign
-      sky
-    }
-    :going_round(from) => arrays.map([0, 1, 2, 3], slot => Weather.all[(from + slot) % 6])
-  }
-}
-
-// Cirrus makes this round's sky. Returns the line that votes for its message.
-fn make_sky(language: Language = :perfect) -> Text {
-  view = send_briefly("cirrus", "look\n")
-  line =
-    view.lines().last_where(line => line.starts_with("Tell the village: ")) else panic("no message")
-  said = read_message(line.trim_prefix("Tell the village: ").trim_suffix("."))
-  _ = send_briefly("cirrus", language.sky_for(said).map(sign => "{sign}\n").join(""))
-  "vote {said.text()}\n"
-}
-
-fn play_trio(rounds: Int, language: Language = :perfect, voters: [Str] = ["ada", "bram"]) {
-  for _ in 0..rounds {
-    vote = make_sky(language)
-    for name in voters { _ = send_briefly(name, vote) }
-  }
-}
-
 fn both_ask() {
   for name in ["ada", "bram"] { _ = send(name, "more\n") }
 }
@@ -549,7 +482,7 @@ const set_added = "The village wants more practice, so another set has been adde
 
 test "one of two who asks isn't enough, and the clouds hear nothing of it" with scenarios {
   with_server(() => {
-    _ = begin_trio()
+    _ = begin(trio)
     for (rounds, name, line, reply) in [
       (1, "ada", "more\n", "Ada asks for more practice.\n"),
       (0, "ada", "more\n", "Ada asks for more practice.\n"),
@@ -557,14 +490,14 @@ test "one of two who asks isn't enough, and the clouds hear nothing of it" with 
       (3, "bram", "enough\n", "Bram has had enough practice.\n"),
       (0, "bram", "enough\n", "Bram has had enough practice.\n"),
     ] {
-      play_trio(rounds)
+      play_rounds(rounds)
       catch_up()
       expect send(name, line) == reply
       expect receive(if name == "ada" { "bram" } else { "ada" }) == reply
       expect receive("cirrus") == ""
     }
 
-    play_trio(1)
+    play_rounds(1)
     expect receive("cirrus").contains("""
       bells ring.
 
@@ -576,9 +509,9 @@ test "one of two who asks isn't enough, and the clouds hear nothing of it" with 
 
 test "when both ask, a second set comes before the six tests" with scenarios {
   with_server(() => {
-    _ = begin_trio()
+    _ = begin(trio)
     since = checkpoint()
-    play_trio(5, :suns)
+    play_rounds(5, :suns)
     expect receive("ada").ends_with("To ask for another set of practice, type more.\n")
     vote = make_sky(:suns)
     _ = send("ada", vote)
@@ -587,10 +520,10 @@ test "when both ask, a second set comes before the six tests" with scenarios {
       expect heard.contains("bells ring.\n{set_added}\n== Round 7 of 18: practice ==")
     }
 
-    play_trio(6)
+    play_rounds(6)
     for round in 13..=18 {
       expect receive("cirrus").contains("== Round {round} of 18: test")
-      play_trio(1)
+      play_rounds(1)
     }
 
     wait(4s)
@@ -617,16 +550,16 @@ test "when both ask, a second set comes before the six tests" with scenarios {
 
 test "a third set is the last, and none of it is scored" with scenarios {
   with_server(() => {
-    _ = begin_trio()
+    _ = begin(trio)
     for _ in 0..2 {
       both_ask()
-      play_trio(6)
+      play_rounds(6)
     }
 
     expect receive("ada").contains("{set_added}\n== Round 13 of 24: practice ==")
     expect send("ada", "more\nenough\n")
       == "! This is the third set of practice, and a game has three at most.\n".repeat(2)
-    play_trio(2)
+    play_rounds(2)
     expect send("bram", "history\n").lines().size == 14
 
     since = checkpoint()
@@ -639,8 +572,8 @@ test "a third set is the last, and none of it is scored" with scenarios {
 
 test "a villager who has hung up counts neither for another set nor against it" with scenarios {
   with_server(() => {
-    _ = begin_trio()
-    play_trio(5)
+    _ = begin(trio)
+    play_rounds(5)
     vote = make_sky()
     if each(true, false) {
       _ = send("ada", "more\n{vote}")
@@ -657,13 +590,13 @@ test "a villager who has hung up counts neither for another set nor against it" 
 
 test "a request counts again when its villager rejoins, even if time ends the set" with scenarios {
   with_server(() => {
-    told = begin_trio()
+    told = begin(trio)
     unasked = send("cirrus", "look\n")
     both_ask()
     expect send("cirrus", "look\n") == unasked
-    play_trio(1)
+    play_rounds(1)
     close("bram")
-    play_trio(2, voters: ["ada"])
+    play_rounds(2, cast: [:cirrus, :ada])
     expect send("ada", "look\n").ends_with("Asking for more practice: Ada.\n")
 
     _ = send("bram", rejoin_line(told["bram"]))
@@ -673,7 +606,7 @@ test "a request counts again when its villager rejoins, even if time ends the se
     expect send("cirrus", "more\n") == "! Only villagers decide whether there's more practice.\n"
     expect receive("ada") == "" and receive("bram") == ""
 
-    play_trio(2)
+    play_rounds(2)
     _ = send("ada", make_sky())
     wait(3m)
     expect receive("cirrus").contains("{set_added}\n== Round 7 of 18: practice ==")
@@ -685,17 +618,17 @@ test "more and enough are refused before the start, without a seat and in the te
   line = each("more\n", "enough\n")
   with_server(() => {
     expect send("ada", "join villagers\n{line}").contains("! The game hasn't started.")
-    _ = begin_trio()
+    _ = begin(trio)
     expect send("stranger", line).ends_with(rejoin_advice)
-    play_trio(6)
+    play_rounds(6)
     expect send("bram", line) == "! The tests have begun, so practice is over.\n"
   })
 }
 
 test "a request that races a set's last vote is either counted or refused" with scenarios {
   with_server(() => {
-    _ = begin_trio()
-    play_trio(5)
+    _ = begin(trio)
+    play_rounds(5)
     vote = make_sky()
     _ = send("ada", vote)
     _ = send("bram", "more\n")
@@ -717,9 +650,9 @@ const cut_short = "The village is ready, so practice has been cut short.\n"
 
 test "when both are ready, the round is played out and the six tests follow" with scenarios {
   with_server(() => {
-    _ = begin_trio()
+    _ = begin(trio)
     since = checkpoint()
-    play_trio(4)
+    play_rounds(4)
     both_get_ready()
     vote = make_sky()
     _ = send("ada", vote)
@@ -728,7 +661,7 @@ test "when both are ready, the round is played out and the six tests follow" wit
       expect heard.contains("bells ring.\n{cut_short}\n== Round 6 of 11: test")
     }
 
-    play_trio(6)
+    play_rounds(6)
     wait(4s)
     printed = since.output()
     expect printed.count("/3\n") == 11 and not printed.contains("Counted from")
@@ -740,23 +673,23 @@ test "a second set that's cut short is dealt the same, whenever each got ready" 
   with_server(() => {
     var endings = List<Text>()
     for is_ada_early in [false, true] {
-      _ = begin_trio()
+      _ = begin(trio)
       since = checkpoint()
       both_ask()
-      play_trio(6)
+      play_rounds(6)
       if is_ada_early { _ = send("ada", "ready\n") }
-      play_trio(1)
+      play_rounds(1)
       if is_ada_early { _ = send("bram", "ready\n") } else { both_get_ready() }
-      play_trio(1)
+      play_rounds(1)
       expect receive("ada").contains("{cut_short}\n== Round 9 of 14: test")
       expect send("ada", "ready\nunready\nmore\n")
         == "! The tests have begun, so practice is over.\n".repeat(3)
       expect send("ada", "history\n").lines().size == 8
 
-      play_trio(6)
+      play_rounds(6)
       wait(4s)
       endings.push(since.output())
-      for name in trio { close(name) }
+      for player in trio { close(player.name) }
       start([])
     }
 
@@ -768,9 +701,9 @@ test "a second set that's cut short is dealt the same, whenever each got ready" 
 
 test "the clouds hear nothing until the one who isn't ready hangs up" with scenarios {
   with_server(() => {
-    _ = begin_trio()
+    _ = begin(trio)
     both_ask()
-    play_trio(6)
+    play_rounds(6)
     catch_up()
     for (name, line, reply) in [
       ("ada", "ready\n", "Ada is ready for the tests.\n"),
@@ -784,7 +717,7 @@ test "the clouds hear nothing until the one who isn't ready hangs up" with scena
       expect receive("cirrus") == ""
     }
 
-    play_trio(1)
+    play_rounds(1)
     opening = receive("cirrus").cut_text("bells ring.\n").1 else panic("the round didn't end")
     expect opening.starts_with("\n== Round 8 of 18: practice ==")
     expect send("bram", "look\n").ends_with("Watch the sky.\nReady for the tests: Ada.\n")
@@ -798,25 +731,25 @@ test "the clouds hear nothing until the one who isn't ready hangs up" with scena
 
 test "ready and more take each other back" with scenarios {
   with_server(() => {
-    _ = begin_trio()
-    play_trio(4)
+    _ = begin(trio)
+    play_rounds(4)
     both_ask()
     _ = send("ada", "ready\n")
     expect send("bram", "look\n")
       .ends_with("Asking for more practice: Bram.\nReady for the tests: Ada.\n")
 
-    play_trio(1)
+    play_rounds(1)
     expect send("ada", "more\n").contains("== Round 6 of 12: practice ==")
     expect send("ada", "look\n").ends_with("type more.\nAsking for more practice: Ada, Bram.\n")
-    play_trio(1)
+    play_rounds(1)
     expect receive("cirrus").contains("{set_added}\n== Round 7 of 18: practice ==")
   })
 }
 
 test "in a set's last round, there's nothing to cut short" with scenarios {
   with_server(() => {
-    _ = begin_trio()
-    play_trio(5)
+    _ = begin(trio)
+    play_rounds(5)
     both_get_ready()
     vote = make_sky()
     _ = send("ada", vote)
@@ -831,10 +764,10 @@ test "in a set's last round, there's nothing to cut short" with scenarios {
 
 test "an empty village skips nothing, and is ready again when it rejoins" with scenarios {
   with_server(() => {
-    told = begin_trio()
+    told = begin(trio)
     for _ in 0..2 {
       both_ask()
-      play_trio(6)
+      play_rounds(6)
     }
 
     both_get_ready()
@@ -845,7 +778,7 @@ test "an empty village skips nothing, and is ready again when it rejoins" with s
     expect receive("cirrus").contains("bells ring.\n\n== Round 14 of 24: practice ==")
 
     for name in ["ada", "bram"] { _ = send(name, rejoin_line(told[name])) }
-    play_trio(1)
+    play_rounds(1)
     expect receive("cirrus").contains("{cut_short}\n== Round 15 of 20: test")
   })
 }
@@ -855,9 +788,9 @@ test "ready and unready are refused before the start, without a seat and from a 
   line = each("ready\n", "unready\n")
   with_server(() => {
     expect send("ada", "join villagers\n{line}").contains("! The game hasn't started.")
-    _ = begin_trio()
+    _ = begin(trio)
     expect send("stranger", line).ends_with(rejoin_advice)
-    play_trio(4)
+    play_rounds(4)
     catch_up()
     expect send("cirrus", line) == "! Only villagers decide whether there's more practice.\n"
     expect receive("ada") == "" and receive("bram") == ""
@@ -866,8 +799,8 @@ test "ready and unready are refused before the start, without a seat and from a 
 
 test "an unready that races a round's last vote is either counted or refused" with scenarios {
   with_server(() => {
-    _ = begin_trio()
-    play_trio(3)
+    _ = begin(trio)
+    play_rounds(3)
     both_get_ready()
     vote = make_sky()
     _ = send("ada", vote)
@@ -883,9 +816,9 @@ test "an unready that races a round's last vote is either counted or refused" wi
 
 test "the dictionary goes to its asker alone, and leaves out the round in play" with scenarios {
   with_server(() => {
-    _ = begin_trio()
-    play_trio(3, :suns)
-    play_trio(8)
+    _ = begin(trio)
+    play_rounds(3, :suns)
+    play_rounds(8)
     catch_up()
     (whole, later) = (send("ada", "dictionary\n"), send("ada", "dictionary from 4\n"))
     expect whole.starts_with("\n== The dictionary that you seem to have invented ==\n")
@@ -914,9 +847,9 @@ test "the dictionary goes to its asker alone, and leaves out the round in play" 
 
 test "a dictionary from a given round may count more than twelve" with scenarios {
   with_server(() => {
-    _ = begin_trio()
+    _ = begin(trio)
     both_ask()
-    play_trio(14)
+    play_rounds(14)
     catch_up()
     expect send("ada", "dictionary\n") == send("ada", "dictionary from 3\n")
     expect send("ada", "dictionary from 2\n").contains("Counted from round 2 to round 14.")
@@ -929,13 +862,13 @@ test "a dictionary from a given round may count more than twelve" with scenarios
 test "the dictionary needs a seat, a game and the number of a finished round" with scenarios {
   with_server(() => {
     expect send("ada", "join villagers\ndictionary\n").contains("! The game hasn't started.")
-    _ = begin_trio()
+    _ = begin(trio)
     expect send("stranger", "dictionary\n").ends_with(rejoin_advice)
     advice = "! Type dictionary, or dictionary from N, where N is a finished round's number.\n"
     expect send("ada", "dictionary\n") == "No round has been finished.\n"
     expect send("ada", "dictionary from 1\n") == advice
 
-    play_trio(2)
+    play_rounds(2)
     catch_up()
     expect send("ada", "dictionary from 2\n").lines()[2..] == [
       "Counted from round 2 to round 2.",
@@ -945,14 +878,14 @@ test "the dictionary needs a seat, a game and the number of a finished round" wi
       expect send("ada", "dictionary from {number}\n") == advice
     }
 
-    play_trio(1)
+    play_rounds(1)
     expect receive("ada").contains("== Round 4 of 12")
   })
 }
 
 // Runs a game of the trio, which `play` has to finish. Returns what the server prints as it exits.
 fn printed_ending(play: fn()) -> Text {
-  _ = begin_trio()
+  _ = begin(trio)
   since = checkpoint()
   play()
   wait(4s)
@@ -966,7 +899,7 @@ fn links_in(page: Str) -> List<Str> { page.lines().filter(line => line.contains(
 test "weather that only goes round gets no firm link" with scenarios {
   with_seed(3, () => {
     printed = printed_ending(() => {
-      for at in 0..12 { play_trio(1, :going_round(4 * at)) }
+      for at in 0..12 { play_rounds(1, :going_round(4 * at)) }
     })
 
     expect links_in(printed) == ["rain in first place = SHEEP, perhaps"]
@@ -977,11 +910,11 @@ test "weather that only goes round gets no firm link" with scenarios {
 test "two slips leave a share of five in six firm, and the smaller ones in doubt" with scenarios {
   with_server(() => {
     printed = printed_ending(() => {
-      play_trio(1)
-      play_trio(1, :perfect_except(0, :rain))
-      play_trio(2)
-      play_trio(1, :perfect_except(1, :fog))
-      play_trio(7)
+      play_rounds(1)
+      play_rounds(1, :perfect_except(0, :rain))
+      play_rounds(2)
+      play_rounds(1, :perfect_except(1, :fog))
+      play_rounds(7)
     })
 
     expect links_in(printed).map(line => line.cut_text(" = ").1 else line) == [
@@ -997,9 +930,9 @@ test "two meanings that always came together are both in doubt, and name each ot
     with scenarios {
   with_seed(25, () => {
     printed = printed_ending(() => {
-      play_trio(2)
+      play_rounds(2)
       both_get_ready()
-      play_trio(7)
+      play_rounds(7)
     })
 
     expect links_in(printed).map(line => line.cut_text(" = ").1 else line) == [
@@ -1032,12 +965,12 @@ test "a meaning that was counted once came up too seldom to tell" with scenarios
     printed = printed_ending(() => {
       for _ in 0..2 {
         both_ask()
-        play_trio(6, language)
+        play_rounds(6, language)
       }
 
-      play_trio(2, language)
+      play_rounds(2, language)
       both_get_ready()
-      play_trio(6, language)
+      play_rounds(6, language)
       expect receive("ada").contains("== Round 21 of 21")
       whole = send("ada", "dictionary from 1\n")
       expect not whole.contains("too seldom")
@@ -1046,7 +979,7 @@ test "a meaning that was counted once came up too seldom to tell" with scenarios
             in 5 of 5 skies with that sign, and 5 of 5 messages with "apples"
             rounds 1, 6, 8, 9, 14; understood in 5
         """)
-      play_trio(1, language)
+      play_rounds(1, language)
     })
 
     expect printed.contains("Counted from round 10 to round 21.")
@@ -1067,22 +1000,22 @@ test "a village that's ready at once still practices for three rounds" with scen
 
       expect receive("cirrus") == ""
       expect send("ada", "look\n").ends_with("Watch the sky.\nReady for the tests: Ada, Bram.\n")
-      play_trio(1)
+      play_rounds(1)
       catch_up()
       expect send("ada", "unready\nready\n")
         == "Ada isn't ready for the tests.\nAda is ready for the tests.\n{reminder}"
 
-      play_trio(1)
+      play_rounds(1)
       expect receive("ada").contains("bells ring.\n\n== Round 3 of 12: practice ==")
       expect send("ada", "ready\n") == "Ada is ready for the tests.\n"
 
-      play_trio(1)
+      play_rounds(1)
       expect receive("cirrus").contains("""
         {cut_short}
         == Round 4 of 9: test, a message that you've never had ==
         Tell the village: gather the sheep at the market.
         """)
-      play_trio(6)
+      play_rounds(6)
     })
 
     expect printed.ends_with("\nCame up too seldom to tell: guard, river.\n")
@@ -1100,8 +1033,8 @@ fn await_silent_ending(side: Str) -> Text {
   let_time_run_out(1)
   expect since.exit_codes() == [0]
   printed = since.output()
-  for name in trio {
-    expect receive(name)
+  for player in trio {
+    expect receive(player.name)
       == "The {side} have fallen silent, so the game ends here.\n{printed}{wording.farewell}\n"
   }
 
@@ -1110,7 +1043,7 @@ fn await_silent_ending(side: Str) -> Text {
 
 test "silent clouds end the game the tenth time, however much the villagers talk" with scenarios {
   with_server(() => {
-    _ = begin_trio()
+    _ = begin(trio)
     for _ in 0..9 {
       let_time_run_out(1)
       for heard in [send("ada", "say Hello?\n"), receive("bram")] {
@@ -1126,7 +1059,7 @@ test "silent clouds end the game the tenth time, however much the villagers talk
 test "a cloud's talk or rejoining restarts the count, but nothing else that's typed does"
     with scenarios {
   with_server(() => {
-    told = begin_trio()
+    told = begin(trio)
     let_time_run_out(9)
     if each(true, false) {
       _ = send("cirrus", "say thinking\n")
@@ -1170,8 +1103,8 @@ test "one cloud of seven who answers keeps a game going to its last test" with s
 
 test "silent villagers get ten times of their own, whatever the clouds used up" with scenarios {
   with_server(() => {
-    _ = begin_trio()
-    play_trio(1)
+    _ = begin(trio)
+    play_rounds(1)
     _ = send("cirrus", "sun\n".repeat(3))
     let_time_run_out(9)
     _ = send("cirrus", "sun\n")
@@ -1187,7 +1120,6 @@ test "silent villagers get ten times of their own, whatever the clouds used up" 
   })
 }
 
-const rejoin_advice = "! The game has already started. If you had a seat, type rejoin KEY.\n"
 const key_advice = "! Type rejoin KEY, with the key that you were given at the start.\n"
 const say_advice = "! Type say WORDS to talk to your own side.\n"
 
@@ -1196,7 +1128,7 @@ test "a player who lost their connection is led back to their seat" with scenari
     _ = receive("visitor")
     expect send("visitor", "look\n") == "! You don't have a seat. Type join.\n"
 
-    told = begin_trio()
+    told = begin(trio)
     close("cirrus")
     _ = receive("cirrus")
     expect send("cirrus", "look\nrain\njoin\nstart\n") == rejoin_advice.repeat(4)
@@ -1210,7 +1142,7 @@ test "a player who lost their connection is led back to their seat" with scenari
 
 test "a bare rejoin or say gets its advice, with or without a seat or a game" with scenarios {
   with_server(() => {
-    if each(true, false) { _ = begin_trio() } else { _ = send("ada", "join\n") }
+    if each(true, false) { _ = begin(trio) } else { _ = send("ada", "join\n") }
     for name in ["ada", "visitor"] {
       _ = receive(name)
       expect send(name, "rejoin\n SAY  \nrejoin a b\n") == key_advice + say_advice + key_advice
@@ -1261,24 +1193,19 @@ fn hear_outsiders() -> List<Text> {
   Outsider.all.map(outsider => send_briefly(outsider.name, ""))
 }
 
-fn send_briefly(connection: Str, text: Str) -> Text {
-  reply = write_bytes(connection, text, 50ms)
-  "{reply.bytes().utf8_lossy()}{if reply.is_closed() { "(closed)" } else { "" }}"
-}
-
 // Plays round 2 of one twin, with steps under an empty, a half-made and a finished sky. In the
 // second twin, the clouds also make another sign where the wind hits, and as much noise as they
 // can. Returns all that outsiders are sent, but for their random keys, until the round is revealed.
 fn watch_twin(twin: Int, stages: [[Step]]) -> List<Text> {
-  for name in cast + ["stranger"] {
+  for name in quartet.map(player => player.name) + ["stranger"] {
     _ = send_briefly(name, "")  // Only an open connection can be closed.
     close(name)
   }
 
   start(["--listen", "127.0.0.1:8090", "--seed", "{twin_seeds[twin]}", "--patience", "30s"])
-  told = begin()
+  told = begin(quartet)
   var heard = ["ada", "bram"].map(name => told[name].replace(rejoin_line(told[name]), ""))
-  brew(["rain", "fog", "sun", "sun"])
+  brew([:rain, :fog, :sun, :sun], quartet)
   for name in ["ada", "bram"] { heard.push(send(name, "vote hide sheep hill\n")) }
   heard.append(hear_outsiders())
 
