@@ -6,16 +6,22 @@ import ./deck
 import ./message { Thing }
 import ./samples { meaning_words }
 import ./scenes/kit {
-  Language, begin, brew, card, catch_up, make_sky, play_rounds, quartet, receive, rejoin_advice,
-  rejoin_line, send, send_briefly, trio,
+  Language, begin, both_send, brew, card, catch_up, listed_rounds, make_sky, play_rounds,
+  printed_ending, restart, shut_down, quartet, receive, rejoin_advice, rejoin_line, send,
+  send_briefly, trio,
 }
 import ./weather { Weather }
 import ./wording
 
-fn with_server(scenario: fn()) { with_seed(7, scenario) }
+pub fn settings(seed: Int?, patience: Duration?) -> List<Text> {
+  var flags: List<Text> = ["--listen", "127.0.0.1:8090"]
+  if seed is some(number) { flags += ["--seed", "{number}"] }
+  if patience is some(time) { flags += ["--patience", "{time}"] }
+  flags
+}
 
-fn with_seed(seed: Int, scenario: fn()) {
-  scenarios.run(main, settings: ["--listen", "127.0.0.1:8090", "--seed", "{seed}"], scenario)
+pub fn with_server(seed: Int? = 7, patience: Duration? = none, scene: fn()) {
+  scenarios.run(main, settings: settings(seed, patience), scene)
 }
 
 test "players take seats, change sides and leave" with scenarios {
@@ -70,9 +76,7 @@ test "of ten who join at once, eight get seats, each with a name of its own" wit
 test "a shutdown doesn't wait for an idle player" with scenarios {
   with_server(() => {
     _ = send("a", "join\n")
-    since = checkpoint()
-    send_sigterm()
-    expect since.exit_codes() == [0]
+    _ = shut_down()
     expect receive("a") == "! The server is shutting down.\n"
   })
 }
@@ -164,7 +168,7 @@ test "look and history show the message to villagers only after their vote" with
     expect asked.contains("What does it mean?") and not asked.contains(secret)
     expect asked.ends_with("No round has been finished.\n")
 
-    for name in ["ada", "bram"] { _ = send(name, "vote {secret}\n") }
+    both_send("vote {secret}\n")
     expect send("bram", "history\n")
       == " 1 [ rain     | fog      | sun      | sun      ]  {secret.pad_end(33)}  3/3\n"
   })
@@ -222,20 +226,20 @@ test "a player who stops reading is dropped, and the others play on" with scenar
 
 test "the server ends by printing the dictionary that the players were sent" with scenarios {
   with_server(() => {
-    _ = begin(quartet)
-    since = checkpoint()
-    play_rounds(12, cast: quartet)
-    last = write_bytes("cirrus", "", 1s)
-    expect last.is_closed()
-    expect receive("late").ends_with("{wording.farewell}\n")
+    var sent = ""
+    printed = printed_ending(exits_within: 3s, () => {
+      _ = begin(quartet)
+      play_rounds(12, cast: quartet)
+      last = write_bytes("cirrus", "", 1s)
+      expect last.is_closed()
+      expect receive("late").ends_with("{wording.farewell}\n")
+      sent = last.bytes().utf8_lossy()
+    })
 
-    wait(3s)
-    expect since.exit_codes() == [0]
-    printed = since.output()
-    expect last.bytes().utf8_lossy().ends_with("{printed}{wording.farewell}\n")
+    expect sent.ends_with("{printed}{wording.farewell}\n")
     expect printed.contains("Tests understood: 6 of 6. Parts understood: 18 of 18.")
     expect printed.count(" = ") == 9
-    listed = printed.lines().filter_map(line => line.cut_text("]  ").1)
+    listed = listed_rounds(printed)
     for round in 1..=12 {
       expect listed[round - 1].starts_with(card(round).message.text())
     }
@@ -255,11 +259,9 @@ test "a game that's cut short prints the dictionary so far" with scenarios {
   with_server(() => {
     _ = begin(quartet)
     play_rounds(6, cast: quartet)
-    since = checkpoint()
-    send_sigterm()
-    expect since.exit_codes() == [0]
-    expect since.output().contains("The game ended before its first test.")
-    expect since.output().contains("fog in first place = HIDE, perhaps")
+    printed = shut_down()
+    expect printed.contains("The game ended before its first test.")
+    expect printed.contains("fog in first place = HIDE, perhaps")
   })
 }
 
@@ -268,9 +270,7 @@ test "a shutdown during a vote doesn't settle it" with scenarios {
     _ = begin(quartet)
     brew([:rain, :fog, :sun, :sun], quartet)
     _ = send("ada", "vote hide sheep hill\n")
-    since = checkpoint()
-    send_sigterm()
-    expect since.output().contains("No round has been finished.")
+    expect shut_down().contains("No round has been finished.")
   })
 }
 
@@ -283,7 +283,7 @@ test "whenever the server is stopped, it counts just the rounds that were seen t
   plays: Plays,
   still_typing: Villager?,
 ) with scenarios {
-  scenarios.run(main, settings: ["--listen", "127.0.0.1:8090", "--patience", "3s"], () => {
+  with_server(seed: none, patience: 3s, () => {
     _ = begin(quartet)
     close("nimbus")
     since = checkpoint()
@@ -301,7 +301,7 @@ test "whenever the server is stopped, it counts just the rounds that were seen t
     if since.exit_codes().is_empty() { send_sigterm() }  // A deserted game ends by itself.
     seen += receive("cirrus")
     expect since.exit_codes() == [0]
-    expect since.output().count("/3\n") == seen.count("The village chose")
+    expect listed_rounds(since.output()).size == seen.count("The village chose")
   })
 }
 
@@ -350,8 +350,7 @@ test "a key is 32 hex digits, and the same deal never gives the same one" with s
     var keys = Set<Text>()
     for _ in 0..2 {
       for _, told in begin(quartet) { keys.add(rejoin_line(told).trim().trim_prefix("rejoin ")) }
-      for player in quartet { close(player.name) }
-      start([])
+      restart(quartet)
     }
 
     expect keys.size == 8 and keys.all(key => codec.from_hex(key)?.size == 16)
@@ -359,14 +358,13 @@ test "a key is 32 hex digits, and the same deal never gives the same one" with s
 }
 
 test "without a seed, games don't all begin with the same message" with scenarios {
-  scenarios.run(main, settings: ["--listen", "127.0.0.1:8090"], () => {
+  with_server(seed: none, () => {
     var messages = Set<Text>()
     for _ in 0..6 {
       messages.add(
         begin(quartet)["cirrus"].cut_text("Tell the village: ").1 else panic("no message")
       )
-      for player in quartet { close(player.name) }
-      start([])
+      restart(quartet)
     }
 
     expect messages.size > 1
@@ -460,8 +458,7 @@ test "a villager gets the same bytes whatever else the clouds get up to" with sc
     quiet = send("ada", "look\n")
 
     kill()
-    for player in quartet { close(player.name) }
-    start([])
+    restart(quartet)
     told = begin(quartet)
     _ = send("cirrus", "say It's sheep!\nrain\nrain\nvote hide sheep hill\nstart\njoin villagers\n")
     _ = send("cirrus", "sheep\nlook\nhistory\nhelp\nquit\n")
@@ -472,10 +469,6 @@ test "a villager gets the same bytes whatever else the clouds get up to" with sc
     _ = send("again", "hail\nsay It's sheep!\nquit\n")
     expect quiet.contains("hail") and send("ada", "look\n") == quiet
   })
-}
-
-fn both_ask() {
-  for name in ["ada", "bram"] { _ = send(name, "more\n") }
 }
 
 const set_added = "The village wants more practice, so another set has been added.\n"
@@ -509,26 +502,25 @@ test "one of two who asks isn't enough, and the clouds hear nothing of it" with 
 
 test "when both ask, a second set comes before the six tests" with scenarios {
   with_server(() => {
-    _ = begin(trio)
-    since = checkpoint()
-    play_rounds(5, :suns)
-    expect receive("ada").ends_with("To ask for another set of practice, type more.\n")
-    vote = make_sky(:suns)
-    _ = send("ada", vote)
-    both_ask()
-    for heard in [send("bram", vote), receive("ada"), receive("cirrus")] {
-      expect heard.contains("bells ring.\n{set_added}\n== Round 7 of 18: practice ==")
-    }
+    printed = printed_ending(() => {
+      _ = begin(trio)
+      play_rounds(5, :suns)
+      expect receive("ada").ends_with("To ask for another set of practice, type more.\n")
+      vote = make_sky(:suns)
+      _ = send("ada", vote)
+      both_send("more\n")
+      for heard in [send("bram", vote), receive("ada"), receive("cirrus")] {
+        expect heard.contains("bells ring.\n{set_added}\n== Round 7 of 18: practice ==")
+      }
 
-    play_rounds(6)
-    for round in 13..=18 {
-      expect receive("cirrus").contains("== Round {round} of 18: test")
-      play_rounds(1)
-    }
+      play_rounds(6)
+      for round in 13..=18 {
+        expect receive("cirrus").contains("== Round {round} of 18: test")
+        play_rounds(1)
+      }
+    })
 
-    wait(4s)
-    printed = since.output()
-    listed = printed.lines().filter_map(line => line.cut_text("]  ").1)
+    listed = listed_rounds(printed)
     expect listed.size == 18 and Set.of(listed.map(meant => "{meant}")).size == 18
     expect printed.contains("Tests understood: 6 of 6. Parts understood: 18 of 18.")
 
@@ -552,7 +544,7 @@ test "a third set is the last, and none of it is scored" with scenarios {
   with_server(() => {
     _ = begin(trio)
     for _ in 0..2 {
-      both_ask()
+      both_send("more\n")
       play_rounds(6)
     }
 
@@ -562,11 +554,10 @@ test "a third set is the last, and none of it is scored" with scenarios {
     play_rounds(2)
     expect send("bram", "history\n").lines().size == 14
 
-    since = checkpoint()
-    send_sigterm()
-    expect since.output().count("/3\n") == 14
-    expect since.output().contains("The game ended before its first test.")
-    expect since.output().contains("Counted from round 3 to round 14.")
+    printed = shut_down()
+    expect listed_rounds(printed).size == 14
+    expect printed.contains("The game ended before its first test.")
+    expect printed.contains("Counted from round 3 to round 14.")
   })
 }
 
@@ -592,7 +583,7 @@ test "a request counts again when its villager rejoins, even if time ends the se
   with_server(() => {
     told = begin(trio)
     unasked = send("cirrus", "look\n")
-    both_ask()
+    both_send("more\n")
     expect send("cirrus", "look\n") == unasked
     play_rounds(1)
     close("bram")
@@ -642,29 +633,25 @@ test "a request that races a set's last vote is either counted or refused" with 
   })
 }
 
-fn both_get_ready() {
-  for name in ["ada", "bram"] { _ = send(name, "ready\n") }
-}
-
 const cut_short = "The village is ready, so practice has been cut short.\n"
 
 test "when both are ready, the round is played out and the six tests follow" with scenarios {
   with_server(() => {
-    _ = begin(trio)
-    since = checkpoint()
-    play_rounds(4)
-    both_get_ready()
-    vote = make_sky()
-    _ = send("ada", vote)
-    for heard in [send("bram", vote), receive("ada"), receive("cirrus")] {
-      expect heard.contains("meant: {card(5).message.text()}.")
-      expect heard.contains("bells ring.\n{cut_short}\n== Round 6 of 11: test")
-    }
+    printed = printed_ending(() => {
+      _ = begin(trio)
+      play_rounds(4)
+      both_send("ready\n")
+      vote = make_sky()
+      _ = send("ada", vote)
+      for heard in [send("bram", vote), receive("ada"), receive("cirrus")] {
+        expect heard.contains("meant: {card(5).message.text()}.")
+        expect heard.contains("bells ring.\n{cut_short}\n== Round 6 of 11: test")
+      }
 
-    play_rounds(6)
-    wait(4s)
-    printed = since.output()
-    expect printed.count("/3\n") == 11 and not printed.contains("Counted from")
+      play_rounds(6)
+    })
+
+    expect listed_rounds(printed).size == 11 and not printed.contains("Counted from")
     expect printed.contains("Tests understood: 6 of 6. Parts understood: 18 of 18.")
   })
 }
@@ -673,27 +660,26 @@ test "a second set that's cut short is dealt the same, whenever each got ready" 
   with_server(() => {
     var endings = List<Text>()
     for is_ada_early in [false, true] {
-      _ = begin(trio)
-      since = checkpoint()
-      both_ask()
-      play_rounds(6)
-      if is_ada_early { _ = send("ada", "ready\n") }
-      play_rounds(1)
-      if is_ada_early { _ = send("bram", "ready\n") } else { both_get_ready() }
-      play_rounds(1)
-      expect receive("ada").contains("{cut_short}\n== Round 9 of 14: test")
-      expect send("ada", "ready\nunready\nmore\n")
-        == "! The tests have begun, so practice is over.\n".repeat(3)
-      expect send("ada", "history\n").lines().size == 8
+      endings.push(printed_ending(() => {
+        _ = begin(trio)
+        both_send("more\n")
+        play_rounds(6)
+        if is_ada_early { _ = send("ada", "ready\n") }
+        play_rounds(1)
+        if is_ada_early { _ = send("bram", "ready\n") } else { both_send("ready\n") }
+        play_rounds(1)
+        expect receive("ada").contains("{cut_short}\n== Round 9 of 14: test")
+        expect send("ada", "ready\nunready\nmore\n")
+          == "! The tests have begun, so practice is over.\n".repeat(3)
+        expect send("ada", "history\n").lines().size == 8
 
-      play_rounds(6)
-      wait(4s)
-      endings.push(since.output())
-      for player in trio { close(player.name) }
-      start([])
+        play_rounds(6)
+      }))
+
+      restart(trio)
     }
 
-    expect endings[0].count("/3\n") == 14
+    expect listed_rounds(endings[0]).size == 14
     expect endings[0].contains("Counted from round 3 to round 14.")
     expect endings[0] == endings[1]
   })
@@ -702,7 +688,7 @@ test "a second set that's cut short is dealt the same, whenever each got ready" 
 test "the clouds hear nothing until the one who isn't ready hangs up" with scenarios {
   with_server(() => {
     _ = begin(trio)
-    both_ask()
+    both_send("more\n")
     play_rounds(6)
     catch_up()
     for (name, line, reply) in [
@@ -733,7 +719,7 @@ test "ready and more take each other back" with scenarios {
   with_server(() => {
     _ = begin(trio)
     play_rounds(4)
-    both_ask()
+    both_send("more\n")
     _ = send("ada", "ready\n")
     expect send("bram", "look\n")
       .ends_with("Asking for more practice: Bram.\nReady for the tests: Ada.\n")
@@ -750,7 +736,7 @@ test "in a set's last round, there's nothing to cut short" with scenarios {
   with_server(() => {
     _ = begin(trio)
     play_rounds(5)
-    both_get_ready()
+    both_send("ready\n")
     vote = make_sky()
     _ = send("ada", vote)
     for heard in [send("bram", vote), receive("ada"), receive("cirrus")] {
@@ -766,11 +752,11 @@ test "an empty village skips nothing, and is ready again when it rejoins" with s
   with_server(() => {
     told = begin(trio)
     for _ in 0..2 {
-      both_ask()
+      both_send("more\n")
       play_rounds(6)
     }
 
-    both_get_ready()
+    both_send("ready\n")
     _ = send("ada", make_sky())
     close("ada")
     expect receive("bram").ends_with("Ada has left.\n")
@@ -801,7 +787,7 @@ test "an unready that races a round's last vote is either counted or refused" wi
   with_server(() => {
     _ = begin(trio)
     play_rounds(3)
-    both_get_ready()
+    both_send("ready\n")
     vote = make_sky()
     _ = send("ada", vote)
     replies = simulate(only: [], () => tasks.map(["ada", "bram"], name => {
@@ -848,7 +834,7 @@ test "the dictionary goes to its asker alone, and leaves out the round in play" 
 test "a dictionary from a given round may count more than twelve" with scenarios {
   with_server(() => {
     _ = begin(trio)
-    both_ask()
+    both_send("more\n")
     play_rounds(14)
     catch_up()
     expect send("ada", "dictionary\n") == send("ada", "dictionary from 3\n")
@@ -883,22 +869,13 @@ test "the dictionary needs a seat, a game and the number of a finished round" wi
   })
 }
 
-// Runs a game of the trio, which `play` has to finish. Returns what the server prints as it exits.
-fn printed_ending(play: fn()) -> Text {
-  _ = begin(trio)
-  since = checkpoint()
-  play()
-  wait(4s)
-  expect since.exit_codes() == [0]
-  since.output()
-}
-
 // The first line of each of a dictionary's entries.
 fn links_in(page: Str) -> List<Str> { page.lines().filter(line => line.contains(" = ")) }
 
 test "weather that only goes round gets no firm link" with scenarios {
-  with_seed(3, () => {
+  with_server(seed: 3, () => {
     printed = printed_ending(() => {
+      _ = begin(trio)
       for at in 0..12 { play_rounds(1, :going_round(4 * at)) }
     })
 
@@ -910,6 +887,7 @@ test "weather that only goes round gets no firm link" with scenarios {
 test "two slips leave a share of five in six firm, and the smaller ones in doubt" with scenarios {
   with_server(() => {
     printed = printed_ending(() => {
+      _ = begin(trio)
       play_rounds(1)
       play_rounds(1, :perfect_except(0, :rain))
       play_rounds(2)
@@ -928,10 +906,11 @@ test "two slips leave a share of five in six firm, and the smaller ones in doubt
 
 test "two meanings that always came together are both in doubt, and name each other"
     with scenarios {
-  with_seed(25, () => {
+  with_server(seed: 25, () => {
     printed = printed_ending(() => {
+      _ = begin(trio)
       play_rounds(2)
-      both_get_ready()
+      both_send("ready\n")
       play_rounds(7)
     })
 
@@ -961,15 +940,16 @@ test "a meaning that was counted once came up too seldom to tell" with scenarios
       "No sign has settled for: gather, hide, guard, sheep, lanterns, river, hill, market.\n",
     ),
   )
-  with_seed(13, () => {
+  with_server(seed: 13, () => {
     printed = printed_ending(() => {
+      _ = begin(trio)
       for _ in 0..2 {
-        both_ask()
+        both_send("more\n")
         play_rounds(6, language)
       }
 
       play_rounds(2, language)
-      both_get_ready()
+      both_send("ready\n")
       play_rounds(6, language)
       expect receive("ada").contains("== Round 21 of 21")
       whole = send("ada", "dictionary from 1\n")
@@ -990,8 +970,9 @@ test "a meaning that was counted once came up too seldom to tell" with scenarios
 
 test "a village that's ready at once still practices for three rounds" with scenarios {
   reminder = "Practice lasts at least three rounds.\n"
-  with_seed(4, () => {
+  with_server(seed: 4, () => {
     printed = printed_ending(() => {
+      _ = begin(trio)
       for (name, other, title) in [("ada", "bram", "Ada"), ("bram", "ada", "Bram")] {
         for heard in [send(name, "ready\n"), receive(other)] {
           expect heard == "{title} is ready for the tests.\n{reminder}"
@@ -1029,10 +1010,7 @@ fn let_time_run_out(times: Int) {
 // Lets time run out once more, and checks that all are told of the silence and get the ending,
 // which the server prints as it exits. Returns that ending.
 fn await_silent_ending(side: Str) -> Text {
-  since = checkpoint()
-  let_time_run_out(1)
-  expect since.exit_codes() == [0]
-  printed = since.output()
+  printed = printed_ending(exits_within: 0s, () => let_time_run_out(1))
   for player in trio {
     expect receive(player.name)
       == "The {side} have fallen silent, so the game ends here.\n{printed}{wording.farewell}\n"
@@ -1079,13 +1057,10 @@ test "a cloud's talk or rejoining restarts the count, but nothing else that's ty
 }
 
 test "one cloud of seven who answers keeps a game going to its last test" with scenarios {
-  scenarios.run(
-    main,
-    settings: ["--listen", "127.0.0.1:8090", "--seed", "7", "--patience", "2s"],
-    () => {
-      for at in 0..7 { _ = send_briefly("cloud-{at}", "join clouds\n") }
-      _ = send_briefly("ada", "join villagers\nstart\n")
-      since = checkpoint()
+  with_server(patience: 2s, () => {
+    for at in 0..7 { _ = send_briefly("cloud-{at}", "join clouds\n") }
+    _ = send_briefly("ada", "join villagers\nstart\n")
+    printed = printed_ending(exits_within: 8s, () => {
       for round in 1..=12 {
         for slot in 0..4 {
           if (round, slot) != (1, 0) { wait(13s) }
@@ -1094,11 +1069,10 @@ test "one cloud of seven who answers keeps a game going to its last test" with s
 
         _ = send_briefly("ada", "vote {card(round).message.text()}\n")
       }
+    })
 
-      wait(8s)
-      expect since.output().contains("Tests understood: 6 of 6.")
-    },
-  )
+    expect printed.contains("Tests understood: 6 of 6.")
+  })
 }
 
 test "silent villagers get ten times of their own, whatever the clouds used up" with scenarios {
@@ -1116,7 +1090,7 @@ test "silent villagers get ten times of their own, whatever the clouds used up" 
     }
 
     expect receive("cirrus") == ""
-    expect await_silent_ending("villagers").count("/3\n") == 1
+    expect listed_rounds(await_silent_ending("villagers")).size == 1
   })
 }
 
@@ -1202,7 +1176,7 @@ fn watch_twin(twin: Int, stages: [[Step]]) -> List<Text> {
     close(name)
   }
 
-  start(["--listen", "127.0.0.1:8090", "--seed", "{twin_seeds[twin]}", "--patience", "30s"])
+  start(settings(seed: twin_seeds[twin], patience: 30s))
   told = begin(quartet)
   var heard = ["ada", "bram"].map(name => told[name].replace(rejoin_line(told[name]), ""))
   brew([:rain, :fog, :sun, :sun], quartet)

@@ -1,6 +1,6 @@
 // What the scenes share. A scene runs the real main on a simulated network and clock.
 import arrays
-import server/scenarios { write_bytes }
+import server/scenarios { checkpoint, close, send_sigterm, start, wait, write_bytes }
 import ../deck { Card }
 import ../message { Message }
 import ../players { Player, on_side }
@@ -19,6 +19,11 @@ pub fn send_briefly(connection: Str, text: Str) -> Text {
 }
 
 pub fn receive(connection: Str) -> Text { send(connection, "") }
+
+// Ada sends the text, and then Bram does.
+pub fn both_send(text: Str) {
+  for name in ["ada", "bram"] { _ = send(name, text) }
+}
 
 // A cast lists its players in the order that they join. Each uses a connection of their own name.
 pub const trio: List<Player> = [:cirrus, :ada, :bram]
@@ -86,4 +91,27 @@ pub fn play_rounds(count: Int, language: Language = :perfect, cast: [Player] = t
     vote = make_sky(language, cast)
     for villager in on_side(cast, :villagers) { _ = send_briefly(villager.name, vote) }
   }
+}
+
+// Returns what the server prints as it exits, after a game that `play` has to finish.
+pub fn printed_ending(exits_within: Duration = 4s, play: fn()) -> Text {
+  since = checkpoint()
+  play()
+  wait(exits_within)
+  expect since.exit_codes() == [0]
+  since.output()
+}
+
+// Stops the server by a signal, and returns what it prints.
+pub fn shut_down() -> Text { printed_ending(exits_within: 0s, () => send_sigterm()) }
+
+// Hangs the cast up, and starts the server afresh.
+pub fn restart(cast: [Player]) {
+  for player in cast { close(player.name) }
+  start([])
+}
+
+// For each round that an ending lists, its message and how many parts got through.
+pub fn listed_rounds(ending: Str) -> List<Str> {
+  ending.lines().filter(line => line.ends_with("/3")).filter_map(line => line.cut_text("]  ").1)
 }
