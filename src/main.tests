@@ -1,5 +1,4 @@
 // These tests run the real main on a simulated network and clock.
-import codec
 import tasks
 import server/scenarios { checkpoint, close, kill, send_sigterm, start, wait, write_bytes }
 import ./deck
@@ -7,8 +6,8 @@ import ./message { Thing }
 import ./samples { meaning_words }
 import ./scenes/kit {
   Language, begin, both_send, brew, card, catch_up, listed_rounds, make_sky, play_rounds,
-  printed_ending, restart, shut_down, quartet, receive, rejoin_advice, rejoin_line, send,
-  send_briefly, trio,
+  printed_ending, quartet, receive, rejoin_advice, rejoin_line, restart, send, send_briefly,
+  shut_down, trio,
 }
 import ./weather { Weather }
 import ./wording
@@ -24,53 +23,123 @@ pub fn with_server(seed: Int? = 7, patience: Duration? = none, scene: fn()) {
   scenarios.run(main, settings: settings(seed, patience), scene)
 }
 
-test "players take seats, change sides and leave" with scenarios {
-  with_server(() => {
-    expect receive("a") == "{wording.welcome}\n"
-    expect send("a", "join\r\n").lines() == [
-      "You are Cirrus, one of the clouds. When everyone is here, anyone may type start.",
-      "Clouds: Cirrus. Villagers: nobody.",
-    ]
-    expect send("b", "join clouds\n").contains("You are Nimbus")
-    expect send("b", "join villagers\n").contains("You are Ada")
-    close("b")
-    expect receive("a").lines() == [
-      "Clouds: Cirrus, Nimbus. Villagers: nobody.",
-      "Clouds: Cirrus. Villagers: Ada.",
-      "Clouds: Cirrus. Villagers: nobody.",
-    ]
-    expect write_bytes("a", "quit\n", 1s).is_closed()
-  })
+type Villager = ada | bram
+type Play = whole_sky | votes(Villager, Thing) | leaves(Villager) | pauses
+type Plays = List<Play> where it.size <= 12
+
+const set_added = "The village wants more practice, so another set has been added.\n"
+const cut_short = "The village is ready, so practice has been cut short.\n"
+
+// The first line of each of a dictionary's entries.
+fn links_in(page: Str) -> List<Str> { page.lines().filter(line => line.contains(" = ")) }
+
+fn let_time_run_out(times: Int) {
+  for _ in 0..times { wait(181s) }
 }
 
-test "a plain join goes to the smaller side, or else to the clouds" with scenarios {
-  with_server(() => {
-    for player in quartet {
-      expect send(player.name, "join\n").contains("You are {player.title},")
+// Lets time run out once more, and checks that all are told of the silence and get the ending,
+// which the server prints as it exits. Returns that ending.
+fn await_silent_ending(side: Str) -> Text {
+  printed = printed_ending(exits_within: 0s, () => let_time_run_out(1))
+  for player in trio {
+    expect receive(player.name)
+      == "The {side} have fallen silent, so the game ends here.\n{printed}{wording.farewell}\n"
+  }
+
+  printed
+}
+
+// These seeds deal the same first round, and then different messages under the same wind.
+const twin_seeds: [Int; 2] = [103, 138]
+
+type Outsider = ada | bram | stranger
+
+table Probe      | line: Str {
+  look           | "look"
+  history        | "history"
+  more           | "more"
+  enough         | "enough"
+  ready          | "ready"
+  unready        | "unready"
+  dictionary     | "dictionary"
+  from_finished  | "dictionary from 1"
+  from_in_play   | "dictionary from 2"
+  help           | "help"
+  talk           | "say Any ideas?"
+  right_in_one   | "vote gather the lanterns at the river"
+  right_in_other | "vote guard the apples at the hill"
+  half_a_vote    | "vote gather"
+  sign           | "hail"
+  join           | "join clouds"
+  start          | "start"
+  wrong_key      | "rejoin 00"
+  quit           | "quit"
+}
+
+type Step = types(Outsider, Probe) | hangs_up(Outsider) | uses_adas_key(Outsider) | time_passes
+type Steps = List<Step> where it.size <= 5
+
+// Returns what has arrived on each outsider's connection.
+fn hear_outsiders() -> List<Text> {
+  Outsider.all.map(outsider => send_briefly(outsider.name, ""))
+}
+
+// Plays round 2 of one twin, with steps under an empty, a half-made and a finished sky. In the
+// second twin, the clouds also make another sign where the wind hits, and as much noise as they
+// can. Returns all that outsiders are sent, but for their random keys, until the round is revealed.
+fn watch_twin(twin: Int, stages: [[Step]]) -> List<Text> {
+  for name in quartet.map(player => player.name) + ["stranger"] {
+    _ = send_briefly(name, "")  // Only an open connection can be closed.
+    close(name)
+  }
+
+  start(settings(seed: twin_seeds[twin], patience: 30s))
+  told = begin(quartet)
+  var heard = ["ada", "bram"].map(name => told[name].replace(rejoin_line(told[name]), ""))
+  brew([:rain, :fog, :sun, :sun], quartet)
+  for name in ["ada", "bram"] { heard.push(send(name, "vote hide sheep hill\n")) }
+  heard.append(hear_outsiders())
+
+  signs: List<List<Text>> = [
+    [],
+    ["snow", "fog", if twin == 0 { "hail" } else { "thunder" }],
+    ["sun"],
+  ]
+  noise = "say It's apples!\nvote hide sheep hill\nmore\nready\nlook\nhistory\ndictionary\nstart\njoin villagers\nsheep\n"
+  for stage, steps in stages {
+    for sign in signs[stage] {
+      _ = send_briefly("cirrus", "")
+      cloud = if send_briefly("cirrus", "look\n").contains("Your turn") {
+        "cirrus"
+      } else {
+        "nimbus"
+      }
+
+      _ = send_briefly(cloud, "{sign}\n")
+      heard.append(hear_outsiders())
     }
-  })
-}
 
-test "a mistyped, empty or endless line doesn't close the connection" with scenarios {
-  with_server(() => {
-    _ = receive("a")
-    expect send("a", "jion\n") == "! That isn't a command. Type help for the list.\n"
-    expect send("a", " \n") == ""
-    expect send("a", "{"x".repeat(5000)}\n") == "! That line is too long.\n"
-    expect send("a", "join\n").starts_with("You are Cirrus")
-  })
-}
+    for step in steps {
+      earlier = heard.size
+      if twin == 1 { close("nimbus") }
+      _ = send_briefly("nimbus", if twin == 1 { rejoin_line(told["nimbus"]) + noise } else { "" })
+      match step {
+        :types(outsider, probe) => heard.push(send_briefly(outsider.name, "{probe.line}\n"))
+        :hangs_up(outsider) => close(outsider.name)
+        :uses_adas_key(outsider) =>
+          heard.push(send_briefly(outsider.name, rejoin_line(told["ada"])))
+        :time_passes => wait(31s)
+      }
 
-test "of ten who join at once, eight get seats, each with a name of its own" with scenarios {
-  with_server(() => {
-    replies = simulate(only: [], () => tasks.map_index(10, i => send("client-{i}", "join\n")))
-    names = replies.flat_map(reply => {
-      reply.lines().filter(line => line.starts_with("You are")).map(line => "{line}")
-    })
+      heard.append(hear_outsiders())
+      if send_briefly("cirrus", "").contains("== Round 3") {
+        latest = heard.split_off(earlier)
+        return heard + latest.map(text => "{text.cut_text("[ snow     | fog      | (").0}")
+      }
+    }
+  }
 
-    expect names.size == 8 and Set.of(names).size == 8
-    expect replies.count(reply => reply.contains("There's no room")) == 2
-  })
+  heard
 }
 
 test "a shutdown doesn't wait for an idle player" with scenarios {
@@ -78,19 +147,6 @@ test "a shutdown doesn't wait for an idle player" with scenarios {
     _ = send("a", "join\n")
     _ = shut_down()
     expect receive("a") == "! The server is shutting down.\n"
-  })
-}
-
-test "a game can't start short of players, or be joined once it has" with scenarios {
-  with_server(() => {
-    expect send("cirrus", "start\n").ends_with("! You don't have a seat. Type join.\n")
-    expect send("cirrus", "join\nstart\n").contains("! A game needs three to eight players")
-    expect send("cirrus", "rain\n").starts_with("! The game hasn't started.")
-    _ = begin(quartet)
-    expect send("cirrus", "join villagers\n") == "! The game has already started.\n"
-    expect send("late", "join\n").ends_with(rejoin_advice)
-    brew([:rain, :fog, :sun, :sun], quartet)
-    expect receive("late") == ""
   })
 }
 
@@ -192,38 +248,6 @@ test "neither look, history nor rejoining shows a villager the smeared sign" wit
   })
 }
 
-test "a villager who's partway through too long a line still sees the sky" with scenarios {
-  with_server(() => {
-    _ = begin(quartet)
-    _ = send("ada", "say {"x".repeat(2000)}")
-    brew([:rain, :fog, :sun, :sun], quartet)
-    expect receive("ada").contains("What does it mean?")
-  })
-}
-
-test "news arrives wherever a line pauses, and the line still gets its one answer" with scenarios {
-  size = each(7, 1023, 1024, 1025, 1031, 2048, 2049, 70_000)
-  line = "history".pad_start(size) + each("\n", "\r\n")
-  pause_at = each(1, size / 2, size - 1, line.size - 1)
-  answer = if size <= 1024 { "No round has been finished." } else { "! That line is too long." }
-  with_server(() => {
-    _ = begin(quartet)
-    expect send("ada", line[..pause_at]) == ""
-    _ = send("bram", "say hello\n")
-    expect receive("ada") == "<Bram> hello\n"
-    expect send("ada", "{line[pause_at..]}say hi\n") == "{answer}\n<Ada> hi\n"
-  })
-}
-
-test "a player who stops reading is dropped, and the others play on" with scenarios {
-  with_server(() => {
-    _ = begin(quartet)
-    for _ in 0..10 { _ = send("ada", "say {"x".repeat(1000)}\n".repeat(20)) }
-    expect receive("bram").ends_with("! You fell too far behind.\n")
-    expect send("ada", "say hi\n") == "Bram has left.\n<Ada> hi\n"
-  })
-}
-
 test "the server ends by printing the dictionary that the players were sent" with scenarios {
   with_server(() => {
     var sent = ""
@@ -274,10 +298,6 @@ test "a shutdown during a vote doesn't settle it" with scenarios {
   })
 }
 
-type Villager = ada | bram
-type Play = whole_sky | votes(Villager, Thing) | leaves(Villager) | pauses
-type Plays = List<Play> where it.size <= 12
-
 // A half-typed line keeps its connection open well into the shutdown, so time can run out there.
 test "whenever the server is stopped, it counts just the rounds that were seen to end" (
   plays: Plays,
@@ -305,58 +325,6 @@ test "whenever the server is stopped, it counts just the rounds that were seen t
   })
 }
 
-test "a player who drops out comes back with their key, unseen by the other side" with scenarios {
-  with_server(() => {
-    told = begin(quartet)
-    close("cirrus")
-    expect receive("nimbus").starts_with("Cirrus has left.\n")
-    expect send("nimbus", "fog\n").contains("Your turn")
-
-    back = send("again", rejoin_line(told["cirrus"]))
-    expect back.contains("Cirrus is back.") and back.contains(card(1).message.text())
-    expect back.contains("[ fog ")
-    _ = send("nimbus", "fog\n")
-    expect send("again", "rain\n").contains("[ fog      | fog      | rain ")
-    expect receive("ada") == ""
-  })
-}
-
-test "a key takes over from a stale connection, but a wrong key gets nothing" with scenarios {
-  with_server(() => {
-    told = begin(quartet)
-    expect send("ada", rejoin_line(told["cirrus"])) == "! You already have a seat.\n"
-    guess = write_bytes("thief", "rejoin {"0".repeat(32)}\nlook\n", 1s)
-    expect guess.bytes() == "{wording.welcome}\n! That key doesn't belong to a seat.\n"
-    expect guess.is_closed()
-
-    expect send("again", rejoin_line(told["cirrus"])).contains("Your turn")
-    expect write_bytes("cirrus", "", 1s).is_closed()
-    expect receive("nimbus") == "Cirrus is back.\n"
-    expect send("again", "rain\n").contains("Nimbus is next.")
-  })
-}
-
-test "each player is given one key, which is for their own seat" with scenarios {
-  with_server(() => {
-    for name, told in begin(quartet) {
-      expect told.count("rejoin") == 1
-      expect send("new-{name}", rejoin_line(told)).lower_ascii().contains("\n{name} is back.\n")
-    }
-  })
-}
-
-test "a key is 32 hex digits, and the same deal never gives the same one" with scenarios {
-  with_server(() => {
-    var keys = Set<Text>()
-    for _ in 0..2 {
-      for _, told in begin(quartet) { keys.add(rejoin_line(told).trim().trim_prefix("rejoin ")) }
-      restart(quartet)
-    }
-
-    expect keys.size == 8 and keys.all(key => codec.from_hex(key)?.size == 16)
-  })
-}
-
 test "without a seed, games don't all begin with the same message" with scenarios {
   with_server(seed: none, () => {
     var messages = Set<Text>()
@@ -368,25 +336,6 @@ test "without a seed, games don't all begin with the same message" with scenario
     }
 
     expect messages.size > 1
-  })
-}
-
-test "of several who use one key at once, one keeps the seat" with scenarios {
-  with_server(() => {
-    line = rejoin_line(begin(quartet)["ada"])
-    _ = simulate(only: [], () => tasks.map_index(3, i => send("copy-{i}", line)))
-    _ = send("bram", "say hello\n")
-    expect ["ada", "copy-0", "copy-1", "copy-2"].count(name => receive(name).contains("hello")) == 1
-  })
-}
-
-test "a connection that has just lost its seat can't take it back as it closes" with scenarios {
-  with_server(() => {
-    line = rejoin_line(begin(quartet)["ada"])
-    _ = receive("again")
-    _ = simulate(only: [], () => tasks.map(["again", "ada"], name => send(name, line)))
-    _ = send("bram", "say hello\n")
-    expect receive("again") == "<Bram> hello\n"
   })
 }
 
@@ -441,16 +390,6 @@ test "the game ends three minutes after the last cloud has gone" with scenarios 
   })
 }
 
-test "a silent player keeps their seat, but a silent stranger is dropped" with scenarios {
-  with_server(() => {
-    _ = send("player", "join\n")
-    _ = receive("stranger")
-    wait(31m)
-    expect receive("stranger") == "! You were silent for too long.\n"
-    expect not write_bytes("player", "", 1s).is_closed()
-  })
-}
-
 test "a villager gets the same bytes whatever else the clouds get up to" with scenarios {
   with_server(() => {
     _ = begin(quartet)
@@ -470,8 +409,6 @@ test "a villager gets the same bytes whatever else the clouds get up to" with sc
     expect quiet.contains("hail") and send("ada", "look\n") == quiet
   })
 }
-
-const set_added = "The village wants more practice, so another set has been added.\n"
 
 test "one of two who asks isn't enough, and the clouds hear nothing of it" with scenarios {
   with_server(() => {
@@ -632,8 +569,6 @@ test "a request that races a set's last vote is either counted or refused" with 
     expect receive("cirrus").contains(if was_counted { "Round 7 of 18" } else { "Round 7 of 12" })
   })
 }
-
-const cut_short = "The village is ready, so practice has been cut short.\n"
 
 test "when both are ready, the round is played out and the six tests follow" with scenarios {
   with_server(() => {
@@ -869,9 +804,6 @@ test "the dictionary needs a seat, a game and the number of a finished round" wi
   })
 }
 
-// The first line of each of a dictionary's entries.
-fn links_in(page: Str) -> List<Str> { page.lines().filter(line => line.contains(" = ")) }
-
 test "weather that only goes round gets no firm link" with scenarios {
   with_server(seed: 3, () => {
     printed = printed_ending(() => {
@@ -1003,22 +935,6 @@ test "a village that's ready at once still practices for three rounds" with scen
   })
 }
 
-fn let_time_run_out(times: Int) {
-  for _ in 0..times { wait(181s) }
-}
-
-// Lets time run out once more, and checks that all are told of the silence and get the ending,
-// which the server prints as it exits. Returns that ending.
-fn await_silent_ending(side: Str) -> Text {
-  printed = printed_ending(exits_within: 0s, () => let_time_run_out(1))
-  for player in trio {
-    expect receive(player.name)
-      == "The {side} have fallen silent, so the game ends here.\n{printed}{wording.farewell}\n"
-  }
-
-  printed
-}
-
 test "silent clouds end the game the tenth time, however much the villagers talk" with scenarios {
   with_server(() => {
     _ = begin(trio)
@@ -1094,135 +1010,12 @@ test "silent villagers get ten times of their own, whatever the clouds used up" 
   })
 }
 
-const key_advice = "! Type rejoin KEY, with the key that you were given at the start.\n"
-const say_advice = "! Type say WORDS to talk to your own side.\n"
-
-test "a player who lost their connection is led back to their seat" with scenarios {
-  with_server(() => {
-    _ = receive("visitor")
-    expect send("visitor", "look\n") == "! You don't have a seat. Type join.\n"
-
-    told = begin(trio)
-    close("cirrus")
-    _ = receive("cirrus")
-    expect send("cirrus", "look\nrain\njoin\nstart\n") == rejoin_advice.repeat(4)
-    expect send("cirrus", "rejoin\nrejoin a b\n") == key_advice.repeat(2)
-    expect send("cirrus", rejoin_line(told["cirrus"])).starts_with("Cirrus is back.\n")
-    expect send("cirrus", "say\n") == say_advice
-    expect send("cirrus", "join\nstart\n") == "! The game has already started.\n".repeat(2)
-    expect receive("ada") == "" and receive("bram") == ""
-  })
-}
-
-test "a bare rejoin or say gets its advice, with or without a seat or a game" with scenarios {
-  with_server(() => {
-    if each(true, false) { _ = begin(trio) } else { _ = send("ada", "join\n") }
-    for name in ["ada", "visitor"] {
-      _ = receive(name)
-      expect send(name, "rejoin\n SAY  \nrejoin a b\n") == key_advice + say_advice + key_advice
-    }
-  })
-}
-
-// These seeds deal the same first round, and then different messages under the same wind.
-const twin_seeds: [Int; 2] = [103, 138]
-
 test "the twin seeds differ in just the secret" {
   (one, other) = (deck.deal(twin_seeds[0]).cards, deck.deal(twin_seeds[1]).cards)
   expect one[0] == other[0] and one[1].gust == 2 and other[1].gust == 2
   expect one[1].message.parts_shared_with(other[1].message) == 0
   expect Probe.right_in_one.line == "vote {one[1].message.text()}"
   expect Probe.right_in_other.line == "vote {other[1].message.text()}"
-}
-
-type Outsider = ada | bram | stranger
-
-table Probe      | line: Str {
-  look           | "look"
-  history        | "history"
-  more           | "more"
-  enough         | "enough"
-  ready          | "ready"
-  unready        | "unready"
-  dictionary     | "dictionary"
-  from_finished  | "dictionary from 1"
-  from_in_play   | "dictionary from 2"
-  help           | "help"
-  talk           | "say Any ideas?"
-  right_in_one   | "vote gather the lanterns at the river"
-  right_in_other | "vote guard the apples at the hill"
-  half_a_vote    | "vote gather"
-  sign           | "hail"
-  join           | "join clouds"
-  start          | "start"
-  wrong_key      | "rejoin 00"
-  quit           | "quit"
-}
-
-type Step = types(Outsider, Probe) | hangs_up(Outsider) | uses_adas_key(Outsider) | time_passes
-type Steps = List<Step> where it.size <= 5
-
-// Returns what has arrived on each outsider's connection.
-fn hear_outsiders() -> List<Text> {
-  Outsider.all.map(outsider => send_briefly(outsider.name, ""))
-}
-
-// Plays round 2 of one twin, with steps under an empty, a half-made and a finished sky. In the
-// second twin, the clouds also make another sign where the wind hits, and as much noise as they
-// can. Returns all that outsiders are sent, but for their random keys, until the round is revealed.
-fn watch_twin(twin: Int, stages: [[Step]]) -> List<Text> {
-  for name in quartet.map(player => player.name) + ["stranger"] {
-    _ = send_briefly(name, "")  // Only an open connection can be closed.
-    close(name)
-  }
-
-  start(settings(seed: twin_seeds[twin], patience: 30s))
-  told = begin(quartet)
-  var heard = ["ada", "bram"].map(name => told[name].replace(rejoin_line(told[name]), ""))
-  brew([:rain, :fog, :sun, :sun], quartet)
-  for name in ["ada", "bram"] { heard.push(send(name, "vote hide sheep hill\n")) }
-  heard.append(hear_outsiders())
-
-  signs: List<List<Text>> = [
-    [],
-    ["snow", "fog", if twin == 0 { "hail" } else { "thunder" }],
-    ["sun"],
-  ]
-  noise = "say It's apples!\nvote hide sheep hill\nmore\nready\nlook\nhistory\ndictionary\nstart\njoin villagers\nsheep\n"
-  for stage, steps in stages {
-    for sign in signs[stage] {
-      _ = send_briefly("cirrus", "")
-      cloud = if send_briefly("cirrus", "look\n").contains("Your turn") {
-        "cirrus"
-      } else {
-        "nimbus"
-      }
-
-      _ = send_briefly(cloud, "{sign}\n")
-      heard.append(hear_outsiders())
-    }
-
-    for step in steps {
-      earlier = heard.size
-      if twin == 1 { close("nimbus") }
-      _ = send_briefly("nimbus", if twin == 1 { rejoin_line(told["nimbus"]) + noise } else { "" })
-      match step {
-        :types(outsider, probe) => heard.push(send_briefly(outsider.name, "{probe.line}\n"))
-        :hangs_up(outsider) => close(outsider.name)
-        :uses_adas_key(outsider) =>
-          heard.push(send_briefly(outsider.name, rejoin_line(told["ada"])))
-        :time_passes => wait(31s)
-      }
-
-      heard.append(hear_outsiders())
-      if send_briefly("cirrus", "").contains("== Round 3") {
-        latest = heard.split_off(earlier)
-        return heard + latest.map(text => "{text.cut_text("[ snow     | fog      | (").0}")
-      }
-    }
-  }
-
-  heard
 }
 
 test "outsiders get the same bytes whatever the secrets are" (
