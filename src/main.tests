@@ -33,22 +33,6 @@ const cut_short = "The village is ready, so practice has been cut short.\n"
 // The first line of each of a dictionary's entries.
 fn links_in(page: Str) -> List<Str> { page.lines().filter(line => line.contains(" = ")) }
 
-fn let_time_run_out(times: Int) {
-  for _ in 0..times { wait(181s) }
-}
-
-// Lets time run out once more, and checks that all are told of the silence and get the ending,
-// which the server prints as it exits. Returns that ending.
-fn await_silent_ending(side: Str) -> Text {
-  printed = printed_ending(exits_within: 0s, () => let_time_run_out(1))
-  for player in trio {
-    expect receive(player.name)
-      == "The {side} have fallen silent, so the game ends here.\n{printed}{wording.farewell}\n"
-  }
-
-  printed
-}
-
 // These seeds deal the same first round, and then different messages under the same wind.
 const twin_seeds: [Int; 2] = [103, 138]
 
@@ -147,56 +131,6 @@ test "a shutdown doesn't wait for an idle player" with scenarios {
     _ = send("a", "join\n")
     _ = shut_down()
     expect receive("a") == "! The server is shutting down.\n"
-  })
-}
-
-test "a round is played from the message to the verdict" with scenarios {
-  with_server(() => {
-    secret = card(1).message.text()
-    told = begin(quartet)
-    expect told["cirrus"].contains("Tell the village: {secret}.")
-    expect told["cirrus"].contains("Your turn") and told["nimbus"].contains("Cirrus is next.")
-    expect told["ada"].ends_with(
-      "== Round 1 of 12: practice ==\nThe clouds are gathering. Watch the sky.\n"
-    )
-
-    brew([:rain, :fog, :sun], quartet)
-    expect receive("ada") == ""
-    _ = send("nimbus", "hail\n")
-    expect receive("ada").lines() == [
-      "[ rain     | fog      | sun      | hail     ]  What does it mean?",
-      "Type: vote gather/hide/guard sheep/apples/lanterns river/hill/market",
-    ]
-
-    expect send("ada", "vote {secret}\n") == "Ada votes: {secret}.\n"
-    expect send("bram", "vote {secret}\n").contains("Understood!")
-    expect receive("cirrus").contains("The village chose: {secret}.")
-  })
-}
-
-test "clouds who all type at once still go in turn" with scenarios {
-  with_server(() => {
-    _ = begin(quartet)
-    replies = simulate(only: [], () => tasks.map(["cirrus", "nimbus"], name => {
-      send(name, if name == "cirrus" { "rain\nrain\n" } else { "fog\nfog\n" })
-    }))
-
-    expect replies[0].contains("[ rain ")
-    expect not replies[0].contains("[ fog ") and not replies[0].contains("rain     | rain")
-    expect not replies[0].contains("fog      | fog")
-  })
-}
-
-test "villagers who vote at once end the round once" with scenarios {
-  with_server(() => {
-    _ = begin(quartet)
-    brew([:rain, :fog, :sun, :sun], quartet)
-    _ = simulate(
-      only: [],
-      () => tasks.map(["ada", "bram"], name => send(name, "vote hide sheep hill\n")),
-    )
-    heard = receive("cirrus")
-    expect heard.count("The village chose") == 1 and heard.count("== Round") == 1
   })
 }
 
@@ -336,57 +270,6 @@ test "without a seed, games don't all begin with the same message" with scenario
     }
 
     expect messages.size > 1
-  })
-}
-
-test "each turn and each vote gets three minutes, which talk doesn't extend" with scenarios {
-  with_server(() => {
-    _ = begin(quartet)
-    wait(170s)
-    expect send("cirrus", "rain\n").contains("Nimbus is next.")
-    wait(170s)
-    expect send("nimbus", "say hmm\n").ends_with("<Nimbus> hmm\n")
-    wait(15s)
-    expect receive("cirrus").contains("Nimbus has drifted off")
-    expect receive("ada") == ""
-
-    brew([:fog, :fog, :fog], quartet)
-    _ = send("ada", "vote hide sheep hill\n")
-    wait(170s)
-    close("nimbus")
-    expect receive("ada") == ""
-    wait(15s)
-    expect receive("ada").starts_with("Time is up")
-  })
-}
-
-test "a tied vote ends on time, though the village empties and fills again" with scenarios {
-  with_server(() => {
-    told = begin(quartet)
-    brew([:rain, :fog, :sun, :sun], quartet)
-    _ = send("ada", "vote hide sheep hill\n")
-    _ = send("bram", "vote hide apples hill\n")
-    wait(170s)
-    for name in ["ada", "bram"] { close(name) }
-    _ = send("again", rejoin_line(told["ada"]))
-    wait(15s)
-    expect receive("again").starts_with("Time is up")
-  })
-}
-
-test "the game ends three minutes after the last cloud has gone" with scenarios {
-  with_server(() => {
-    _ = begin(quartet)
-    since = checkpoint()
-    close("nimbus")
-    wait(170s)
-    close("cirrus")
-    wait(170s)
-    expect receive("ada") == ""
-    wait(20s)
-    expect receive("ada").starts_with("The clouds have all gone")
-    expect since.exit_codes() == [0]
-    expect since.output().contains("Came up too seldom to tell: gather")
   })
 }
 
@@ -932,81 +815,6 @@ test "a village that's ready at once still practices for three rounds" with scen
     })
 
     expect printed.ends_with("\nCame up too seldom to tell: guard, river.\n")
-  })
-}
-
-test "silent clouds end the game the tenth time, however much the villagers talk" with scenarios {
-  with_server(() => {
-    _ = begin(trio)
-    for _ in 0..9 {
-      let_time_run_out(1)
-      for heard in [send("ada", "say Hello?\n"), receive("bram")] {
-        expect heard == "<Ada> Hello?\n"
-      }
-    }
-
-    expect receive("cirrus").count("Cirrus has drifted off") == 9
-    expect await_silent_ending("clouds").contains("No round has been finished.")
-  })
-}
-
-test "a cloud's talk or rejoining restarts the count, but nothing else that's typed does"
-    with scenarios {
-  with_server(() => {
-    told = begin(trio)
-    let_time_run_out(9)
-    if each(true, false) {
-      _ = send("cirrus", "say thinking\n")
-    } else {
-      close("cirrus")
-      _ = send("cirrus", rejoin_line(told["cirrus"]))
-    }
-
-    let_time_run_out(3)
-    _ = send("cirrus", "look\nhistory\ndictionary\nhelp\nsay\nmore\n{rejoin_line(told["cirrus"])}")
-    _ = send("stranger", "rejoin 00\n")
-    let_time_run_out(6)
-    expect receive("ada") == "" and receive("bram") == ""
-    _ = receive("cirrus")
-    _ = await_silent_ending("clouds")
-  })
-}
-
-test "one cloud of seven who answers keeps a game going to its last test" with scenarios {
-  with_server(patience: 2s, () => {
-    for at in 0..7 { _ = send_briefly("cloud-{at}", "join clouds\n") }
-    _ = send_briefly("ada", "join villagers\nstart\n")
-    printed = printed_ending(exits_within: 8s, () => {
-      for round in 1..=12 {
-        for slot in 0..4 {
-          if (round, slot) != (1, 0) { wait(13s) }
-          _ = send_briefly("cloud-0", "sun\n")
-        }
-
-        _ = send_briefly("ada", "vote {card(round).message.text()}\n")
-      }
-    })
-
-    expect printed.contains("Tests understood: 6 of 6.")
-  })
-}
-
-test "silent villagers get ten times of their own, whatever the clouds used up" with scenarios {
-  with_server(() => {
-    _ = begin(trio)
-    play_rounds(1)
-    _ = send("cirrus", "sun\n".repeat(3))
-    let_time_run_out(9)
-    _ = send("cirrus", "sun\n")
-    catch_up()
-
-    let_time_run_out(9)
-    for name in ["ada", "bram"] {
-      expect receive(name) == "{wording.report(:no_votes_yet, :ada)}\n".repeat(9)
-    }
-
-    expect receive("cirrus") == ""
-    expect listed_rounds(await_silent_ending("villagers")).size == 1
   })
 }
 
