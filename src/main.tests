@@ -1,5 +1,7 @@
 // How the server starts and stops. The other scenes are in scenes/, by subject.
-import server/scenarios { checkpoint, close, send_sigterm, wait, write_bytes }
+import server/scenarios {
+  CommandResult, checkpoint, close, run_command, send_sigterm, wait, write_bytes,
+}
 import ./message { Thing }
 import ./scenes/kit {
   begin, brew, card, listed_rounds, play_rounds, printed_ending, quartet, receive, restart, send,
@@ -21,6 +23,15 @@ pub fn with_server(seed: Int? = 7, patience: Duration? = none, scene: fn()) {
 type Villager = ada | bram
 type Play = whole_sky | votes(Villager, Thing) | leaves(Villager) | pauses
 type Plays = List<Play> where it.size <= 12
+
+test "a bad or missing flag stops the server before it listens" with scenarios {
+  scenarios.run(main, autostart: false, () => {
+    expect run_command(settings(seed: 7, patience: 500ms).join(" "))
+      == CommandResult { exit_code: 2, stderr: "error: --patience: has to be at least 1s\n" }
+    expect run_command("--seed 7")
+      == CommandResult { exit_code: 2, stderr: "error: --listen is needed\n" }
+  })
+}
 
 test "without a seed, games don't all begin with the same message" with scenarios {
   with_server(seed: none, () => {

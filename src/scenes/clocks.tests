@@ -3,12 +3,12 @@ import server/scenarios { checkpoint, close, wait }
 import ../main { with_server }
 import ../wording
 import ./kit {
-  begin, brew, card, catch_up, listed_rounds, play_rounds, printed_ending, quartet, receive,
-  rejoin_line, send, send_briefly, trio,
+  begin, brew, card, catch_up, listed_rounds, make_sky, play_rounds, printed_ending, quartet,
+  receive, rejoin_line, send, send_briefly, trio,
 }
 
-fn let_time_run_out(times: Int) {
-  for _ in 0..times { wait(181s) }
+fn let_time_run_out(times: Int, patience: Duration = 3m) {
+  for _ in 0..times { wait(patience + 1s) }
 }
 
 // Lets time run out once more, and checks that all are told of the silence and get the ending,
@@ -146,5 +146,53 @@ test "silent villagers get ten times of their own, whatever the clouds used up" 
 
     expect receive("cirrus") == ""
     expect listed_rounds(await_silent_ending("villagers")).size == 1
+  })
+}
+
+test "a vote that's cast after nine silences stands" with scenarios {
+  with_server(() => {
+    _ = begin(trio)
+    _ = make_sky()
+    let_time_run_out(9)
+    _ = send("ada", "vote hide sheep hill\n")
+    catch_up()
+    let_time_run_out(1)
+    for player in trio {
+      heard = receive(player.name)
+      expect heard.starts_with("Time is up, so the leading vote stands.\n")
+        == (player.side == :villagers)
+      expect heard.contains(
+        "The village chose: hide the sheep at the hill. Nothing got through.\n\n== Round 2 of 12"
+      )
+    }
+  })
+}
+
+test "a cloud who hangs up after nine silences gets a whole wait, and a visitor sees none of it"
+    with scenarios {
+  // Ten waits of three minutes outlast the half hour for which a visitor may be silent.
+  (patience, last_words) = each(
+    (1m, "\nThe game is over. Fair weather to you.\n"),
+    (3m, "! You were silent for too long.\n"),
+  )
+  with_server(patience: patience, () => {
+    _ = begin(trio)
+    welcome = receive("visitor")
+    expect welcome == "{wording.welcome}\n"
+    expect welcome.ends_with("Type join, join clouds or join villagers. Type help for the rules.\n")
+
+    let_time_run_out(9, patience)
+    wait(patience / 2)
+    expect receive("cirrus").count("Cirrus has drifted off") == 9
+    close("cirrus")
+    wait(patience - 2s)
+    expect receive("ada") == ""
+    printed = printed_ending(() => wait(2s))
+    for name in ["ada", "bram"] {
+      expect receive(name)
+        == "The clouds have all gone, so the game ends here.\n{printed}{wording.farewell}\n"
+    }
+
+    expect receive("visitor") == last_words
   })
 }

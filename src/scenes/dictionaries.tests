@@ -90,6 +90,25 @@ test "weather that only goes round gets no firm link" with scenarios {
   })
 }
 
+test "pairs that say just the action are found, wherever they stand" with scenarios {
+  with_server(() => {
+    printed = printed_ending(() => {
+      _ = begin(trio)
+      for round in 1..=12 { play_rounds(1, :action_pair(round % 2 == 1)) }
+    })
+
+    expect links_in(printed) == ["rain then fog = GATHER", "fog then rain = HIDE", "hail = GUARD"]
+    expect printed.lines().filter(line => line.starts_with("    rounds ")) == [
+      "    rounds 3, 4, 7, 8, 12; understood in 5",
+      "    rounds 2, 6, 9; understood in 3",
+      "    rounds 1, 5, 10, 11; understood in 4",
+    ]
+    expect printed.ends_with(
+      "\nNo sign has settled for: sheep, apples, lanterns, river, hill, market.\n"
+    )
+  })
+}
+
 test "two slips leave a share of five in six firm, and the smaller ones in doubt" with scenarios {
   with_server(() => {
     printed = printed_ending(() => {

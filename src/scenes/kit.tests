@@ -52,7 +52,13 @@ pub const rejoin_advice = "! The game has already started. If you had a seat, ty
 // What seed 7 deals in a game of twelve rounds.
 pub fn card(round: Int) -> Card { deck.deal(7).cards[round - 1] }
 
-pub type Language = suns | perfect | perfect_except(Slot, Weather) | going_round(from: Int)
+// How the clouds say a message.
+pub type Language =
+  | suns
+  | perfect
+  | perfect_except(Slot, Weather)
+  | going_round(from: Int)
+  | action_pair(comes_first: Bool)
 
 fn Language.sky_for(self, said: Message) -> Sky {
   match self {
@@ -64,6 +70,15 @@ fn Language.sky_for(self, said: Message) -> Sky {
       sky
     }
     :going_round(from) => arrays.map([0, 1, 2, 3], slot => Weather.all[(from + slot) % 6])
+    :action_pair(comes_first) => {
+      (first, then) = match said.action {
+        :gather => (Weather.rain, Weather.fog)
+        :hide => (Weather.fog, Weather.rain)
+        :guard => (Weather.hail, Weather.hail)
+      }
+
+      if comes_first { [first, then, :sun, :sun] } else { [:sun, :sun, first, then] }
+    }
   }
 }
 

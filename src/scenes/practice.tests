@@ -304,6 +304,23 @@ test "ready and more take each other back" with scenarios {
   })
 }
 
+test "look lists who is asking or ready in the order that they joined or rejoined" with scenarios {
+  with_server(() => {
+    told = begin([:cirrus, :ada, :bram, :cleo, :dov])
+    for name in ["dov", "ada"] { _ = send(name, "more\n") }
+    for name in ["cleo", "bram"] { _ = send(name, "ready\n") }
+    ready = "Ready for the tests: Bram, Cleo.\n"
+    expect send("bram", "look\n").ends_with("\nAsking for more practice: Ada, Dov.\n{ready}")
+
+    close("ada")
+    expect receive("bram") == "Ada has left.\n"
+    expect send("bram", "look\n").ends_with("\nAsking for more practice: Dov.\n{ready}")
+
+    _ = send("ada", rejoin_line(told["ada"]))
+    expect send("bram", "look\n").ends_with("\nAsking for more practice: Dov, Ada.\n{ready}")
+  })
+}
+
 test "in a set's last round, there's nothing to cut short" with scenarios {
   with_server(() => {
     _ = begin(trio)

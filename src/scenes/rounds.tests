@@ -1,8 +1,8 @@
 // Making a sky, and voting on it.
 import tasks
-import server/scenarios
+import server/scenarios { wait }
 import ../main { with_server }
-import ./kit { begin, brew, card, quartet, receive, send }
+import ./kit { begin, brew, card, make_sky, quartet, receive, send, trio }
 
 test "a round is played from the message to the verdict" with scenarios {
   with_server(() => {
@@ -51,5 +51,29 @@ test "villagers who vote at once end the round once" with scenarios {
     )
     heard = receive("cirrus")
     expect heard.count("The village chose") == 1 and heard.count("== Round") == 1
+  })
+}
+
+test "in a tie, a repeated vote keeps its age, but one that's changed back doesn't" with scenarios {
+  (has_changed, first_voter, chosen) = each((false, "Ada", "sheep"), (true, "Bram", "apples"))
+  actions: List<Text> = if has_changed { ["guard", "hide"] } else { ["hide"] }
+  with_server(() => {
+    _ = begin(trio)
+    _ = make_sky()
+    _ = send("ada", "vote hide sheep hill\n")
+    _ = send("bram", "vote hide apples hill\n")
+    for action in actions {
+      expect send("ada", "vote {action} sheep hill\n").ends_with("""
+        Ada votes: {action} the sheep at the hill.
+        The vote is tied. Talk it over, and someone vote again.
+
+        """)
+    }
+
+    view = send("ada", "look\n")
+    expect view.lines().first_where(line => line.contains(" votes: "))
+      == "{first_voter} votes: hide the {chosen} at the hill."
+    wait(3m)
+    expect receive("ada").contains("The village chose: hide the {chosen} at the hill.")
   })
 }

@@ -44,6 +44,21 @@ test "of ten who join at once, eight get seats, each with a name of its own" wit
   })
 }
 
+test "an eighth cloud is refused, and keeps the seat that she has" with scenarios {
+  no_room = "! There's no room there. A game has at most eight players, and seven on a side.\n"
+  clouds = List.filled_by(7, at => "cloud-{at}")
+  with_server(() => {
+    for name in clouds { _ = send(name, "join clouds\n") }
+    expect send("ada", "join clouds\n") == "{wording.welcome}\n{no_room}"
+    expect send("ada", "join\n").starts_with("You are Ada,")
+
+    for name in clouds { _ = receive(name) }
+    expect send("ada", "join clouds\n") == no_room
+    for name in clouds { expect receive(name) == "" }
+    expect send("ada", "start\n").contains("== Round 1 of 12")
+  })
+}
+
 test "a game can't start short of players, or be joined once it has" with scenarios {
   with_server(() => {
     expect send("cirrus", "start\n").ends_with("! You don't have a seat. Type join.\n")
