@@ -8,6 +8,7 @@ import ./news { Bulletin, News, to_everyone, to_side }
 import ./players { Player, Side, max_players, min_players, on_side }
 import ./round { Round }
 import ./weather { SeenSky, Sky, Weather, sky_size, smear }
+import ./wishes { Wish, Wishes }
 
 // The game ends when time runs out on a side this many times in a row.
 const max_timeouts = 10
@@ -41,10 +42,8 @@ pub type Game {
   // These list only the players who are connected. It's the first cloud's turn.
   clouds: List<Player>,
   villagers: List<Player>,
-  // Who has asked for another set during this one, including any who have since left.
-  requests: List<Player> = [],
-  // Who has said in this set that they're ready for the tests, again including any who have left.
-  ready: List<Player> = [],
+  // The wishes that stand in this set, including those of villagers who have since left.
+  wishes: Wishes = Wishes.new(),
   pub readonly rounds: List<Round> = [],
   phase: Phase = :brewing([]),
   // How many times in a row time has run out on the awaited side, without ending the game.
@@ -60,7 +59,6 @@ pub type Game {
   claim @deck.cards.size <= @rounds.size + 12  // Sets are added one at a time.
   // A set is whole for as long as practice lasts.
   claim if @rounds.size < @deck.cards.size - 6 { @deck.cards.size is 12 | 18 | 24 }
-  claim every villager in @ready { not @requests.has(villager) }
   claim every cloud in @clouds { cloud.side == :clouds }
   claim every villager in @villagers { villager.side == :villagers }
   claim @villagers.all_distinct(villager => villager)
@@ -83,8 +81,7 @@ pub fn start(players: [Player], take deck: Deck) -> (Game, Bulletin) fails Refus
   claim if succeeds {
     result.0.rounds.is_empty()
       and result.0.phase is :brewing([])
-      and result.0.requests.is_empty()
-      and result.0.ready.is_empty()
+      and result.0.wishes == Wishes.new()
       and result.0.timeouts == 0
   }
 
@@ -202,6 +199,7 @@ pub fn Game.apply(edit self, event: Event) -> Bulletin fails Refusal {
 
   // A set is added or cut short just when that's due, and nothing else changes the deck.
   claim changes_deck_if_due(old self, self)
+  claim if is_cut_due(old self, self) { identical(@deck, (old @deck).cut_short(@rounds.size)) }
   claim if succeeds { result.clouds.has(:set_added) == is_set_due(old self, self) }
   claim if succeeds {
     result.clouds.has(:practice_cut_short) == is_cut_due(old self, self)
@@ -211,16 +209,17 @@ pub fn Game.apply(edit self, event: Event) -> Bulletin fails Refusal {
   claim if @deck.cards.size < (old @deck).cards.size {
     @rounds.size > (old @rounds).size
       and not @villagers.is_empty()
-      and every villager in @villagers {
-        (old @ready).has(villager) and not (old @requests).has(villager)
-      }
+      and every villager in @villagers { (old @wishes).of(villager) == :ready }
   }
 
   // Once a test has been dealt to the clouds, nobody can turn it into practice or get another.
   claim if (old @rounds).size >= (old @deck).cards.size - 6 { identical(@deck, old @deck) }
 
-  claim if succeeds { @requests == requests_after(old self, event, self) }
-  claim if succeeds { @ready == ready_after(old self, event, self) }
+  claim if succeeds {
+    every player: Player {
+      @wishes.of(player) == wish_after(old self, event, self, player)
+    }
+  }
 
   // A game ends for silence just when time runs out for the tenth time in a row.
   claim if succeeds { @timeouts == timeouts_after(old self, event, self) }
@@ -266,10 +265,10 @@ pub fn Game.apply(edit self, event: Event) -> Bulletin fails Refusal {
     :moved(player, :add(sign)) => @add_sign(player, sign)
     :moved(player, :vote(message)) => @vote(Vote { voter: player, message })
     :moved(player, :say(words)) => @say(player, words)
-    :moved(player, :more) => @ask(player)
-    :moved(player, :enough) => @stop_asking(player)
-    :moved(player, :ready) => @mark_ready(player)
-    :moved(player, :unready) => @mark_unready(player)
+    :moved(player, :more) => @make_wish(player, :more)
+    :moved(player, :enough) => @take_back(player, :more)
+    :moved(player, :ready) => @make_wish(player, :ready)
+    :moved(player, :unready) => @take_back(player, :ready)
     :left(player) => @remove_player(player)
     :returned(player) => @restore_player(player)
     :time_up => @stop_waiting()
@@ -282,7 +281,7 @@ pub fn Game.view(self, side: Side) -> List<News> {
 
   // Until the sky is finished, asking tells a villager nothing of what the clouds are doing.
   claim if side is :villagers and @phase is :brewing(_) {
-    result == round_opening(:villagers, self) + request_list(self) + ready_list(self)
+    result == round_opening(:villagers, self) + wish_lists(self)
   }
 
   // During a vote, it shows them the sky after the wind, and their own side's votes.
@@ -291,18 +290,16 @@ pub fn Game.view(self, side: Side) -> List<News> {
       == round_opening(:villagers, self)
         + [News.sky_shown(smear(sky, @card().gust))]
         + ballot.votes.map(vote => News.voted(vote))
-        + request_list(self)
-        + ready_list(self)
+        + wish_lists(self)
   }
 
   match @phase {
-    :brewing(_) => @announce_round().then(@list_requests()).then(@list_ready()).for_side(side)
+    :brewing(_) => @announce_round().then(@list_wishes()).for_side(side)
     :voting(sky, ballot) => {
       @announce_round()
         .then(to_everyone(:sky_shown(smear(sky, @card().gust))))
         .then(Bulletin { villagers: ballot.votes.map(vote => News.voted(vote)) })
-        .then(@list_requests())
-        .then(@list_ready())
+        .then(@list_wishes())
         .for_side(side)
     }
     :over => [:game_over(@rounds)]
@@ -432,37 +429,45 @@ fn Game.close_vote_if_settled(edit self) -> Bulletin {
   if ballot.is_tied() { Bulletin { villagers: [:tied] } } else { @end_round(sky, guess) }
 }
 
-fn Game.ask(edit self, player: Player) -> Bulletin fails Refusal {
-  @check_may_ask(player)
-  @ready.retain(villager => villager != player)
-  _ = @requests.push_unique(player)
-  to_side(:villagers, :asked(player))
+// This replaces any wish that the villager had.
+fn Game.make_wish(edit self, player: Player, wish: Wish) -> Bulletin fails Refusal {
+  @check_may_wish(player, wish)
+  @wishes.set(player, wish)
+  match wish {
+    :more => to_side(:villagers, :asked(player))
+    :ready if @rounds.size + 1 >= min_practice_rounds => to_side(:villagers, :became_ready(player))
+    :ready => Bulletin { villagers: [:became_ready(player), :too_early_for_tests] }
+  }
 }
 
-fn Game.stop_asking(edit self, player: Player) -> Bulletin fails Refusal {
-  @check_may_ask(player)
-  @requests.retain(asker => asker != player)
-  to_side(:villagers, :stopped_asking(player))
+fn Game.take_back(edit self, player: Player, wish: Wish) -> Bulletin fails Refusal {
+  @check_may_wish(player, wish)
+  if @wishes.of(player) == wish { @wishes.set(player, none) }
+  match wish {
+    :more => to_side(:villagers, :stopped_asking(player))
+    :ready => to_side(:villagers, :became_unready(player))
+  }
 }
 
-fn Game.check_has_say_in_practice(self, player: Player) fails Refusal {
+fn Game.check_may_wish(self, player: Player, wish: Wish) fails Refusal {
   if player.side != :villagers { fail Refusal.not_yours_to_ask }
   if @rounds.size >= @deck.practice_rounds() { fail Refusal.in_tests }
+  if wish is :more and not @deck.can_add_set() { fail Refusal.in_last_set }
 }
 
-fn Game.check_may_ask(self, player: Player) fails Refusal {
-  @check_has_say_in_practice(player)
-  if not @deck.can_add_set() { fail Refusal.in_last_set }
+// The villagers whose wish counts, since they're connected.
+fn Game.wishing(self, wish: Wish) -> List<Player> {
+  @villagers.filter(villager => @wishes.of(villager) == wish)
 }
 
-// The villagers whose requests count, since they're connected.
-fn Game.asking(self) -> List<Player> { @villagers.filter(villager => @requests.has(villager)) }
+fn Game.list_wishes(self) -> Bulletin {
+  claim result.clouds.is_empty() and result.villagers == wish_lists(self)
 
-fn Game.list_requests(self) -> Bulletin {
-  claim result.clouds.is_empty() and result.villagers == request_list(self)
-
-  asking = @asking()
-  if asking.is_empty() { Bulletin {} } else { to_side(:villagers, :asking(asking)) }
+  (asking, ready) = (@wishing(:more), @wishing(:ready))
+  var lists = List<News>()
+  if not asking.is_empty() { lists.push(:asking(asking)) }
+  if not ready.is_empty() { lists.push(:ready(ready)) }
+  Bulletin { villagers: lists }
 }
 
 fn Game.is_last_chance_to_ask(self) -> Bool {
@@ -471,50 +476,33 @@ fn Game.is_last_chance_to_ask(self) -> Bool {
   @rounds.size + 1 == @deck.practice_rounds() and @deck.can_add_set()
 }
 
-fn Game.settle_requests(edit self) -> Bulletin {
-  require @rounds.size == @deck.practice_rounds()
-
-  is_wanted = 2 * @asking().size > @villagers.size
-  @requests.clear()
-  if not is_wanted { return Bulletin {} }
-  @deck = @deck.with_another_set()
-  prove every at in 0..@rounds.size { @deck.cards[at] == (old @deck).cards[at] }
-  to_everyone(:set_added)
-}
-
-fn Game.mark_ready(edit self, player: Player) -> Bulletin fails Refusal {
-  @check_has_say_in_practice(player)
-  @requests.retain(asker => asker != player)
-  _ = @ready.push_unique(player)
-  notice = to_side(:villagers, :became_ready(player))
-  if @rounds.size + 1 >= min_practice_rounds { return notice }
-  notice.then(to_side(:villagers, :too_early_for_tests))
-}
-
-fn Game.mark_unready(edit self, player: Player) -> Bulletin fails Refusal {
-  @check_has_say_in_practice(player)
-  @ready.retain(villager => villager != player)
-  to_side(:villagers, :became_unready(player))
-}
-
-fn Game.list_ready(self) -> Bulletin {
-  claim result.clouds.is_empty() and result.villagers == ready_list(self)
-
-  ready = @villagers.filter(villager => @ready.has(villager))
-  if ready.is_empty() { Bulletin {} } else { to_side(:villagers, :ready(ready)) }
-}
+fn Game.is_village_asking(self) -> Bool { 2 * @wishing(:more).size > @villagers.size }
 
 fn Game.is_village_ready(self) -> Bool {
-  not @villagers.is_empty() and @villagers.all(villager => @ready.has(villager))
+  not @villagers.is_empty() and @villagers.all(villager => @wishes.of(villager) == :ready)
 }
 
-// Between rounds, skips the rest of the set if the village is ready and has practiced enough.
-fn Game.settle_readiness(edit self) -> Bulletin {
-  if not (@is_village_ready() and @deck.can_cut_short(@rounds.size)) { return Bulletin {} }
-  @requests.clear()
-  @ready.clear()
-  @deck = @deck.cut_short(@rounds.size)
-  to_everyone(:practice_cut_short)
+// Between rounds, adds a set or skips the rest of this one, if the village wants that and may.
+fn Game.settle_practice(edit self) -> Bulletin {
+  played = @rounds.size
+  var decision = Bulletin {}
+  if @is_village_ready() and @deck.can_cut_short(played) {
+    @deck = @deck.cut_short(played)
+    decision = to_everyone(:practice_cut_short)
+  }
+
+  // Whether it's whole or was just cut short, a set ends here, and no wish outlasts it.
+  if played == @deck.practice_rounds() {
+    if @is_village_asking() and @deck.can_add_set() {
+      @deck = @deck.with_another_set()
+      prove every at in 0..played { @deck.cards[at] == (old @deck).cards[at] }
+      decision = to_everyone(:set_added)
+    }
+
+    @wishes = Wishes.new()
+  }
+
+  decision
 }
 
 fn Game.end_round(edit self, sky: Sky, guess: Message) -> Bulletin {
@@ -522,31 +510,32 @@ fn Game.end_round(edit self, sky: Sky, guess: Message) -> Bulletin {
   spec played = (old @rounds).size
   claim @rounds.size == played + 1 and @rounds[..played] == old @rounds
   claim @rounds[played].sky == sky and @rounds[played].guess == guess
+  claim @rounds[played].message == (old @deck).cards[played].message
+  claim @rounds[played].gust == (old @deck).cards[played].gust
   claim @timeouts == 0
   claim if @rounds.size == @deck.cards.size { @phase is :over } else { @phase is :brewing([]) }
-  claim if is_deciding_round(old self) or is_cut_due(old self, self) {
-    @requests.is_empty()
-  } else {
-    @requests == old @requests
-  }
-
-  claim if has_set_ended(old self, self) { @ready.is_empty() } else { @ready == old @ready }
+  claim @wishes == if has_set_ended(old self, self) { Wishes.new() } else { old @wishes }
   claim changes_deck_if_due(old self, self)
+  claim if is_cut_due(old self, self) { identical(@deck, (old @deck).cut_short(@rounds.size)) }
   claim result.villagers == round_end_news(:villagers, old self, self)
   claim result.clouds == round_end_news(:clouds, old self, self)
 
+  round = @record_round(sky, guess)
+  decision = @settle_practice()
+  next = if @is_over() { to_everyone(:game_over(@rounds)) } else { @announce_round() }
+  to_everyone(:round_ended(round)).then(decision).then(next)
+}
+
+// Adds the round in play to the finished ones, which puts the next in play, if there is one.
+fn Game.record_round(edit self, sky: Sky, guess: Message) -> Round {
   Card { message, gust } = @card()
   number = @rounds.size + 1
   is_test = is_test_round(number, @deck.cards.size)
   round = Round { number, is_test, message, sky, gust, guess }
-  was_last_chance = @is_last_chance_to_ask()
-  if number == @deck.practice_rounds() { @ready.clear() }
   @rounds.push(round)
   @timeouts = 0
   @phase = if @rounds.size < @deck.cards.size { :brewing([]) } else { :over }
-  decision = if was_last_chance { @settle_requests() } else { @settle_readiness() }
-  next = if @is_over() { to_everyone(:game_over(@rounds)) } else { @announce_round() }
-  to_everyone(:round_ended(round)).then(decision).then(next)
+  round
 }
 
 fn Game.end_early(edit self, reason: News) -> Bulletin {

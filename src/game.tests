@@ -14,6 +14,26 @@ fn Game.brew(edit self, signs: [Weather] = [:rain, :fog, :sun, :sun]) -> Bulleti
   told
 }
 
+fn Game.let_time_run_out(edit self, times: Int) -> Bulletin {
+  var told = Bulletin {}
+  for _ in 0..times { told = @apply(:time_up) }
+  told
+}
+
+fn Game.play_rounds(edit self, count: Int) -> Bulletin {
+  var told = Bulletin {}
+  for _ in 0..count {
+    _ = @brew()
+    for villager in copy @villagers { told = @apply(:moved(villager, :vote(sheep))) }
+  }
+
+  told
+}
+
+fn Game.move_all(edit self, villagers: [Player], move: Move) {
+  for villager in villagers { _ = @apply(:moved(villager, move)) }
+}
+
 test "a game needs three to eight players, on both sides" {
   expect new_game([:cirrus, :ada]) fails :wrong_numbers
   expect new_game([:cirrus, :nimbus, :virga]) fails :wrong_numbers
@@ -149,12 +169,6 @@ test "a game ends if the village stays empty" {
   expect game.apply(:time_up).clouds == [:deserted(:villagers), :game_over([])]
 }
 
-fn Game.let_time_run_out(edit self, times: Int) -> Bulletin {
-  var told = Bulletin {}
-  for _ in 0..times { told = @apply(:time_up) }
-  told
-}
-
 test "during a vote, just a villager's talk or return restarts the count of silences" {
   (event, restarts) = each(
     (Event.moved(:ada, :say("hmm")), true),
@@ -191,26 +205,12 @@ test "a side that leaves after nine silences is said to have gone" {
   expect game.apply(:time_up) == to_everyone(:deserted(side)).then(to_everyone(:game_over([])))
 }
 
-fn Game.play_rounds(edit self, count: Int) -> Bulletin {
-  var told = Bulletin {}
-  for _ in 0..count {
-    _ = @brew()
-    for villager in copy @villagers { told = @apply(:moved(villager, :vote(sheep))) }
-  }
-
-  told
-}
-
-fn Game.ask_all(edit self, villagers: [Player]) {
-  for villager in villagers { _ = @apply(:moved(villager, :more)) }
-}
-
 test "another set takes more than half of the villagers" {
   (size, needed) = each((1, 1), (2, 2), (3, 2), (4, 3), (5, 3), (6, 4))
   asking = each(0..=size)
   villagers = on_side(Player.all, :villagers)
   var game = new_game([Player.cirrus, :nimbus] + villagers[..size])
-  game.ask_all(villagers[..asking])
+  game.move_all(villagers[..asking], :more)
   told = game.play_rounds(6)
   sequel: List<News> = if asking >= needed {
     [:set_added, :round_began(7, 18)]
@@ -224,7 +224,7 @@ test "another set takes more than half of the villagers" {
 
 test "with no villager connected as a set ends, the tests follow" {
   var game = new_game()
-  game.ask_all([:ada, :bram])
+  game.move_all([:ada, :bram], :more)
   _ = game.play_rounds(5)
   _ = game.brew()
   _ = game.apply(:moved(:ada, :vote(sheep)))
@@ -250,15 +250,11 @@ test "in each round, just those who may ask can, and they're reminded as a set e
       }
     }
 
-    if number <= practice - 6 { game.ask_all([:ada, :bram]) }
+    if number <= practice - 6 { game.move_all([:ada, :bram], :more) }
     told = game.play_rounds(1)
   }
 
   expect game.is_over() and game.rounds.all(round => round.is_test == (round.number > practice))
-}
-
-fn Game.ready_all(edit self, villagers: [Player]) {
-  for villager in villagers { _ = @apply(:moved(villager, :ready)) }
 }
 
 test "cutting practice short takes every villager" {
@@ -267,7 +263,7 @@ test "cutting practice short takes every villager" {
   villagers = on_side(Player.all, :villagers)
   var game = new_game([Player.cirrus, :nimbus] + villagers[..size])
   _ = game.play_rounds(3)
-  game.ready_all(villagers[..ready])
+  game.move_all(villagers[..ready], :ready)
   told = game.play_rounds(1)
   sequel: List<News> = if ready == size {
     [:practice_cut_short, :round_began(5, 10)]
@@ -280,7 +276,7 @@ test "cutting practice short takes every villager" {
 
 test "a village that's ready from the start practices for three rounds" {
   var game = new_game(seed: each(0, 1))  // Seed 0's first two messages would leave six tests.
-  game.ready_all([:ada, :bram])
+  game.move_all([:ada, :bram], :ready)
   for number in 2..=3 {
     expect game.play_rounds(1).clouds[1] == :round_began(number, 12)
   }
@@ -294,11 +290,11 @@ test "six tests follow the round in which all are ready, and a set's last round 
   practice = each(3..=18)
   var game = new_game()
   for number in 1..practice {
-    if number is 6 | 12 { game.ask_all([:ada, :bram]) }
+    if number is 6 | 12 { game.move_all([:ada, :bram], :more) }
     _ = game.play_rounds(1)
   }
 
-  game.ready_all([:ada, :bram])
+  game.move_all([:ada, :bram], :ready)
   expect game.play_rounds(1).clouds.has(:practice_cut_short) == (practice is not 6 | 12 | 18)
   for number in practice + 1..=practice + 6 {
     expect game.view(:villagers) == [:round_began(number, practice + 6)]
@@ -315,8 +311,8 @@ test "six tests follow the round in which all are ready, and a set's last round 
 test "readiness is counted when time ends a round, and an absent villager's request is dropped" {
   var game = new_game()
   _ = game.play_rounds(3)
-  game.ask_all([:bram])
-  game.ready_all([:ada])
+  game.move_all([:bram], :more)
+  game.move_all([:ada], :ready)
   _ = game.brew()
   _ = game.apply(:moved(:ada, :vote(sheep)))
   _ = game.apply(:moved(:bram, :vote(apples)))
@@ -328,31 +324,31 @@ test "readiness is counted when time ends a round, and an absent villager's requ
 
 test "an absent villager's readiness isn't shown, and doesn't outlast its set" {
   var game = new_game()
-  game.ready_all([:bram])
+  game.move_all([:bram], :ready)
   _ = game.apply(:left(:bram))
   expect game.view(:villagers) == [:round_began(1, 12)]
-  game.ask_all([:ada])
+  game.move_all([:ada], :more)
   _ = game.play_rounds(6)
   _ = game.apply(:returned(:bram))
-  game.ready_all([:ada])
+  game.move_all([:ada], :ready)
   _ = game.play_rounds(1)
   expect game.view(:villagers) == [:round_began(8, 18), :ready([:ada])]
 }
 
 test "enough and unready each take back just their own word, and a refused more takes back none" {
   var game = new_game()
-  game.ask_all([:ada])
-  game.ready_all([:bram])
+  game.move_all([:ada], :more)
+  game.move_all([:bram], :ready)
   _ = game.apply(:moved(:ada, :unready))
   _ = game.apply(:moved(:bram, :enough))
   expect game.view(:villagers)[1..] == [:asking([:ada]), :ready([:bram])]
 
   for _ in 0..2 {
-    game.ask_all([:ada, :bram])
+    game.move_all([:ada, :bram], :more)
     _ = game.play_rounds(6)
   }
 
-  game.ready_all([:bram])
+  game.move_all([:bram], :ready)
   expect game.apply(:moved(:bram, :more)) fails :in_last_set
   expect game.view(:villagers)[1..] == [:ready([:bram])]
 }

@@ -18,11 +18,14 @@ spec fn have_all_voted(voters: [Player], votes: [Vote]) -> Bool {
   }
 }
 
-// One round is added, with the sky that was made and the ballot's leader. The next starts afresh.
+// One round is added, with the card that was in play, the sky that was made and the ballot's
+// leader. The next starts afresh.
 spec fn records_round(before: Game, event: Event, after: Game) -> Bool {
   played = before.rounds.size
   after.rounds.size == played + 1
     and after.rounds[..played] == before.rounds
+    and after.rounds[played].message == before.deck.cards[played].message
+    and after.rounds[played].gust == before.deck.cards[played].gust
     and before.phase is :voting(sky, _)
     and after.rounds[played].sky == sky
     and leads(after.rounds[played].guess, votes_after(before, event))
@@ -121,7 +124,7 @@ spec fn is_deciding_round(game: Game) -> Bool {
 // The first or second set has just ended, and those who are there and asking outnumber those who
 // are there and aren't.
 spec fn is_set_due(before: Game, after: Game) -> Bool {
-  asking = after.villagers.count(villager => before.requests.has(villager))
+  asking = after.villagers.count(villager => before.wishes.of(villager) == :more)
   is_deciding_round(before)
     and after.rounds.size > before.rounds.size
     and asking > after.villagers.size - asking
@@ -136,7 +139,7 @@ spec fn is_cut_due(before: Game, after: Game) -> Bool {
     and played >= 3
     and played is not 6 | 12 | 18
     and not after.villagers.is_empty()
-    and (every villager in after.villagers { before.ready.has(villager) })
+    and (every villager in after.villagers { before.wishes.of(villager) == :ready })
 }
 
 spec fn has_set_ended(before: Game, after: Game) -> Bool {
@@ -156,24 +159,18 @@ spec fn changes_deck_if_due(before: Game, after: Game) -> Bool {
   }
 }
 
-// A request outlasts its villager's leaving, but not its set.
-spec fn requests_after(before: Game, event: Event, after: Game) -> [Player] {
-  if is_deciding_round(before) and after.rounds.size > before.rounds.size { return [] }
-  if is_cut_due(before, after) { return [] }
-  match event {
-    :moved(player, :more) if not before.requests.has(player) => before.requests + [player]
-    :moved(player, :enough | :ready) => before.requests.filter(asker => asker != player)
-    else => before.requests
-  }
-}
-
-// So does readiness.
-spec fn ready_after(before: Game, event: Event, after: Game) -> [Player] {
-  if has_set_ended(before, after) { return [] }
-  match event {
-    :moved(player, :ready) if not before.ready.has(player) => before.ready + [player]
-    :moved(player, :unready | :more) => before.ready.filter(villager => villager != player)
-    else => before.ready
+// A wish outlasts its villager's leaving, but not its set.
+spec fn wish_after(before: Game, event: Event, after: Game, player: Player) -> Wish? {
+  if has_set_ended(before, after) { return none }
+  wish = before.wishes.of(player)
+  :moved(mover, move) = event else return wish
+  if mover != player { return wish }
+  match move {
+    :more => Wish.more
+    :ready => Wish.ready
+    :enough if wish == :more => none
+    :unready if wish == :ready => none
+    else => wish
   }
 }
 

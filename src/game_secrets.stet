@@ -135,14 +135,12 @@ spec fn turn_news(game: Game) -> [News] {
   }
 }
 
-spec fn request_list(game: Game) -> [News] {
-  asking = game.villagers.filter(villager => game.requests.has(villager))
-  if asking.is_empty() { [] } else { [:asking(asking)] }
-}
-
-spec fn ready_list(game: Game) -> [News] {
-  ready = game.villagers.filter(villager => game.ready.has(villager))
-  if ready.is_empty() { [] } else { [:ready(ready)] }
+spec fn wish_lists(game: Game) -> [News] {
+  asking = game.villagers.filter(villager => game.wishes.of(villager) == :more)
+  ready = game.villagers.filter(villager => game.wishes.of(villager) == :ready)
+  first: [News] = if asking.is_empty() { [] } else { [:asking(asking)] }
+  second: [News] = if ready.is_empty() { [] } else { [:ready(ready)] }
+  first + second
 }
 
 // The sky that the villagers can see, if they're voting on one.
@@ -158,8 +156,7 @@ pub spec fn look_alike(one: Game, other: Game) -> Bool {
   one.rounds == other.rounds
     and one.deck.cards.size == other.deck.cards.size
     and one.villagers == other.villagers
-    and one.requests == other.requests
-    and one.ready == other.ready
+    and one.wishes == other.wishes
     and match (one.phase, other.phase) {
       (:brewing(_), :brewing(_)) | (:over, :over) => true
       (:voting(sky, ballot), :voting(other_sky, other_ballot)) => {
@@ -246,8 +243,7 @@ pub proof fn event_keeps_secrets(one: Game, other: Game, event: Event) {
     if next.rounds == other_next.rounds {
       prove is_cut_due(one, next) == is_cut_due(other, other_next)
       prove next.deck.cards.size == other_next.deck.cards.size
-      prove next.requests == other_next.requests
-      prove next.ready == other_next.ready
+      prove next.wishes == other_next.wishes
       prove if next.rounds.size > one.rounds.size {
         round_end_news(:villagers, one, next) == round_end_news(:villagers, other, other_next)
       }
@@ -305,6 +301,13 @@ pub proof fn event_keeps_village_secrets(one: Game, other: Game, event: Event) {
     prove votes_after(one, event) == votes_after(other, event)
     prove next.rounds.size == other_next.rounds.size
     prove next.clouds == other_next.clouds
+    played = one.rounds.size
+    if next.rounds.size > played {
+      prove next.rounds[played].guess == other_next.rounds[played].guess
+      prove next.rounds[played].message == one.deck.cards[played].message
+      prove next.rounds[played] == other_next.rounds[played]
+    }
+
     prove next.rounds == other_next.rounds
     if not is_set_due(one, next)
         and not is_set_due(other, other_next)
