@@ -45,7 +45,7 @@ pub fn look_up(finished: [Round], from: Int?) -> Dictionary {
   claim result.links == compile(finished[result.first - 1..result.last])
   claim every link in result.links { is_exact(link, finished[result.first - 1..result.last]) }
   claim every link in result.links {
-    link.is_firm() == is_beyond_doubt(link, finished[result.first - 1..result.last])
+    link.is_firm() == is_firm_spec(link, finished[result.first - 1..result.last])
   }
 
   claim every link in result.links { names_twin(link, finished[result.first - 1..result.last]) }
@@ -80,14 +80,13 @@ fn appearances(meaning: Meaning, rounds: [Round]) -> Int {
 // Links each meaning to the sign that fits it best, if any fits well enough.
 fn compile(rounds: [Round]) -> List<Link> {
   claim every link in result { is_exact(link, rounds) }
-  claim every link in result { is_well_supported(link) }
-  claim every link in result { link.is_firm() == is_beyond_doubt(link, rounds) }
+  claim every link in result { link.is_firm() == is_firm_spec(link, rounds) }
   claim every link in result { names_twin(link, rounds) }
 
   // A meaning that any sign fits well enough has a link, to its best sign, and no meaning has two.
   claim every meaning: Meaning {
     every sign: Sign {
-      if qualifies(sign, meaning, rounds) {
+      if meets_minimum_spec(sign, meaning, rounds) {
         any link in result { link.meaning == meaning }
       }
     }
@@ -102,13 +101,13 @@ fn compile(rounds: [Round]) -> List<Link> {
 }
 
 fn best_link(meaning: Meaning, rounds: [Round]) -> Link? {
-  claim if result is some(link) { is_exact(link, rounds) and is_well_supported(link) }
-  claim if result is some(link) { link.is_firm() == is_beyond_doubt(link, rounds) }
+  claim if result is some(link) { is_exact(link, rounds) }
+  claim if result is some(link) { link.is_firm() == is_firm_spec(link, rounds) }
   claim if result is some(link) { names_twin(link, rounds) }
   claim if result is some(link) {
     link.meaning == meaning and is_best(link.sign, meaning, rounds)
   } else {
-    every sign: Sign { not qualifies(sign, meaning, rounds) }
+    every sign: Sign { not meets_minimum_spec(sign, meaning, rounds) }
   }
 
   var best: Link? = none
@@ -116,21 +115,20 @@ fn best_link(meaning: Meaning, rounds: [Round]) -> Link? {
     invariant if best is some(found) {
       found.meaning == meaning
         and is_exact(found, rounds)
-        and is_well_supported(found)
-        and qualifies(found.sign, meaning, rounds)
+        and meets_minimum_spec(found.sign, meaning, rounds)
         and rank(found.sign) < tried
     }
 
     invariant if best is some(found) { has_share(found, rounds) }
     invariant every rival: Sign {
-      if rank(rival) < tried and qualifies(rival, meaning, rounds) {
+      if rank(rival) < tried and meets_minimum_spec(rival, meaning, rounds) {
         best is some(found) and is_preferred(found.sign, rival, meaning, rounds)
       }
     }
 
     link = count(sign, meaning, rounds)
-    if not link.is_convincing() { continue }
-    prove rank(sign) == tried and qualifies(sign, meaning, rounds)
+    if not link.meets_minimum() { continue }
+    prove rank(sign) == tried and meets_minimum_spec(sign, meaning, rounds)
     prove every other: Sign {
       if rank(other) == tried { other == sign }
     }
@@ -145,7 +143,7 @@ fn best_link(meaning: Meaning, rounds: [Round]) -> Link? {
 
     if best is some(rival) and not link.fits_better_than(rival) { continue }
     prove every other: Sign {
-      if rank(other) < tried and qualifies(other, meaning, rounds) {
+      if rank(other) < tried and meets_minimum_spec(other, meaning, rounds) {
         is_preferred(sign, other, meaning, rounds)
       }
     } by {
@@ -215,21 +213,24 @@ fn count(sign: Sign, meaning: Meaning, rounds: [Round]) -> Link {
 // both.
 fn Link.occasions(self) -> Int { @with_sign + @with_meaning - @support.size }
 
-fn Link.is_convincing(self) -> Bool {
-  @support.size >= min_support and 3 * @support.size >= 2 * @occasions()
-}
-
 fn Link.fits_better_than(self, rival: Link) -> Bool {
   @support.size * rival.occasions() > rival.support.size * @occasions()
 }
 
-// With so many signs to try, random skies give about two links in a game of twelve rounds, and a
-// firm one in about one game of ten.
+// The lower of two bars, which a link has to meet to be listed at all: two rounds, and a share of
+// two thirds. With so many signs to try, random skies meet it about twice in twelve rounds.
+fn Link.meets_minimum(self) -> Bool {
+  @support.size >= min_support and 3 * @support.size >= 2 * @occasions()
+}
+
+// The higher bar, which a link has to meet to lose its "perhaps": three rounds, a share of five
+// sixths, and no twin. Random skies still meet it in about one game of ten.
 pub fn Link.is_firm(self) -> Bool {
   @support.size >= 3 and 6 * @support.size >= 5 * @occasions() and @twin is none
 }
 
-// What it is for a link's counts to be exact, without any of the code that counts.
+// The rest is the spec. It calls none of the code above, so that one slip can't change both.
+
 pub spec fn is_exact(link: Link, rounds: [Round]) -> Bool {
   supporting =
     rounds.filter(round => shows(round.sky, link.sign) and means(round.message, link.meaning))
@@ -239,15 +240,15 @@ pub spec fn is_exact(link: Link, rounds: [Round]) -> Bool {
     and link.understood == supporting.count(round => means(round.guess, link.meaning))
 }
 
-// No link rests on one round, or on less than two thirds of its sign's or its meaning's rounds.
-pub spec fn is_well_supported(link: Link) -> Bool {
-  support = link.support.size
-  support >= 2 and 3 * support >= 2 * link.with_sign and 3 * support >= 2 * link.with_meaning
+// At least two rounds had both, and they're two thirds of those that had either.
+pub spec fn meets_minimum_spec(sign: Sign, meaning: Meaning, rounds: [Round]) -> Bool {
+  both = with_both(sign, meaning, rounds)
+  both >= 2 and 3 * both >= 2 * with_either(sign, meaning, rounds)
 }
 
 // At least three rounds had both, they're five sixths of those that had either, and the rounds tell
 // the meaning from every other.
-pub spec fn is_beyond_doubt(link: Link, rounds: [Round]) -> Bool {
+pub spec fn is_firm_spec(link: Link, rounds: [Round]) -> Bool {
   both = with_both(link.sign, link.meaning, rounds)
   both >= 3
     and 6 * both >= 5 * with_either(link.sign, link.meaning, rounds)
@@ -267,15 +268,9 @@ pub spec fn are_twins(one: Meaning, other: Meaning, rounds: [Round]) -> Bool {
 
 // The sign fits the meaning well enough, and none that does is preferred to it.
 pub spec fn is_best(sign: Sign, meaning: Meaning, rounds: [Round]) -> Bool {
-  qualifies(sign, meaning, rounds) and every rival: Sign {
-    if qualifies(rival, meaning, rounds) { is_preferred(sign, rival, meaning, rounds) }
+  meets_minimum_spec(sign, meaning, rounds) and every rival: Sign {
+    if meets_minimum_spec(rival, meaning, rounds) { is_preferred(sign, rival, meaning, rounds) }
   }
-}
-
-// At least two rounds had both, and they're two thirds of those that had either.
-pub spec fn qualifies(sign: Sign, meaning: Meaning, rounds: [Round]) -> Bool {
-  both = with_both(sign, meaning, rounds)
-  both >= 2 and 3 * both >= 2 * with_either(sign, meaning, rounds)
 }
 
 // The sign has a larger share than its rival, or has the same share and is at least as simple.
