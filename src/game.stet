@@ -117,7 +117,7 @@ pub fn Game.apply(edit self, event: Event) -> Bulletin fails Refusal {
     if (old @phase) is :brewing(_) and @phase is :voting(sky, _) {
       result.villagers == [:sky_shown(smear(sky, @card().gust))]
     } else {
-      result.villagers.is_empty() and look_alike(old self, self)
+      result.villagers.is_empty() and look_alike_to_villagers(old self, self)
     }
   }
 

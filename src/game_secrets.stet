@@ -152,7 +152,7 @@ pub spec fn Game.sky_overhead(self) -> SeenSky? {
 // The villagers can't tell these two games apart. They may differ in every message and gust still
 // to come, in a sky that's being made, in a smeared sign, in which clouds are there, and in how
 // long those have been silent.
-pub spec fn look_alike(one: Game, other: Game) -> Bool {
+pub spec fn look_alike_to_villagers(one: Game, other: Game) -> Bool {
   one.rounds == other.rounds
     and one.deck.cards.size == other.deck.cards.size
     and one.villagers == other.villagers
@@ -199,7 +199,7 @@ pub fn Game.outcome(self, event: Event) -> Outcome? {
 pub fn Game.known_view(self, side: Side) -> List<News>? { @view(side) }
 
 pub proof fn view_keeps_secrets(one: Game, other: Game) {
-  require look_alike(one, other)
+  require look_alike_to_villagers(one, other)
   claim if one.known_view(:villagers) is some(first)
       and other.known_view(:villagers) is some(second) {
     first == second
@@ -208,7 +208,7 @@ pub proof fn view_keeps_secrets(one: Game, other: Game) {
 
 // Nothing that's hidden can restart a vote's clock.
 pub proof fn vote_clock_keeps_secrets(one: Game, other: Game) {
-  require look_alike(one, other), one.phase is :voting(_, _)
+  require look_alike_to_villagers(one, other), one.phase is :voting(_, _)
   claim one.awaited() == other.awaited()
 }
 
@@ -220,13 +220,13 @@ spec fn may_differ(before: Game, one: Game, other: Game) -> Bool {
 // A villager's move or the clock gets the same news or the same refusal in games that look alike,
 // and leaves them looking alike.
 pub proof fn event_keeps_secrets(one: Game, other: Game, event: Event) {
-  require look_alike(one, other), not is_by(event, :clouds)
+  require look_alike_to_villagers(one, other), not is_by(event, :clouds)
   claim if one.outcome(event) is some(first) and other.outcome(event) is some(second) {
     match (first, second) {
       (:refused(refusal), :refused(other_refusal)) => refusal == other_refusal
       (:played(next, told), :played(other_next, other_told)) => {
         may_differ(one, next, other_next)
-          or (told.villagers == other_told.villagers and look_alike(next, other_next))
+          or (told.villagers == other_told.villagers and look_alike_to_villagers(next, other_next))
       }
       else => false
     }

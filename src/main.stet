@@ -37,7 +37,7 @@ fn main() {
     )
     if not has_listened { tasks.quit(1) }
 
-    // A game that a signal cut short gets its dictionary too.
+    // A game that's stopped by a signal gets its dictionary too.
     if shared_state.read(Shared, state => state.finished_rounds()) is some(rounds) {
       Console.print(wording.ending(rounds))
     }

@@ -86,7 +86,7 @@ test "a shutdown doesn't wait for an idle player" with scenarios {
   })
 }
 
-test "a game that's cut short prints the dictionary so far" with scenarios {
+test "a shutdown during a game prints the dictionary so far" with scenarios {
   with_server(() => {
     _ = begin(quartet)
     play_rounds(6, cast: quartet)

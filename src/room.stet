@@ -8,7 +8,7 @@ import shared_state { SharedState, Table, Tx, Visitor }
 import tasks
 import ./command { Command, Mistake }
 import ./deck { Deck }
-import ./game { Awaited, Event, Game, Refusal, have_parted, is_by, look_alike }
+import ./game { Awaited, Event, Game, Refusal, have_parted, is_by, look_alike_to_villagers }
 import ./news { Bulletin, News }
 import ./outbox { Outbox, Queued }
 import ./players { Player, Side }
@@ -41,6 +41,8 @@ pub type Room {
     every other in @seats[..at] { other.client != seat.client and other.player != seat.player }
   }
 
+// To a player, `dictionary from 99` and `dictionary from two` are the same slip, so they get the
+// same advice. The first is a Denial only because the parser can't know which rounds are finished.
 pub table Denial  | advice: Str {
   no_room         | "There's no room there. A game has at most eight players, and seven on a side."
   no_seat         | "You don't have a seat. Type join."
@@ -201,8 +203,8 @@ fn Room.seated(self) -> List<Player> { @seats.map(seat => seat.player) }
 
 fn Room.join(edit self, edit tx: Tx, client: ClientId, wish: Side?) fails Denial {
   if @stage is :playing(_) {
-    _ = @require_seat(client)
-    fail Denial.already_started
+    // Someone with no seat may have lost their connection, so they're told of `rejoin`.
+    fail if @has_seat(client) { Denial.already_started } else { Denial.shut_out }
   }
 
   @seats.retain(seat => seat.client != client)

@@ -25,7 +25,7 @@ spec fn stays_on_side(side: Side, before: Room, after: Room) -> Bool {
         :clouds => if was.sky_overhead() is none and now.sky_overhead() is some(seen) {
           after.queued(seat.client) == outbox.with_news([:sky_shown(seen)], seat.player)
         } else {
-          after.queued(seat.client) == outbox and look_alike(was, now)
+          after.queued(seat.client) == outbox and look_alike_to_villagers(was, now)
         }
         :villagers => now.rounds != was.rounds or after.queued(seat.client) == outbox
       }
@@ -34,10 +34,10 @@ spec fn stays_on_side(side: Side, before: Room, after: Room) -> Bool {
 }
 
 // Two rooms whose games differ only in what's hidden from the villagers.
-spec fn rooms_look_alike(one: Room, other: Room) -> Bool {
+spec fn rooms_look_alike_to_villagers(one: Room, other: Room) -> Bool {
   one.stage is :playing(first)
     and other.stage is :playing(second)
-    and look_alike(first, second)
+    and look_alike_to_villagers(first, second)
     and one.passes == other.passes
 }
 
@@ -56,7 +56,7 @@ spec fn is_treated_alike(client: ClientId, one: Room, other: Room) -> Bool {
 spec fn has_learned_nothing(watcher: ClientId, one: Room, other: Room) -> Bool {
   opaque
   (one.stage is :playing(first) and other.stage is :playing(second) and have_parted(first, second))
-    or (rooms_look_alike(one, other) and is_treated_alike(watcher, one, other))
+    or (rooms_look_alike_to_villagers(one, other) and is_treated_alike(watcher, one, other))
 }
 
 fn Room.reply(edit self, edit tx: Tx, client: ClientId, command: Command) -> Reply {
@@ -83,7 +83,7 @@ pub fn command_keeps_secrets(
   command: Command,
   watcher: ClientId,
 ) -> ProofOnly<Bool> fails nothing {
-  proved require rooms_look_alike(one, other), not one.is_over()
+  proved require rooms_look_alike_to_villagers(one, other), not one.is_over()
   proved require is_treated_alike(sender, one, other), is_treated_alike(watcher, one, other)
   proved require one.side_behind(sender, command) != :clouds
   claim result
@@ -106,7 +106,7 @@ pub fn clock_keeps_secrets(
   edit tx: Tx,
   watcher: ClientId,
 ) -> ProofOnly<Bool> fails nothing {
-  proved require rooms_look_alike(one, other),
+  proved require rooms_look_alike_to_villagers(one, other),
     not one.is_over(),
     is_treated_alike(watcher, one, other)
   claim result
@@ -127,7 +127,7 @@ pub fn leaving_keeps_secrets(
   leaver: ClientId,
   watcher: ClientId,
 ) -> ProofOnly<Bool> fails nothing {
-  proved require rooms_look_alike(one, other), not one.is_over()
+  proved require rooms_look_alike_to_villagers(one, other), not one.is_over()
   proved require leaver != watcher,
     is_treated_alike(leaver, one, other),
     is_treated_alike(watcher, one, other)
@@ -145,7 +145,7 @@ pub fn leaving_keeps_secrets(
 }
 
 proof fn replies_agree(one: Room, other: Room, sender: ClientId, command: Command) {
-  require rooms_look_alike(one, other), is_treated_alike(sender, one, other)
+  require rooms_look_alike_to_villagers(one, other), is_treated_alike(sender, one, other)
   claim if one.reply_due(sender, command) is some(reply)
       and other.reply_due(sender, command) is some(other_reply) {
     reply == other_reply
@@ -168,7 +168,7 @@ proof fn effects_agree(
   one_after: Room,
   other_after: Room,
 ) {
-  require rooms_look_alike(one, other), not one.is_over()
+  require rooms_look_alike_to_villagers(one, other), not one.is_over()
   require is_treated_alike(sender, one, other), is_treated_alike(watcher, one, other)
   require one.side_behind(sender, command) != :clouds,
     command is not :rejoin(_) or one.player_at(sender) is none
@@ -191,7 +191,7 @@ proof fn effects_agree(
           and one_after.stage is :playing(next)
           and other_after.stage is :playing(other_next) {
         game.event_keeps_secrets(first, second, :returned(player))
-        if look_alike(next, other_next) { game.view_keeps_secrets(next, other_next) }
+        if look_alike_to_villagers(next, other_next) { game.view_keeps_secrets(next, other_next) }
       }
     }
   }

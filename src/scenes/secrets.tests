@@ -9,7 +9,7 @@ import ./kit {
 }
 
 // These seeds deal the same first round, and then different messages under the same wind.
-const twin_seeds: [Int; 2] = [103, 138]
+const paired_seeds: [Int; 2] = [103, 138]
 
 type Outsider = ada | bram | stranger
 
@@ -43,16 +43,16 @@ fn hear_outsiders() -> List<Text> {
   Outsider.all.map(outsider => send_briefly(outsider.name, ""))
 }
 
-// Plays round 2 of one twin, with steps under an empty, a half-made and a finished sky. In the
-// second twin, the clouds also make another sign where the wind hits, and as much noise as they
-// can. Returns all that outsiders are sent, but for their random keys, until the round is revealed.
-fn watch_twin(twin: Int, stages: [[Step]]) -> List<Text> {
+// Plays round 2 of one paired seed, with steps under an empty, a half-made and a finished sky. With
+// the second, the clouds also make another sign where the wind hits, and as much noise as they can.
+// Returns all that outsiders are sent, but for their random keys, until the round is revealed.
+fn watch_game(which: Int, stages: [[Step]]) -> List<Text> {
   for name in quartet.map(player => player.name) + ["stranger"] {
     _ = send_briefly(name, "")  // Only an open connection can be closed.
     close(name)
   }
 
-  start(settings(seed: twin_seeds[twin], patience: 30s))
+  start(settings(seed: paired_seeds[which], patience: 30s))
   told = begin(quartet)
   var heard = ["ada", "bram"].map(name => told[name].replace(rejoin_line(told[name]), ""))
   brew([:rain, :fog, :sun, :sun], quartet)
@@ -61,7 +61,7 @@ fn watch_twin(twin: Int, stages: [[Step]]) -> List<Text> {
 
   signs: List<List<Text>> = [
     [],
-    ["snow", "fog", if twin == 0 { "hail" } else { "thunder" }],
+    ["snow", "fog", if which == 0 { "hail" } else { "thunder" }],
     ["sun"],
   ]
   noise = "say It's apples!\nvote hide sheep hill\nmore\nready\nlook\nhistory\ndictionary\nstart\njoin villagers\nsheep\n"
@@ -80,8 +80,8 @@ fn watch_twin(twin: Int, stages: [[Step]]) -> List<Text> {
 
     for step in steps {
       earlier = heard.size
-      if twin == 1 { close("nimbus") }
-      _ = send_briefly("nimbus", if twin == 1 { rejoin_line(told["nimbus"]) + noise } else { "" })
+      if which == 1 { close("nimbus") }
+      _ = send_briefly("nimbus", if which == 1 { rejoin_line(told["nimbus"]) + noise } else { "" })
       match step {
         :types(outsider, probe) => heard.push(send_briefly(outsider.name, "{probe.line}\n"))
         :hangs_up(outsider) => close(outsider.name)
@@ -169,8 +169,8 @@ test "a villager gets the same bytes whatever else the clouds get up to" with sc
   })
 }
 
-test "the twin seeds differ in just the secret" {
-  (one, other) = (deck.deal(twin_seeds[0]).cards, deck.deal(twin_seeds[1]).cards)
+test "the paired seeds differ in just the secret" {
+  (one, other) = (deck.deal(paired_seeds[0]).cards, deck.deal(paired_seeds[1]).cards)
   expect one[0] == other[0] and one[1].gust == 2 and other[1].gust == 2
   expect one[1].message.parts_shared_with(other[1].message) == 0
   expect Probe.right_in_one.line == "vote {one[1].message.text()}"
@@ -183,8 +183,8 @@ test "outsiders get the same bytes whatever the secrets are" (
   finished: Steps,
 ) with scenarios {
   with_server(() => {
-    expect watch_twin(0, [empty, half_made, finished])
-      == watch_twin(1, [empty, half_made, finished])
+    expect watch_game(0, [empty, half_made, finished])
+      == watch_game(1, [empty, half_made, finished])
   })
 }
 
@@ -193,11 +193,11 @@ test "no command gives a secret away, under any sky" with scenarios {
   steps = Probe.all.map(probe => Step.types(outsider, probe))
     + [Step.hangs_up(outsider), :uses_adas_key(outsider), :time_passes]
   with_server(() => {
-    heard = watch_twin(0, [steps, steps, steps])
+    heard = watch_game(0, [steps, steps, steps])
     expect heard.any(
       text => text.contains("Ada is back.")
         and text.contains("[ snow     | fog      | ~~~~     | sun      ]")
     )
-    expect watch_twin(1, [steps, steps, steps]) == heard
+    expect watch_game(1, [steps, steps, steps]) == heard
   })
 }
