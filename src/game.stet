@@ -35,7 +35,9 @@ pub table Refusal  | advice: Str {
   game_is_over     | "The game is over."
 }
 
-type Phase = brewing(signs: List<Weather>) | voting(sky: Sky, ballot: Ballot) | over
+type Ending = played_out | deserted(Side) | fell_silent(Side)
+
+type Phase = brewing(signs: List<Weather>) | voting(sky: Sky, ballot: Ballot) | over(Ending)
 
 pub type Game {
   deck: Deck,
@@ -50,7 +52,7 @@ pub type Game {
   timeouts: Int = 0,
 }
   // The rounds follow the deck, so what's proved of its tests holds for the ones that are played.
-  claim @rounds.size <= @deck.cards.size and (@phase is :over or @rounds.size < @deck.cards.size)
+  claim @rounds.size <= @deck.cards.size and (@phase is :over(_) or @rounds.size < @deck.cards.size)
   claim every at, round in @rounds {
     round.number == at + 1 and round.message == @deck.cards[at].message
   }
@@ -101,13 +103,13 @@ pub fn start(players: [Player], take deck: Deck) -> (Game, Bulletin) fails Refus
   (game, opening)
 }
 
-pub fn Game.is_over(self) -> Bool { @phase is :over }
+pub fn Game.is_over(self) -> Bool { @phase is :over(_) }
 
 pub fn Game.awaited(self) -> Awaited {
   match @phase {
     :brewing(signs) => :sign(@rounds.size, signs.size, @clouds.first())
     :voting(_, ballot) => :verdict(@rounds.size, @villagers.is_empty() and ballot.votes.is_empty())
-    :over => :nothing
+    :over(_) => :nothing
   }
 }
 
@@ -182,9 +184,10 @@ pub fn Game.apply(edit self, event: Event) -> Bulletin fails Refusal {
 
   // Nothing else is refused while the game lasts, and a refusal changes nothing.
   claim if event is not :moved(_, :add(_) | :vote(_) | :more | :enough | :ready | :unready) {
-    fails == ((old @phase) is :over)
+    fails == ((old @phase) is :over(_))
   }
 
+  claim if (old self).is_over() { fails Refusal(:game_is_over) }
   claim if fails { identical(self, old self) }
 
   // A round ends just when its vote is settled or timed out, and records what happened in it. Until
@@ -293,6 +296,9 @@ pub fn Game.view(self, side: Side) -> List<News> {
         + wish_lists(self)
   }
 
+  // Once the game is over, it doesn't matter why.
+  claim if @is_over() { result == [:game_over(@rounds)] }
+
   match @phase {
     :brewing(_) => @announce_round().then(@list_wishes()).for_side(side)
     :voting(sky, ballot) => {
@@ -302,7 +308,7 @@ pub fn Game.view(self, side: Side) -> List<News> {
         .then(@list_wishes())
         .for_side(side)
     }
-    :over => [:game_over(@rounds)]
+    :over(_) => [:game_over(@rounds)]
   }
 }
 
@@ -388,7 +394,7 @@ fn Game.stop_waiting(edit self) -> Bulletin {
         to_side(:villagers, :no_votes_yet)
       }
     }
-    :over => Bulletin {}
+    :over(_) => Bulletin {}
   }
 }
 
@@ -471,7 +477,7 @@ fn Game.list_wishes(self) -> Bulletin {
 }
 
 fn Game.is_last_chance_to_ask(self) -> Bool {
-  claim @phase is :over or result == is_deciding_round(self)
+  claim @phase is :over(_) or result == is_deciding_round(self)
 
   @rounds.size + 1 == @deck.practice_rounds() and @deck.can_add_set()
 }
@@ -513,7 +519,12 @@ fn Game.end_round(edit self, sky: Sky, guess: Message) -> Bulletin {
   claim @rounds[played].message == (old @deck).cards[played].message
   claim @rounds[played].gust == (old @deck).cards[played].gust
   claim @timeouts == 0
-  claim if @rounds.size == @deck.cards.size { @phase is :over } else { @phase is :brewing([]) }
+  claim if @rounds.size == @deck.cards.size {
+    @phase is :over(:played_out)
+  } else {
+    @phase is :brewing([])
+  }
+
   claim @wishes == if has_set_ended(old self, self) { Wishes.new() } else { old @wishes }
   claim changes_deck_if_due(old self, self)
   claim if is_cut_due(old self, self) { identical(@deck, (old @deck).cut_short(@rounds.size)) }
@@ -522,7 +533,7 @@ fn Game.end_round(edit self, sky: Sky, guess: Message) -> Bulletin {
 
   round = @record_round(sky, guess)
   decision = @settle_practice()
-  next = if @is_over() { to_everyone(:game_over(@rounds)) } else { @announce_round() }
+  next = if @phase is :over(ending) { @announce_ending(ending) } else { @announce_round() }
   to_everyone(:round_ended(round)).then(decision).then(next)
 }
 
@@ -534,11 +545,21 @@ fn Game.record_round(edit self, sky: Sky, guess: Message) -> Round {
   round = Round { number, is_test, message, sky, gust, guess }
   @rounds.push(round)
   @timeouts = 0
-  @phase = if @rounds.size < @deck.cards.size { :brewing([]) } else { :over }
+  @phase = if @rounds.size < @deck.cards.size { :brewing([]) } else { :over(:played_out) }
   round
 }
 
-fn Game.end_early(edit self, reason: News) -> Bulletin {
-  @phase = :over
-  to_everyone(reason).then(to_everyone(:game_over(@rounds)))
+fn Game.end_early(edit self, ending: Ending) -> Bulletin {
+  @phase = :over(ending)
+  @announce_ending(ending)
+}
+
+fn Game.announce_ending(self, ending: Ending) -> Bulletin {
+  reason = match ending {
+    :played_out => Bulletin {}
+    :deserted(side) => to_everyone(:deserted(side))
+    :fell_silent(side) => to_everyone(:fell_silent(side))
+  }
+
+  reason.then(to_everyone(:game_over(@rounds)))
 }

@@ -30,7 +30,7 @@ spec fn records_round(before: Game, event: Event, after: Game) -> Bool {
     and after.rounds[played].sky == sky
     and leads(after.rounds[played].guess, votes_after(before, event))
     and if played + 1 == after.deck.cards.size {
-      after.phase is :over
+      ending_of(after) == :played_out
     } else {
       after.phase is :brewing([])
     }
@@ -39,8 +39,10 @@ spec fn records_round(before: Game, event: Event, after: Game) -> Bool {
 spec fn continues_round(before: Game, event: Event, after: Game) -> Bool {
   signs = signs_after(before, event)
   after.rounds == before.rounds
-    and if is_deserted(before, event) or falls_silent(before, event) {
-      after.phase is :over
+    and if is_deserted(before, event) {
+      ending_of(after) == :deserted(awaited_side(before))
+    } else if falls_silent(before, event) {
+      ending_of(after) == :fell_silent(awaited_side(before))
     } else if signs.size < sky_size {
       after.phase is :brewing(made) and made == signs
     } else {
@@ -48,6 +50,10 @@ spec fn continues_round(before: Game, event: Event, after: Game) -> Bool {
         and sky == signs
         and ballot.votes == votes_after(before, event)
     }
+}
+
+spec fn ending_of(game: Game) -> Ending? {
+  if game.phase is :over(ending) { ending } else { none }
 }
 
 // Time has run out for a side that has nobody there.
@@ -63,7 +69,7 @@ spec fn awaited_side(game: Game) -> Side {
 // Time has run out for the tenth time in a row, on a side that's there and has cast no vote.
 spec fn falls_silent(before: Game, event: Event) -> Bool {
   event is :time_up
-    and before.timeouts == 9
+    and before.timeouts + 1 == 10
     and not is_deserted(before, event)
     and votes_after(before, event).is_empty()
 }
@@ -71,7 +77,7 @@ spec fn falls_silent(before: Game, event: Event) -> Bool {
 spec fn timeouts_after(before: Game, event: Event, after: Game) -> Int {
   if after.rounds.size > before.rounds.size { return 0 }
   match event {
-    :time_up if after.phase is not :over => before.timeouts + 1
+    :time_up if after.phase is not :over(_) => before.timeouts + 1
     :moved(_, :add(_)) => 0
     :moved(player, :say(_)) | :returned(player) if player.side == awaited_side(before) => 0
     else => before.timeouts
@@ -82,7 +88,7 @@ spec fn signs_after(before: Game, event: Event) -> [Weather] {
   match before.phase {
     :brewing(signs) => if event is :moved(_, :add(sign)) { signs + [sign] } else { signs }
     :voting(sky, _) => sky
-    :over => []
+    :over(_) => []
   }
 }
 
@@ -92,7 +98,8 @@ spec fn votes_after(before: Game, event: Event) -> [Vote] {
   with_vote(ballot.votes, Vote { voter, message })
 }
 
-// A cloud goes last on adding a sign, running out of time or coming back.
+// A cloud goes last on adding a sign, running out of time or coming back. But when silence ends the
+// game, there's no next turn, so the order stays as it was.
 spec fn turns_after(before: Game, event: Event) -> [Player] {
   clouds = before.clouds
   if falls_silent(before, event) { return clouds }
@@ -111,7 +118,7 @@ spec fn is_voter_after(before: Game, event: Event, player: Player) -> Bool {
 }
 
 spec fn is_practicing(game: Game) -> Bool {
-  game.phase is not :over and game.rounds.size < game.deck.cards.size - 6
+  game.phase is not :over(_) and game.rounds.size < game.deck.cards.size - 6
 }
 
 // The round in play is practice, and in the first or second set.

@@ -27,10 +27,10 @@ pub spec fn may_hear(side: Side, news: News, game: Game) -> Bool {
     :round_began(number, total) => number == game.rounds.size + 1 and total == game.deck.cards.size
     :sky_shown(seen) => is_overhead(seen, game)
     :round_ended(round) => game.rounds.has(round)
-    :deserted(:clouds) => game.phase is :over and game.clouds.is_empty()
-    :deserted(:villagers) => game.phase is :over and game.villagers.is_empty()
-    :fell_silent(_) => game.phase is :over and game.timeouts == 9
-    :game_over(rounds) => game.phase is :over and rounds == game.rounds
+    :deserted(:clouds) => ending_of(game) == :deserted(:clouds) and game.clouds.is_empty()
+    :deserted(:villagers) => ending_of(game) == :deserted(:villagers) and game.villagers.is_empty()
+    :fell_silent(silent) => ending_of(game) == :fell_silent(silent)
+    :game_over(rounds) => game.phase is :over(_) and rounds == game.rounds
   }
 }
 
@@ -70,7 +70,7 @@ spec fn village_news(before: Game, event: Event, after: Game) -> [News] {
     :left(player) => [News.left(player)] + sequel
     :returned(player) => [:returned(player)]
     :time_up if has_ended => [News.vote_timed_out] + sequel
-    :time_up if after.phase is :over => early_end_news(before)
+    :time_up if after.phase is :over(_) => early_end_news(before)
     :time_up => if before.phase is :voting(_, _) { [:no_votes_yet] } else { [] }
   }
 }
@@ -87,7 +87,7 @@ spec fn cloud_news(before: Game, event: Event, after: Game) -> [News] {
     :left(player) if before.clouds.first() == player => [News.left(player)] + turn_news(after)
     :left(player) => [:left(player)]
     :returned(player) => [:returned(player)]
-    :time_up if after.phase is :over => early_end_news(before)
+    :time_up if after.phase is :over(_) => early_end_news(before)
     :time_up if before.phase is :brewing(_) and before.clouds.first() is some(cloud) =>
       [News.too_slow(cloud)] + turn_news(after)
     :time_up => []
@@ -109,7 +109,7 @@ spec fn round_end_news(side: Side, before: Game, after: Game) -> [News] {
     []
   }
 
-  next: [News] = if after.phase is :over {
+  next: [News] = if after.phase is :over(_) {
     [:game_over(after.rounds)]
   } else {
     round_opening(side, after)
@@ -158,7 +158,7 @@ pub spec fn look_alike_to_villagers(one: Game, other: Game) -> Bool {
     and one.villagers == other.villagers
     and one.wishes == other.wishes
     and match (one.phase, other.phase) {
-      (:brewing(_), :brewing(_)) | (:over, :over) => true
+      (:brewing(_), :brewing(_)) | (:over(_), :over(_)) => true
       (:voting(sky, ballot), :voting(other_sky, other_ballot)) => {
         gust = one.deck.cards[one.rounds.size].gust
         ballot.votes == other_ballot.votes
@@ -170,20 +170,14 @@ pub spec fn look_alike_to_villagers(one: Game, other: Game) -> Bool {
     }
 }
 
-// The two ways that games which looked alike are meant to come apart: a round has ended in both,
-// and revealed different secrets, or one has ended because its clouds are gone or silent.
+// The ways that games which looked alike to the villagers are meant to come apart: a round has
+// ended in both and revealed different secrets, or just one has ended because its clouds are gone,
+// or just one because they're silent.
 pub spec fn have_parted(one: Game, other: Game) -> Bool {
   one.rounds.size == other.rounds.size
-    and (one.rounds != other.rounds or has_lost_clouds(one, other) or has_lost_clouds(other, one))
-}
-
-// The other game is still waiting for its clouds, or has lost them to silence instead.
-spec fn has_lost_clouds(ended: Game, other: Game) -> Bool {
-  ended.phase is :over and match other.phase {
-    :brewing(_) => ended.clouds.is_empty() or ended.timeouts == 9
-    :voting(_, _) => false
-    :over => ended.clouds.is_empty() and not other.clouds.is_empty() and other.timeouts == 9
-  }
+    and (one.rounds != other.rounds
+      or (ending_of(one) == :deserted(:clouds)) != (ending_of(other) == :deserted(:clouds))
+      or (ending_of(one) == :fell_silent(:clouds)) != (ending_of(other) == :fell_silent(:clouds)))
 }
 
 pub type Outcome = played(next: Game, told: Bulletin) | refused(Refusal)
@@ -212,11 +206,6 @@ pub proof fn vote_clock_keeps_secrets(one: Game, other: Game) {
   claim one.awaited() == other.awaited()
 }
 
-// During a vote, games can only come apart by what the round's end reveals.
-spec fn may_differ(before: Game, one: Game, other: Game) -> Bool {
-  have_parted(one, other) and (before.phase is :brewing(_) or one.rounds != other.rounds)
-}
-
 // A villager's move or the clock gets the same news or the same refusal in games that look alike,
 // and leaves them looking alike.
 pub proof fn event_keeps_secrets(one: Game, other: Game, event: Event) {
@@ -225,7 +214,7 @@ pub proof fn event_keeps_secrets(one: Game, other: Game, event: Event) {
     match (first, second) {
       (:refused(refusal), :refused(other_refusal)) => refusal == other_refusal
       (:played(next, told), :played(other_next, other_told)) => {
-        may_differ(one, next, other_next)
+        have_parted(next, other_next)
           or (told.villagers == other_told.villagers and look_alike_to_villagers(next, other_next))
       }
       else => false
@@ -248,9 +237,9 @@ pub proof fn event_keeps_secrets(one: Game, other: Game, event: Event) {
         round_end_news(:villagers, one, next) == round_end_news(:villagers, other, other_next)
       }
 
-      prove may_differ(one, next, other_next)
-        or (next.phase is :over) == (other_next.phase is :over)
-      prove may_differ(one, next, other_next)
+      prove have_parted(next, other_next)
+        or (next.phase is :over(_)) == (other_next.phase is :over(_))
+      prove have_parted(next, other_next)
         or village_news(one, event, next) == village_news(other, event, other_next)
     }
   }
