@@ -113,82 +113,25 @@ pub fn Game.awaited(self) -> Awaited {
   }
 }
 
+// The claims are grouped by subject. Each group first says exactly what happens, in the terms of
+// game_rules.stet and game_secrets.stet, and then names any harm that must never come of it.
 pub fn Game.apply(edit self, event: Event) -> Bulletin fails Refusal {
-  // Whatever a cloud does, the villagers get nothing, or else the finished sky after the wind.
-  claim if succeeds and is_by(event, :clouds) {
-    if (old @phase) is :brewing(_) and @phase is :voting(sky, _) {
-      result.villagers == [:sky_shown(smear(sky, @card().gust))]
-    } else {
-      result.villagers.is_empty() and look_alike_to_villagers(old self, self)
-    }
-  }
+  // --- Who may do what ---
 
-  // Otherwise, they're told just what happened in the village, and how the round ended if it did.
-  claim if succeeds and not is_by(event, :clouds) {
-    result.villagers == village_news(old self, event, self)
-  }
-
-  // Whatever a villager does, the clouds get nothing until the round ends.
-  claim if succeeds and is_by(event, :villagers) and @rounds == old @rounds {
-    result.clouds.is_empty() and not @is_over()
-  }
-
-  claim if succeeds { result.clouds == cloud_news(old self, event, self) }
-
-  // Nothing that's told to a side is the other's secret.
-  claim if succeeds {
-    every news in result.villagers { may_hear(:villagers, news, self) }
-  }
-
-  claim if succeeds {
-    every news in result.clouds { may_hear(:clouds, news, self) }
-  }
-
-  // Talk and votes are passed on as they were made, and none is made up.
-  claim if succeeds {
-    every news in result.villagers + result.clouds {
-      match news {
-        :said(player, words) => event == :moved(player, :say(words))
-        :voted(vote) => event == :moved(vote.voter, :vote(vote.message))
-        else => true
-      }
-    }
-  }
-
-  // Coming back ends nothing, and only the player's own side hears of it.
-  claim if succeeds and event is :returned(player) {
-    not @is_over() and @rounds == old @rounds and result == to_side(player.side, :returned(player))
-  }
-
-  // A round ends only from its vote.
-  claim @rounds == old @rounds or (old @phase) is :voting(_, _)
-
-  // A sign or a vote is accepted from just those who may make it.
-  claim if event is :moved(player, :add(_)) {
-    succeeds == ((old @phase) is :brewing(_) and (old @clouds).first() == player)
-  }
-
-  claim if event is :moved(player, :vote(_)) {
-    succeeds == ((old @phase) is :voting(_, _) and player.side == :villagers)
-  }
-
-  // So are `more` and `enough`: from a villager, in the first or second set of practice.
-  claim if event is :moved(player, :more | :enough) {
-    succeeds == (player.side == :villagers and is_open_to_requests(old self))
-  }
-
-  // So are `ready` and `unready`: from a villager, in any round of practice.
-  claim if event is :moved(player, :ready | :unready) {
-    succeeds == (player.side == :villagers and is_practicing(old self))
-  }
-
-  // Nothing else is refused while the game lasts, and a refusal changes nothing.
-  claim if event is not :moved(_, :add(_) | :vote(_) | :more | :enough | :ready | :unready) {
-    fails == ((old @phase) is :over(_))
-  }
-
+  claim succeeds == is_allowed(old self, event)
   claim if (old self).is_over() { fails Refusal(:game_is_over) }
   claim if fails { identical(self, old self) }
+
+  // --- Who has the turn, and whose votes are waited for ---
+
+  claim if succeeds { @clouds == turns_after(old self, event) }
+  claim if succeeds {
+    every player: Player {
+      @villagers.has(player) == is_voter_after(old self, event, player)
+    }
+  }
+
+  // --- How a round ends ---
 
   // A round ends just when its vote is settled or timed out, and records what happened in it. Until
   // then, the sky and the ballot hold just what the players put there.
@@ -198,49 +141,6 @@ pub fn Game.apply(edit self, event: Event) -> Bulletin fails Refusal {
     } else {
       continues_round(old self, event, self)
     }
-  }
-
-  // A set is added or cut short just when that's due, and nothing else changes the deck.
-  claim changes_deck_if_due(old self, self)
-  claim if is_cut_due(old self, self) { identical(@deck, (old @deck).cut_short(@rounds.size)) }
-  claim if succeeds { result.clouds.has(:set_added) == is_set_due(old self, self) }
-  claim if succeeds {
-    result.clouds.has(:practice_cut_short) == is_cut_due(old self, self)
-  }
-
-  // Nobody who's there loses practice without agreeing to, or loses the round in play.
-  claim if @deck.cards.size < (old @deck).cards.size {
-    @rounds.size > (old @rounds).size
-      and not @villagers.is_empty()
-      and every villager in @villagers { (old @wishes).of(villager) == :ready }
-  }
-
-  // Once a test has been dealt to the clouds, nobody can turn it into practice or get another.
-  claim if (old @rounds).size >= (old @deck).cards.size - 6 { identical(@deck, old @deck) }
-
-  claim if succeeds {
-    every player: Player {
-      @wishes.of(player) == wish_after(old self, event, self, player)
-    }
-  }
-
-  // A game ends for silence just when time runs out for the tenth time in a row.
-  claim if succeeds { @timeouts == timeouts_after(old self, event, self) }
-  claim if succeeds {
-    every side: Side {
-      result.clouds.has(:fell_silent(side))
-        == (falls_silent(old self, event) and side == awaited_side(old self))
-    }
-  }
-
-  // Nothing that a player does ends a game early, and no vote that was cast is thrown away.
-  claim if succeeds and @is_over() and @rounds == old @rounds {
-    event is :time_up and votes_after(old self, event).is_empty()
-  }
-
-  // Neither a request nor readiness can be noticed by what it does to the clock.
-  claim if event is :moved(_, :more | :enough | :ready | :unready) {
-    @awaited() == (old self).awaited()
   }
 
   // Only the clock can end a round before a villager who's there has had their say.
@@ -255,12 +155,73 @@ pub fn Game.apply(edit self, event: Event) -> Bulletin fails Refusal {
     @rounds != old @rounds or @awaited() == (old self).awaited()
   }
 
-  // Who has the turn, and whose votes are waited for.
-  claim if succeeds { @clouds == turns_after(old self, event) }
+  // --- Silence ---
+
+  // By this count, `continues_round` ends a game just when time runs out a tenth time in a row.
+  claim if succeeds { @timeouts == timeouts_after(old self, event, self) }
+
+  // Nothing that a player does ends a game early, and no vote that was cast is thrown away.
+  claim if succeeds and @is_over() and @rounds == old @rounds {
+    event is :time_up and votes_after(old self, event).is_empty()
+  }
+
+  // --- Practice ---
+
   claim if succeeds {
     every player: Player {
-      @villagers.has(player) == is_voter_after(old self, event, player)
+      @wishes.of(player) == wish_after(old self, event, self, player)
     }
+  }
+
+  // A set is added or cut short just when that's due, and nothing else changes the deck.
+  claim changes_deck_if_due(old self, self)
+  claim if is_cut_due(old self, self) { identical(@deck, (old @deck).cut_short(@rounds.size)) }
+
+  // Nobody who's there loses practice without agreeing to, or loses the round in play.
+  claim if @deck.cards.size < (old @deck).cards.size {
+    @rounds.size > (old @rounds).size
+      and not @villagers.is_empty()
+      and every villager in @villagers { (old @wishes).of(villager) == :ready }
+  }
+
+  // Once a test has been dealt to the clouds, nobody can turn it into practice or get another.
+  claim if (old @rounds).size >= (old @deck).cards.size - 6 { identical(@deck, old @deck) }
+
+  // --- What each side is told ---
+
+  // These two give the exact news of talk, votes, leaving and rejoining, and of a round's end, a
+  // change to practice or an ending.
+  claim if succeeds { result.clouds == cloud_news(old self, event, self) }
+  claim if succeeds and not is_by(event, :clouds) {
+    result.villagers == village_news(old self, event, self)
+  }
+
+  // Whatever a cloud does, the villagers get nothing, or else the finished sky after the wind.
+  claim if succeeds and is_by(event, :clouds) {
+    if (old @phase) is :brewing(_) and @phase is :voting(sky, _) {
+      result.villagers == [:sky_shown(smear(sky, @card().gust))]
+    } else {
+      result.villagers.is_empty() and look_alike_to_villagers(old self, self)
+    }
+  }
+
+  // Whatever a villager does, the clouds get nothing until the round ends.
+  claim if succeeds and is_by(event, :villagers) and @rounds == old @rounds {
+    result.clouds.is_empty() and not @is_over()
+  }
+
+  // Nothing that's told to a side is the other's secret.
+  claim if succeeds {
+    every news in result.villagers { may_hear(:villagers, news, self) }
+  }
+
+  claim if succeeds {
+    every news in result.clouds { may_hear(:clouds, news, self) }
+  }
+
+  // A wish can't be noticed by what it does to the clock.
+  claim if event is :moved(_, :more | :enough | :ready | :unready) {
+    @awaited() == (old self).awaited()
   }
 
   if @is_over() { fail Refusal.game_is_over }

@@ -1,6 +1,16 @@
 // How an event may change a game, in the words of the claims on `Game.apply`.
 part of game
 
+spec fn is_allowed(game: Game, event: Event) -> Bool {
+  match event {
+    :moved(player, :add(_)) => game.phase is :brewing(_) and game.clouds.first() == player
+    :moved(player, :vote(_)) => game.phase is :voting(_, _) and player.side == :villagers
+    :moved(player, :more | :enough) => player.side == :villagers and is_open_to_requests(game)
+    :moved(player, :ready | :unready) => player.side == :villagers and is_practicing(game)
+    :moved(_, :say(_)) | :left(_) | :returned(_) | :time_up => game.phase is not :over(_)
+  }
+}
+
 spec fn closes_vote(before: Game, event: Event, voters: [Player]) -> Bool {
   votes = votes_after(before, event)
   is_settled = has_clear_winner(votes) and have_all_voted(voters, votes)
