@@ -28,6 +28,35 @@ test "a round is played from the message to the verdict" with scenarios {
   })
 }
 
+test "the first round goes as README.md shows" with scenarios {
+  with_server(() => {
+    prompt = "Your turn: rain, fog, thunder, snow, sun, hail?"
+    var heard = copy begin(trio)["cirrus"]
+    for sign in ["thunder", "sun", "sun", "rain"] { heard += send("cirrus", "{sign}\n") }
+    expect heard.lines()[2..] == [
+      "== Round 1 of 12: practice ==",
+      "Tell the village: guard the lanterns at the market.",
+      "[ .        | .        | .        | .        ]  {prompt}",
+      "[ thunder  | .        | .        | .        ]  {prompt}",
+      "[ thunder  | sun      | .        | .        ]  {prompt}",
+      "[ thunder  | sun      | sun      | .        ]  {prompt}",
+      "[ thunder  | sun      | sun      | rain     ]  The villagers look up, and begin to argue.",
+    ]
+
+    _ = send("ada", "vote guard lanterns river\n")
+    expect send("bram", "vote guard lanterns river\n").starts_with("""
+      [ thunder  | sun      | sun      | rain     ]  What does it mean?
+      Type: vote gather/hide/guard sheep/apples/lanterns river/hill/market
+      Ada votes: guard the lanterns at the river.
+      Bram votes: guard the lanterns at the river.
+      [ thunder  | sun      | sun      | rain     ]  meant: guard the lanterns at the market.
+      The village chose: guard the lanterns at the river. So close: two parts got through.
+
+      == Round 2 of 12
+      """)
+  })
+}
+
 test "clouds who all type at once still go in turn" with scenarios {
   with_server(() => {
     _ = begin(quartet)
