@@ -104,9 +104,9 @@ NOTES.md has the remaining rules.
 
 `stet prove` proves these for every game. The proofs are about calls that return, so they don't rule out a panic. That's what its "Assumed" line refers to.
 
-- **The villagers get only weather.** During a game, nothing that a cloud does sends a villager anything but the finished sky, after the wind. What's queued for a villager or a visitor doesn't depend on a hidden message, a half-made sky or a smeared sign. That the clouds are gone or silent shows only if the game ends for it.
+- **The villagers get only weather.** During a game, nothing that a cloud does sends a villager anything but the finished sky, in which the wind smears at most one sign. What's queued for a villager or a visitor doesn't depend on a hidden message, a half-made sky or a smeared sign. That the clouds are gone or silent shows only if the game ends for it.
 - **The village is private too.** Nothing that a villager does reaches the clouds until it ends the round. Who is asking or ready shows only if practice changes, and the village's silence only if it ends the game.
-- **Play is fair.** A game starts just when it has three to eight players, on both sides. Only the cloud whose turn it is can add a sign, and only villagers can vote, with one vote each. The wind smears at most one sign, and leaves the others alone. A wrong key gives no seat.
+- **Each player keeps to their role.** A game starts just when it has three to eight players, with someone on each side. Only the cloud whose turn it is can add a sign, and only villagers can vote, with one vote each. A wrong key gives no seat.
 - **A round ends just when its vote is settled, or time runs out with a vote cast.** It records the message that was dealt, the sky that was made and the leading vote, and that record never changes.
 - **Every test is a new message, made of parts that have already come up.** No message comes up twice. A game that's played out ends with exactly six tests, and none comes before round 4.
 - **Practice and silence follow the rules above.** A set is added, practice is cut short, or a game ends early just when those say.
