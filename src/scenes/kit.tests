@@ -1,5 +1,4 @@
 // What the scenes share. A scene runs the real main on a simulated network and clock.
-import arrays
 import server/scenarios { checkpoint, close, send_sigterm, start, wait, write_bytes }
 import ../deck { Card }
 import ../message { Message }
@@ -69,7 +68,10 @@ fn Language.sky_for(self, said: Message) -> Sky {
       sky[slot] = sign
       sky
     }
-    :going_round(from) => arrays.map([0, 1, 2, 3], slot => Weather.all[(from + slot) % 6])
+    :going_round(from) => {
+      signs = List.filled_by(4, slot => Weather.all[(from + slot) % 6])
+      [signs[0], signs[1], signs[2], signs[3]]
+    }
     :action_pair(comes_first) => {
       (first, then) = match said.action {
         :gather => (Weather.rain, Weather.fog)
